@@ -1,0 +1,51 @@
+// A service that derives an address for each of a university's records, and keeps every address
+// that was ever used leading to the right one.
+
+import cores
+import settings
+import system
+import server/auth
+import server/config
+import server/http
+import server/members
+import server/rules
+import server/saved_state
+import ./accounts
+import ./state { database }
+import ./type_routes
+
+// The service's own paths start with an underscore, which a record's address never has.
+fn add_routes(edit router: http.Router<Text>) {
+  accounts.add_routes(edit router)
+  type_routes.add_routes(edit router)
+  router.health("/_health", () => true)
+}
+
+fn sign_in(request: http.SignInRequest) -> auth.SignIn<Text> {
+  members.identify_caller(request, database.members())
+}
+
+fn main() {
+  system.private_file_modes()  // so that this machine's other users can't read what it saves
+  host = settings.host("HOST") else "127.0.0.1"
+  port = settings.port("PORT") else 8080
+  http_config = http.Config { max_body: 262_144 }
+
+  // Check the settings first, since opening the data may upgrade it, and that can't be undone.
+  http_config.validate(host)
+  with saved_state.Store = database.open() {
+    members.add_admin_from_env("ADMIN_NAME", "ADMIN_PASSWORD", database)
+    database.change(rules.no_caller(), (state, _) => state.add_built_in_type())
+    cores.each(config.core_count(port), _ => {
+      http.serve(
+        host,
+        port,
+        http_config,
+        sign_in,
+        http.coded_errors,
+        add_routes,
+        store: database.upkeep(),
+      )
+    })
+  }
+}
