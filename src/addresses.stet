@@ -27,6 +27,8 @@ pub type Book {
 
 pub Book is store.Tables
 
+pub fn Book.new() -> Book { Book {} }
+
 pub fn Book.holding(self, id: Str) -> Holding? {
   match try @standings.get(id) {
     :live(holding) => holding

@@ -11,13 +11,18 @@ import server/members
 import server/rules
 import server/saved_state
 import ./accounts
+import ./access
+import ./department_routes
 import ./state { database }
 import ./type_routes
+import ./visits
 
 // The service's own paths start with an underscore, which a record's address never has.
 fn add_routes(edit router: http.Router<Text>) {
   accounts.add_routes(edit router)
+  department_routes.add_routes(edit router)
   type_routes.add_routes(edit router)
+  visits.add_routes(edit router)
   router.health("/_health", () => true)
 }
 
@@ -29,7 +34,11 @@ fn main() {
   system.private_file_modes()  // so that this machine's other users can't read what it saves
   host = settings.host("HOST") else "127.0.0.1"
   port = settings.port("PORT") else 8080
-  http_config = http.Config { max_body: 262_144 }
+  http_config = http.Config {
+    max_body: 262_144,
+    max_path_bytes: 8_192,  // enough for the longest address, percent-encoded
+    staff_role: access.admin_role,
+  }
 
   // Check the settings first, since opening the data may upgrade it, and that can't be undone.
   http_config.validate(host)

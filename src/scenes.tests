@@ -1,4 +1,5 @@
 // Helpers for the tests that run the real server on a simulated network, disk and clock.
+import json
 import server/scenarios { TestClient, anonymous, as_user }
 
 pub const admin_settings: List<Text> = ["ADMIN_NAME=root", "ADMIN_PASSWORD=root password"]
@@ -6,4 +7,19 @@ pub const admin_settings: List<Text> = ["ADMIN_NAME=root", "ADMIN_PASSWORD=root 
 pub fn log_in(name: Str) -> TestClient {
   reply = anonymous().post("/_api/login", "name={name}&password={name}+password", :form)
   as_user(name).with_login(reply)
+}
+
+// Returns the new department's id.
+pub fn add_department(admin: TestClient, name: Str) -> Text {
+  admin.post("/_api/departments", json.object().put("name", name).finish()).text_at("id")
+}
+
+pub fn expect_at(address: Str, id: Str) {
+  reply = anonymous().get(address)
+  expect reply.status() == 200 and reply.text_at("id") == id
+}
+
+pub fn expect_redirect(from: Str, to: Str) {
+  reply = anonymous().get(from)
+  expect reply.status() == 301 and reply.header("location") == to
 }

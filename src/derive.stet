@@ -1,0 +1,58 @@
+// Works out the address that each record wants, and asks the address book for it.
+import error
+import ./pattern { Pattern, Placeholder }
+import ./slug
+import ./state { Record, State }
+
+// Percent-encoding can triple this, and the result still has to fit in a request.
+const max_address_bytes = 2_000
+
+// Makes one record live at the address that its pattern gives. Its parent has to be live.
+pub fn place(edit state: State, id: Str) {
+  record = state.record(id)
+  place_by(edit state, id, record, pattern_of(state, record.content_type))
+}
+
+fn place_by(edit state: State, id: Str, record: Record, its_pattern: Pattern) {
+  base = base_address(state, record, its_pattern.base)
+  wanted = its_pattern.render(base, placeholder => slug_for(state, id, record, placeholder))
+  if wanted.size > max_address_bytes {
+    too_long = error.conflict(
+      "would have an address of over {max_address_bytes} bytes",
+      code: "address_too_long",
+    )
+    fail error.with_field(too_long, "records/{id}")
+  }
+
+  state.book.place(id, wanted)
+}
+
+fn pattern_of(state: State, type_name: Str) -> Pattern {
+  pattern.parse(state.content_type(type_name).pattern) catch _ { panic("a saved pattern parses") }
+}
+
+fn base_address(state: State, record: Record, base: pattern.Base) -> Text {
+  id = match base {
+    :root => return ""
+    :parent => record.parent else panic("a department's pattern starts at the root")
+    :department => record.department
+  }
+
+  state.book.address_of(id) else panic("the records above a live one are live")
+}
+
+fn slug_for(state: State, id: Str, record: Record, placeholder: Placeholder) -> Text {
+  source = match placeholder.source {
+    :department => record.department
+    :ancestor(steps) => ancestor(state, id, steps) else return ""
+  }
+
+  found = state.values.read(source, values => slug.shortened(values.get(placeholder.field) else ""))
+  found else panic("each record has values")
+}
+
+fn ancestor(state: State, id: Str, steps: Int) -> Text? {
+  var at: Text = id
+  for _ in 0..steps { at = try state.record(at).parent }
+  at
+}
