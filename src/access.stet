@@ -1,5 +1,24 @@
-// Who may change what.
+// Who may change what. Handlers ask here, and don't test the caller themselves.
+import error
+import server/saved_state { Tx }
+import ./state { admin_role, Role, State }
 
-// The role that server/members gives the admin from the settings. Routes that take a `Staff` need
-// it.
-pub const admin_role = 1
+// `role` is the one that server/members keeps, and not one in a department.
+pub data Actor { id: Text, role: Int }
+
+// Who a change is for, which a handler can't set.
+pub fn actor(tx: Tx) -> Actor { Actor { id: tx.user_id, role: tx.role } }
+
+table covers(held: Role?, needed: Role) -> Bool {
+  some(:webmaster) | _       => true
+  some(:editor)    | :editor => true
+  _                | _       => false
+}
+
+// Fails with 403 unless the actor is an admin, or has at least this role in this department. What
+// belongs to no department is only for an admin.
+pub fn permit(state: State, by: Actor, department: Str?, needed: Role) {
+  if by.role >= admin_role { return }
+  if department is some(id) and covers(state.seats.get((id, by.id)), needed) { return }
+  fail error.forbidden("you don't have the role that this needs", code: "not_allowed")
+}

@@ -1,4 +1,5 @@
 // What can be done to a department that can't be done to other records.
+import error
 import ./derive
 import ./state { department_type, Record, State }
 
@@ -6,4 +7,12 @@ pub fn add(edit state: State, id: Str, name: Str) {
   state.records.insert(id, Record { content_type: department_type, parent: none, department: id })
   state.values.insert(id, Map.of_pairs([("name", name)]))
   derive.place(edit state, id)
+}
+
+// Fails unless `id`, which came from a caller, is a department that's still open.
+pub fn check_open(state: State, id: Str) {
+  if error.found(state.records.get(id)).parent is not none { fail error.not_found() }
+  if state.book.holding(id) is none {
+    fail error.conflict("the department has closed or merged", code: "not_live")
+  }
 }

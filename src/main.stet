@@ -11,9 +11,8 @@ import server/members
 import server/rules
 import server/saved_state
 import ./accounts
-import ./access
 import ./department_routes
-import ./state { database }
+import ./state { admin_role, database }
 import ./type_routes
 import ./visits
 
@@ -37,7 +36,7 @@ fn main() {
   http_config = http.Config {
     max_body: 262_144,
     max_path_bytes: 8_192,  // enough for the longest address, percent-encoded
-    staff_role: access.admin_role,
+    staff_role: admin_role,
   }
 
   // Check the settings first, since opening the data may upgrade it, and that can't be undone.

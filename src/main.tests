@@ -1,6 +1,8 @@
 // These tests run the real server on a simulated network, disk and clock.
 import server/scenarios { anonymous, kill, start }
-import ./scenes { add_department, admin_settings, expect_at, expect_redirect, log_in }
+import ./scenes {
+  add_department, add_person, add_staff, admin_settings, expect_at, expect_redirect, log_in,
+}
 
 fn with_server(scene: fn()) { scenarios.run(main, settings: admin_settings, scene) }
 
@@ -37,5 +39,42 @@ test "another spelling of an address redirects to it, with its query" with scena
     id = add_department(root, "Физика")
     expect_at("/{"физика".percent_encode()}", id)
     expect_redirect("/{"ФИЗИКА".percent_encode()}", "/{"физика".percent_encode()}")
+  })
+}
+
+test "only an admin and its own webmasters choose a department's staff" with scenarios {
+  with_server(() => {
+    root = log_in("root")
+    (physics, art) = (add_department(root, "Physics"), add_department(root, "Art"))
+    wendy = add_staff(root, physics, "wendy", "webmaster")
+    ed = add_staff(root, physics, "ed", "editor")
+    ann = add_person(root, "ann")
+    (staff, editor) = ("/_api/departments/{physics}/staff", `{"role":"editor"}`)
+    expect ed.put("{staff}/ann", editor).status() == 403
+    expect ed.delete("{staff}/wendy").status() == 403
+    expect ann.get(staff).status() == 403
+    expect wendy.put("/_api/departments/{art}/staff/ann", editor).status() == 403
+    expect wendy.put("{staff}/nobody", editor).status() == 404
+    expect wendy.put("{staff}/ann", editor).status() == 204
+    expect ann.get(staff).int_at("items.size") == 3
+    expect wendy.delete("{staff}/ann").status() == 204
+    expect ann.get(staff).status() == 403
+  })
+}
+
+test "only an admin adds and removes people, who can change their own password" with scenarios {
+  with_server(() => {
+    root = log_in("root")
+    physics = add_department(root, "Physics")
+    wendy = add_staff(root, physics, "wendy", "webmaster")
+    expect wendy.post("/_api/people", `{"name":"bo","password":"bo password"}`).status() == 403
+    expect root.post("/_api/people", `{"name":"b@o.org","password":"bo password"}`).status() == 400
+    change = `{"old_password":"wendy password","new_password":"a better one"}`
+    renewed = wendy.with_login(wendy.post("/_api/password", change))
+    expect wendy.get("/_api/types").status() == 401
+    expect renewed.delete("/_api/people/root").status() == 403
+    expect root.delete("/_api/people/wendy").status() == 204
+    expect renewed.get("/_api/types").status() == 401
+    expect root.get("/_api/departments/{physics}/staff").int_at("items.size") == 0
   })
 }

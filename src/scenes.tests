@@ -23,3 +23,16 @@ pub fn expect_redirect(from: Str, to: Str) {
   reply = anonymous().get(from)
   expect reply.status() == 301 and reply.header("location") == to
 }
+
+pub fn add_person(admin: TestClient, name: Str) -> TestClient {
+  login = json.object().put("name", name).put("password", "{name} password").finish()
+  expect admin.post("/_api/people", login).status() == 201
+  log_in(name)
+}
+
+pub fn add_staff(admin: TestClient, department: Str, name: Str, role: Str) -> TestClient {
+  person = add_person(admin, name)
+  seat = json.object().put("role", role).finish()
+  expect admin.put("/_api/departments/{department}/staff/{name}", seat).status() == 204
+  person
+}

@@ -3,6 +3,7 @@
 import server/saved_state { Tx }
 import server/store
 import ./addresses { Book }
+import ./state_rules
 
 // The name of a content type or of a field.
 pub type Name = Text where is_name(it), "must be 1 to 64 of a-z, 0-9 and _, starting with a letter"
@@ -39,6 +40,17 @@ pub RecordIndexes is store.Indexes<Text, Record> {
   }
 }
 
+pub type Role = editor | webmaster
+
+pub data SeatIndexes { member: store.Index<Text> }
+
+pub SeatIndexes is store.Indexes<(Text, Text), Role> {
+  fn add_keys(edit self, seat: (Text, Text), _role: Role) { @member.add(seat.1) }
+}
+
+// The role that server/members gives the admin who is named in the settings.
+pub const admin_role = 1
+
 pub type Values = Map<Text, Text>
 
 // A record has a row under its id in `records`, in `values` and in the book's `standings`, for
@@ -48,6 +60,9 @@ pub type State {
   pub values: store.Table<Text, Values> = store.Table(),
   pub book: Book = Book(),
   pub types: store.Table<Text, ContentType> = store.Table(),  // by name
+
+  // Each department's staff, by department and member.
+  pub seats: store.Table<(Text, Text), Role, store.InMemory, SeatIndexes> = store.Table(),
 }
 
 pub State is store.Tables
@@ -67,21 +82,20 @@ pub fn State.add_built_in_type(edit self) {
   @types.insert(department_type, ContentType { fields, pattern: `/{name}` })
 }
 
+// The library calls this as the member who has been removed.
+pub fn State.remove_member(edit self, edit tx: Tx, _member_id: Str) {
+  for seat in @seats.all_with_key(it => it.member, tx.user_id).keys() { @seats.remove(seat) }
+}
+
 pub State is saved_state.Stored {
   keeps_members = true
 
   // This runs after every change, whichever route made it. If a rule is broken, nothing is saved.
   fn rules(before: State, after: State, edit tx: Tx) {
-    // A new table won't compile until it's listed here. Give it a rule, or write `name: _`.
-    State { types, records, values: _, book } = after
+    // A new table won't compile until it's listed here, so that it isn't left without a rule.
+    State { records: _, values: _, book: _, types: _, seats: _ } = after
 
-    has_standing = records.all_changes(before.records, (id, _, now) => {
-      now is not none and book.standings.has(id)
-    })
-
-    tx.guard_rule("a record is never deleted, and is in the address book", has_standing)
-
-    types_stay = types.all_changes(before.types, (_, _, now) => now is not none)
-    tx.guard_rule("a content type is never deleted", types_stay)
+    state_rules.guard_data(before, after, edit tx)
+    state_rules.guard_access(before, after, edit tx)
   }
 }

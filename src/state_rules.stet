@@ -1,0 +1,27 @@
+// The rules that every change has to pass before it's saved. The routes refuse a bad request
+// themselves, so these are for the day that one has a bug, and they call none of the routes'
+// helpers.
+import server/saved_state { Tx }
+import ./state { admin_role, State }
+
+pub fn guard_data(before: State, after: State, edit tx: Tx) {
+  has_standing = after.records.all_changes(before.records, (id, _, now) => {
+    now is not none and after.book.standings.has(id)
+  })
+
+  tx.guard_rule("a record is never deleted, and is in the address book", has_standing)
+
+  types_stay = after.types.all_changes(before.types, (_, _, now) => now is not none)
+  tx.guard_rule("a content type is never deleted", types_stay)
+}
+
+pub fn guard_access(before: State, after: State, edit tx: Tx) {
+  if tx.role >= admin_role { return }
+  user = tx.user_id
+
+  by_webmaster = after.seats.all_changes(before.seats, ((department, member), _, now) => {
+    before.seats.get((department, user)) == :webmaster or (member == user and now is none)
+  })
+
+  tx.guard_rule("only a department's webmasters choose its staff", by_webmaster)
+}

@@ -1,0 +1,51 @@
+// These tests break each rule on purpose. The routes never do, so nothing else would notice if a
+// rule were weakened or removed.
+import server/saved_state
+import ./departments
+import ./state { Record }
+
+// Physics has a webmaster and an editor, and Art has a webmaster.
+fn campus() -> State {
+  var state = State {}
+  state.add_built_in_type()
+  for name in ["physics", "art"] { departments.add(edit state, name, name) }
+  state.seats.put(("physics", "wendy"), :webmaster)
+  state.seats.put(("physics", "ed"), :editor)
+  state.seats.put(("art", "ann"), :webmaster)
+  state
+}
+
+// Returns whether the rules let `user` make this edit. "root" is an admin.
+fn is_allowed(user: Str, make_edit: fn(edit State)) -> Bool {
+  before = campus()
+  var after = copy before
+  var tx =
+    saved_state.fake_tx(user, Moment.epoch(), role: if user == "root" { admin_role } else { 0 })
+  make_edit(edit after)
+  saved_state.run_rules(before, after, edit tx)
+  tx.broken_rule is none
+}
+
+test "not even an admin deletes a record or a type, or leaves a record out of the book" {
+  expect is_allowed("root", state => departments.add(edit state, "law", "Law"))
+  expect not is_allowed("root", state => state.records.remove("art"))
+  expect not is_allowed("root", state => state.types.remove("department"))
+  stray = Record { content_type: "department", parent: none, department: "law" }
+  expect not is_allowed("root", state => state.records.insert("law", stray))
+}
+
+test "only a department's webmasters choose its staff, but anyone can leave" {
+  expect is_allowed("wendy", state => state.seats.put(("physics", "ed"), :webmaster))
+  expect not is_allowed(
+    each("ed", "ann", ""),
+    state => state.seats.put(("physics", "ed"), :webmaster),
+  )
+  expect not is_allowed("ed", state => state.seats.remove(("physics", "wendy")))
+  expect is_allowed("ed", state => state.seats.remove(("physics", "ed")))
+}
+
+test "a removed member loses their seats, and nobody else does" {
+  var state = campus(), tx = saved_state.fake_tx("ed", Moment.epoch())
+  state.remove_member(edit tx, "ed")
+  expect state.seats.all().keys() == [("art", "ann"), ("physics", "wendy")]
+}
