@@ -22,3 +22,7 @@ pub fn permit(state: State, by: Actor, department: Str?, needed: Role) {
   if department is some(id) and covers(state.seats.get((id, by.id)), needed) { return }
   fail error.forbidden("you don't have the role that this needs", code: "not_allowed")
 }
+
+pub fn permit_type_change(state: State, by: Actor, name: Str) {
+  permit(state, by, error.found(state.types.get(name)).department, :webmaster)
+}

@@ -78,3 +78,26 @@ test "only an admin adds and removes people, who can change their own password" 
     expect root.get("/_api/departments/{physics}/staff").int_at("items.size") == 0
   })
 }
+
+test "a webmaster defines their own department's types, and an admin the shared ones"
+    with scenarios {
+  with_server(() => {
+    root = log_in("root")
+    (physics, art) = (add_department(root, "Physics"), add_department(root, "Art"))
+    wendy = add_staff(root, physics, "wendy", "webmaster")
+    ed = add_staff(root, physics, "ed", "editor")
+    lab = `{"name":"lab","department":"ID","fields":[{"name":"title"}],"pattern":"/{title}"}`
+    shared = `{"name":"page","pattern":"/page"}`
+    expect ed.post("/_api/types", lab.replace("ID", physics)).status() == 403
+    expect wendy.post("/_api/types", lab.replace("ID", art)).status() == 403
+    expect wendy.post("/_api/types", shared).status() == 403
+    expect root.post("/_api/types", lab.replace("ID", "nowhere")).status() == 404
+    expect root.post("/_api/types", shared).status() == 201
+    expect wendy.post("/_api/types", lab.replace("ID", physics)).status() == 201
+
+    expect wendy.patch("/_api/types/page", `{"add_fields":["room"]}`).status() == 403
+    expect wendy.patch("/_api/types/lab", `{"add_fields":["room"]}`).status() == 200
+    expect wendy.patch("/_api/types/lab", `{"add_fields":["room"]}`).status() == 400
+    expect ed.get("/_api/types/lab").int_at("fields.size") == 2
+  })
+}

@@ -16,7 +16,14 @@ pub fn is_name(text: Str) -> Bool {
 
 pub data Field { name: Name, required: Bool = false }
 
-pub data ContentType { fields: List<Field>, pattern: Text }
+pub data ContentType {
+  department: Text?,  // the one that may use it, or none if every department may
+  fields: List<Field>,
+  parents: List<Name>,  // the types that its records may be under
+  pattern: Text,
+}
+
+pub fn ContentType.has_field(self, name: Str) -> Bool { @fields.any(field => field.name == name) }
 
 // A department is a record of this built-in type, so its address follows the same rules as any
 // other record's.
@@ -79,7 +86,12 @@ pub fn State.content_type(self, name: Str) -> ContentType {
 pub fn State.add_built_in_type(edit self) {
   if @types.has(department_type) { return }
   fields = [Field { name: "name", required: true }]
-  @types.insert(department_type, ContentType { fields, pattern: `/{name}` })
+  @types.insert(department_type, ContentType {
+    department: none,
+    fields,
+    parents: [],
+    pattern: `/{name}`,
+  })
 }
 
 // The library calls this as the member who has been removed.

@@ -2,7 +2,7 @@
 // themselves, so these are for the day that one has a bug, and they call none of the routes'
 // helpers.
 import server/saved_state { Tx }
-import ./state { admin_role, State }
+import ./state { admin_role, department_type, State }
 
 pub fn guard_data(before: State, after: State, edit tx: Tx) {
   has_standing = after.records.all_changes(before.records, (id, _, now) => {
@@ -24,4 +24,15 @@ pub fn guard_access(before: State, after: State, edit tx: Tx) {
   })
 
   tx.guard_rule("only a department's webmasters choose its staff", by_webmaster)
+
+  // The built-in type is added when the server first starts, for nobody.
+  own_types = after.types.all_changes(before.types, (name, was, now) => {
+    is_own = now?.department is some(department)
+      and before.seats.get((department, user)) == :webmaster
+      and (was is none or was?.department == department)
+
+    is_own or (name == department_type and was is none)
+  })
+
+  tx.guard_rule("only a department's webmasters define its types", own_types)
 }

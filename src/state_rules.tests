@@ -2,13 +2,18 @@
 // rule were weakened or removed.
 import server/saved_state
 import ./departments
-import ./state { Record }
+import ./state { ContentType, Record }
 
-// Physics has a webmaster and an editor, and Art has a webmaster.
+fn put_type(edit state: State, name: Str, department: Text?, pattern: Str = "/lab") {
+  state.types.put(name, ContentType { department, fields: [], parents: ["department"], pattern })
+}
+
+// Physics has a type, a webmaster and an editor, and Art has a webmaster.
 fn campus() -> State {
   var state = State {}
   state.add_built_in_type()
   for name in ["physics", "art"] { departments.add(edit state, name, name) }
+  put_type(edit state, "lab", "physics")
   state.seats.put(("physics", "wendy"), :webmaster)
   state.seats.put(("physics", "ed"), :editor)
   state.seats.put(("art", "ann"), :webmaster)
@@ -48,4 +53,12 @@ test "a removed member loses their seats, and nobody else does" {
   var state = campus(), tx = saved_state.fake_tx("ed", Moment.epoch())
   state.remove_member(edit tx, "ed")
   expect state.seats.all().keys() == [("art", "ann"), ("physics", "wendy")]
+}
+
+test "only a department's webmasters define its types, and only an admin the shared ones" {
+  expect is_allowed("wendy", state => put_type(edit state, each("lab", "new"), "physics", "/x"))
+  expect not is_allowed(each("ed", "ann"), state => put_type(edit state, "lab", "physics", "/x"))
+  expect not is_allowed("ann", state => put_type(edit state, "lab", "art"))
+  expect not is_allowed("wendy", state => put_type(edit state, each("new", "department"), none))
+  expect is_allowed("root", state => put_type(edit state, "new", none))
 }
