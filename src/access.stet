@@ -26,3 +26,8 @@ pub fn permit(state: State, by: Actor, department: Str?, needed: Role) {
 pub fn permit_type_change(state: State, by: Actor, name: Str) {
   permit(state, by, error.found(state.types.get(name)).department, :webmaster)
 }
+
+pub fn permit_adding_under(state: State, by: Actor, parent: Str) {
+  record = error.check_field("parent", state.records.get(parent), "isn't a record")
+  permit(state, by, record.department, :editor)
+}

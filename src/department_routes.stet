@@ -7,7 +7,7 @@ import server/verbs { Verbs }
 import ./access
 import ./departments
 import ./paging { Paging }
-import ./state { database, Role }
+import ./state { database, FieldValue, Role }
 import ./views
 
 pub fn add_routes(edit router: http.Router<Text>) {
@@ -17,7 +17,7 @@ pub fn add_routes(edit router: http.Router<Text>) {
   router.write("DELETE /_api/departments/:id/staff/:name", unseat)
 }
 
-type DepartmentName = Text where not unicode.trim(it).is_empty(), "can't be blank"
+type DepartmentName = FieldValue where not unicode.trim(it).is_empty(), "can't be blank"
 
 data NewDepartment is Json { name: DepartmentName }
 

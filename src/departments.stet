@@ -1,9 +1,9 @@
 // What can be done to a department that can't be done to other records.
 import error
 import ./derive
-import ./state { department_type, Record, State }
+import ./state { department_type, FieldValue, Record, State }
 
-pub fn add(edit state: State, id: Str, name: Str) {
+pub fn add(edit state: State, id: Str, name: FieldValue) {
   state.records.insert(id, Record { content_type: department_type, parent: none, department: id })
   state.values.insert(id, Map.of_pairs([("name", name)]))
   derive.place(edit state, id)

@@ -1,7 +1,8 @@
 // These tests run the real server on a simulated network, disk and clock.
 import server/scenarios { anonymous, kill, start }
 import ./scenes {
-  add_department, add_person, add_staff, admin_settings, expect_at, expect_redirect, log_in,
+  University, add_page, post_page, set_up, add_department, add_person, add_staff, admin_settings,
+  expect_at, expect_redirect, log_in,
 }
 
 fn with_server(scene: fn()) { scenarios.run(main, settings: admin_settings, scene) }
@@ -99,5 +100,32 @@ test "a webmaster defines their own department's types, and an admin the shared 
     expect wendy.patch("/_api/types/lab", `{"add_fields":["room"]}`).status() == 200
     expect wendy.patch("/_api/types/lab", `{"add_fields":["room"]}`).status() == 400
     expect ed.get("/_api/types/lab").int_at("fields.size") == 2
+  })
+}
+
+test "an editor adds records to their own department, which anyone can then visit" with scenarios {
+  with_server(() => {
+    University { ed, physics, art, .. } = set_up()
+    optics = add_page(ed, physics, "Optics")
+    expect_at("/physics/optics/lenses", add_page(ed, optics, "Lenses"))
+    expect_at("/physics/optics-2", add_page(ed, physics, "Optics"))
+    expect anonymous().get("/physics/optics").text_at("fields.title") == "Optics"
+    expect ed.get("/_api/records/{optics}").text_at("address") == "/physics/optics"
+    expect post_page(ed, art, "Optics").status() == 403
+    expect post_page(ed, "nowhere", "Optics").status() == 400
+  })
+}
+
+test "records are listed by type, parent and department, a page at a time" with scenarios {
+  with_server(() => {
+    University { root, ed, physics, art } = set_up()
+    optics = add_page(ed, physics, "Optics")
+    _ = [add_page(ed, optics, "Lenses"), add_page(root, art, "Clay")]
+    expect ed.get("/_api/records?type=department").int_at("items.size") == 2
+    expect ed.get("/_api/records?parent={physics}").text_at("items.0.id") == optics
+    expect ed.get("/_api/records?department={physics}&type=page").int_at("items.size") == 2
+    next = ed.get("/_api/records?type=page&limit=2").text_at("next")
+    expect ed.get("/_api/records?type=page&from={next}").text_at("items.0.address") == "/art/clay"
+    expect ed.get("/_api/records").status() == 400
   })
 }

@@ -1,6 +1,6 @@
 // Helpers for the tests that run the real server on a simulated network, disk and clock.
 import json
-import server/scenarios { TestClient, anonymous, as_user }
+import server/scenarios { Reply, TestClient, anonymous, as_user }
 
 pub const admin_settings: List<Text> = ["ADMIN_NAME=root", "ADMIN_PASSWORD=root password"]
 
@@ -35,4 +35,33 @@ pub fn add_staff(admin: TestClient, department: Str, name: Str, role: Str) -> Te
   seat = json.object().put("role", role).finish()
   expect admin.put("/_api/departments/{department}/staff/{name}", seat).status() == 204
   person
+}
+
+// Defines "page", which every department shares, and which can be under a department or a page.
+pub fn define_page(admin: TestClient) {
+  page = `{"name":"page","fields":[{"name":"title","required":true},{"name":"code"}],`
+    + `"parents":["department","page"],"pattern":"{parent}/{title}"}`
+  expect admin.post("/_api/types", page).status() == 201
+}
+
+pub fn post_page(by: TestClient, parent: Str, title: Str) -> Reply {
+  fields = json.object().put("title", title)
+  by.post(
+    "/_api/records",
+    json.object().put("type", "page").put("parent", parent).object("fields", fields).finish(),
+  )
+}
+
+pub fn add_page(by: TestClient, parent: Str, title: Str) -> Text {
+  post_page(by, parent, title).text_at("id")
+}
+
+// An admin, two departments and the type "page". Ed is an editor in Physics.
+pub data University { root: TestClient, ed: TestClient, physics: Text, art: Text }
+
+pub fn set_up() -> University {
+  root = log_in("root")
+  (physics, art) = (add_department(root, "Physics"), add_department(root, "Art"))
+  define_page(root)
+  University { ed: add_staff(root, physics, "ed", "editor"), root, physics, art }
 }

@@ -58,7 +58,8 @@ pub SeatIndexes is store.Indexes<(Text, Text), Role> {
 // The role that server/members gives the admin who is named in the settings.
 pub const admin_role = 1
 
-pub type Values = Map<Text, Text>
+pub type FieldValue = Text where it.size <= 65_536
+pub type Values = Map<Text, FieldValue>
 
 // A record has a row under its id in `records`, in `values` and in the book's `standings`, for
 // good. Its values are kept apart so that moving it doesn't save them again.

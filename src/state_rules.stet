@@ -35,4 +35,23 @@ pub fn guard_access(before: State, after: State, edit tx: Tx) {
   })
 
   tx.guard_rule("only a department's webmasters define its types", own_types)
+
+  own_records = after.records.all_changes(
+    before.records,
+    (id, _, _) => may_edit(before, after, user, id),
+  )
+    and after.values.all_changes(before.values, (id, _, _) => may_edit(before, after, user, id))
+    and after.book.standings.all_changes(
+      before.book.standings,
+      (id, _, _) => may_edit(before, after, user, id),
+    )
+
+  tx.guard_rule("only a department's staff change its records", own_records)
+}
+
+// A record that moves between departments needs a seat in both.
+fn may_edit(before: State, after: State, user: Str, id: Str) -> Bool {
+  now = after.records.get(id) else return false
+  was = before.records.get(id) else now
+  before.seats.has((was.department, user)) and before.seats.has((now.department, user))
 }

@@ -1,6 +1,7 @@
 // These tests break each rule on purpose. The routes never do, so nothing else would notice if a
 // rule were weakened or removed.
 import server/saved_state
+import ./campus { titled }
 import ./departments
 import ./state { ContentType, Record }
 
@@ -8,11 +9,10 @@ fn put_type(edit state: State, name: Str, department: Text?, pattern: Str = "/la
   state.types.put(name, ContentType { department, fields: [], parents: ["department"], pattern })
 }
 
-// Physics has a type, a webmaster and an editor, and Art has a webmaster.
-fn campus() -> State {
-  var state = State {}
-  state.add_built_in_type()
-  for name in ["physics", "art"] { departments.add(edit state, name, name) }
+// Physics has a page, a type, a webmaster and an editor, and Art has a webmaster.
+fn staffed() -> State {
+  var state = campus.new()
+  campus.add(edit state, "page", "physics", "optics")
   put_type(edit state, "lab", "physics")
   state.seats.put(("physics", "wendy"), :webmaster)
   state.seats.put(("physics", "ed"), :editor)
@@ -22,7 +22,7 @@ fn campus() -> State {
 
 // Returns whether the rules let `user` make this edit. "root" is an admin.
 fn is_allowed(user: Str, make_edit: fn(edit State)) -> Bool {
-  before = campus()
+  before = staffed()
   var after = copy before
   var tx =
     saved_state.fake_tx(user, Moment.epoch(), role: if user == "root" { admin_role } else { 0 })
@@ -50,7 +50,7 @@ test "only a department's webmasters choose its staff, but anyone can leave" {
 }
 
 test "a removed member loses their seats, and nobody else does" {
-  var state = campus(), tx = saved_state.fake_tx("ed", Moment.epoch())
+  var state = staffed(), tx = saved_state.fake_tx("ed", Moment.epoch())
   state.remove_member(edit tx, "ed")
   expect state.seats.all().keys() == [("art", "ann"), ("physics", "wendy")]
 }
@@ -61,4 +61,27 @@ test "only a department's webmasters define its types, and only an admin the sha
   expect not is_allowed("ann", state => put_type(edit state, "lab", "art"))
   expect not is_allowed("wendy", state => put_type(edit state, each("new", "department"), none))
   expect is_allowed("root", state => put_type(edit state, "new", none))
+}
+
+type Edit = add | retitle | readdress
+
+fn make(edit state: State, change: Edit) {
+  match change {
+    :add => campus.add(edit state, "page", "physics", "new")
+    :retitle => state.values.put("optics", titled("light"))
+    :readdress => state.book.place("optics", "/light")
+  }
+}
+
+test "only a department's staff change its records" {
+  change = each(Edit.all)
+  for user in ["root", "wendy", "ed"] { expect is_allowed(user, state => make(edit state, change)) }
+  for user in ["ann", ""] {
+    expect not is_allowed(user, state => make(edit state, change))
+  }
+}
+
+test "neither side alone moves a record between departments" {
+  moved = Record { content_type: "page", parent: "art", department: "art" }
+  expect not is_allowed(each("ed", "ann"), state => state.records.put("optics", moved))
 }

@@ -1,0 +1,28 @@
+// A small university for the tests that need no server. Each record's id is its first title.
+import ./content_types
+import ./departments
+import ./records
+import ./state { ContentType, Field, Name, State, Values }
+
+// It has the departments "physics" and "art", and the shared types "site" and "page".
+pub fn new() -> State {
+  var state = State {}
+  state.add_built_in_type()
+  for name in ["physics", "art"] { departments.add(edit state, name, name) }
+  define(edit state, "site", `{department}/{title}`)
+  define(edit state, "page", `{parent}/{title}`)
+  state
+}
+
+pub fn define(edit state: State, name: Str, pattern: Str, department: Text? = none) {
+  fields = [Field { name: "title", required: true }, Field { name: "code" }]
+  var parents: List<Name> = ["department"]
+  if name != "site" { parents += ["site", "page"] }
+  content_types.add(edit state, name, ContentType { department, fields, parents, pattern })
+}
+
+pub fn titled(title: Str) -> Values { Map.of_pairs([("title", title)]) }
+
+pub fn add(edit state: State, type_name: Str, parent: Str, id: Str, title: Str? = none) {
+  records.add(edit state, id, type_name, parent, titled(title else id))
+}

@@ -1,0 +1,66 @@
+// The routes for records. Any member may read them, as visitors can, so that only changes need a
+// role.
+import error
+import json { Json }
+import server/http { Created, Reply, Request, Response, SignedIn }
+import server/verbs { Verbs }
+import ./access
+import ./paging { PageSize }
+import ./records
+import ./state { database, FieldValue, Record }
+import ./views { RecordView }
+
+pub fn add_routes(edit router: http.Router<Text>) {
+  router.read("GET /_api/records", list)
+  router.read("GET /_api/records/:id", show)
+  router.write("POST /_api/records", create)
+}
+
+data Search {
+  content_type: Text? = none,
+  parent: Text? = none,
+  department: Text? = none,
+  from: Text = "",
+  limit: PageSize = 50,
+}
+
+Search is http.Query { content_type as "type" }
+
+fn Search.matches(self, record: Record) -> Bool {
+  (@content_type is none or @content_type == record.content_type)
+    and (@parent is none or @parent == record.parent)
+    and (@department is none or @department == record.department)
+}
+
+fn list(_: SignedIn<Text>, request: Request, search: Search) -> Response {
+  paging.respond(database.read(request, state => {
+    rows = match (search.parent, search.department, search.content_type) {
+      (some(parent), _, _) => state.records.all_with_key(it => it.parent, parent)
+      (_, some(department), _) => state.records.all_with_key(it => it.department, department)
+      (_, _, some(name)) => state.records.all_with_key(it => it.content_type, name)
+      else => fail error.bad_request("give a type, a parent or a department")
+    }
+
+    rows.page(search.from, search.limit, (id, record) => {
+      if search.matches(record) { some(views.record(state, id)) } else { none }
+    })
+  }))
+}
+
+fn show(_: SignedIn<Text>, id: Str) -> RecordView {
+  state = database.state()
+  if not state.records.has(id) { fail error.not_found() }
+  views.record(state, id)
+}
+
+data NewRecord { content_type: Text, parent: Text, fields: Map<Text, FieldValue> = Map() }
+NewRecord is Json { content_type as "type" }
+
+fn create(caller: SignedIn<Text>, request: Request, new: NewRecord) -> Response {
+  database.write(request, caller, (state, tx) => {
+    access.permit_adding_under(state, access.actor(tx), new.parent)
+    id = tx.new_id()
+    records.add(edit state, id, new.content_type, new.parent, new.fields)
+    Created(views.record(state, id)).respond()
+  })
+}
