@@ -31,3 +31,9 @@ pub fn permit_adding_under(state: State, by: Actor, parent: Str) {
   record = error.check_field("parent", state.records.get(parent), "isn't a record")
   permit(state, by, record.department, :editor)
 }
+
+// A department's own record has its name, which only its webmasters change.
+pub fn permit_record_change(state: State, by: Actor, id: Str) {
+  record = error.found(state.records.get(id))
+  permit(state, by, record.department, if record.parent is none { :webmaster } else { :editor })
+}

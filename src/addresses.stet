@@ -89,3 +89,21 @@ pub fn Book.resolve(self, address: Str) -> Resolution {
     :live(holding) => if holding.address == address { :here(id) } else { :moved(holding.address) }
   }
 }
+
+pub data Move { record: Text, from: Text, to: Text }
+
+// Lists each live record whose address has changed. `before` is a copy of this book from before
+// the edits, and not one that was read separately.
+pub fn Book.moves_since(self, before: Book) -> List<Move> {
+  var moves = List<Move>()
+  _ = @standings.all_changes(before.standings, (id, _, _) => {
+    if before.address_of(id) is some(from) and @address_of(id) is some(to) and from != to {
+      moves.push(Move { record: id, from, to })
+    }
+
+    true
+  })
+
+  moves.sort_by(move => move.from[..])
+  moves
+}

@@ -2,7 +2,7 @@
 import ./content_types
 import ./departments
 import ./records
-import ./state { ContentType, Field, Name, State, Values }
+import ./state { ContentType, Field, FieldValue, Name, State, Values }
 
 // It has the departments "physics" and "art", and the shared types "site" and "page".
 pub fn new() -> State {
@@ -25,4 +25,14 @@ pub fn titled(title: Str) -> Values { Map.of_pairs([("title", title)]) }
 
 pub fn add(edit state: State, type_name: Str, parent: Str, id: Str, title: Str? = none) {
   records.add(edit state, id, type_name, parent, titled(title else id))
+}
+
+pub fn set_field(edit state: State, id: Str, field: Str, value: Str?) {
+  var changes = Map<Text, FieldValue?>()
+  changes[field] = value
+  records.update(edit state, id, changes, none)
+}
+
+pub fn move(edit state: State, id: Str, parent: Str) {
+  records.update(edit state, id, Map(), parent)
 }

@@ -13,6 +13,28 @@ pub fn place(edit state: State, id: Str) {
   place_by(edit state, id, record, pattern_of(state, record.content_type))
 }
 
+// Gives each of these records, and every live one below it, the address that its pattern now gives.
+// None of them may be below another.
+//
+// It goes a level at a time, since an address may be built on its parent's. Within a level, records
+// that clashed before are placed in the order of their numbers, so that they don't trade places
+// when they all move together. Otherwise the oldest goes first.
+pub fn refresh(edit state: State, tops: [Text]) {
+  var level = copy tops, patterns = Map<Text, Pattern>()
+  while not level.is_empty() {
+    var queue = level.filter_map(id => some(((try state.book.holding(id)).number, copy id)))
+    queue.sort()
+    level.clear()
+    for (_, id) in queue {
+      record = state.record(id)
+      its_pattern =
+        patterns.get_or_insert_by(record.content_type, () => pattern_of(state, record.content_type))
+      place_by(edit state, id, record, its_pattern)
+      level.append(state.children(id))
+    }
+  }
+}
+
 fn place_by(edit state: State, id: Str, record: Record, its_pattern: Pattern) {
   base = base_address(state, record, its_pattern.base)
   wanted = its_pattern.render(base, placeholder => slug_for(state, id, record, placeholder))

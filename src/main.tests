@@ -1,8 +1,8 @@
 // These tests run the real server on a simulated network, disk and clock.
 import server/scenarios { anonymous, kill, start }
 import ./scenes {
-  University, add_page, post_page, set_up, add_department, add_person, add_staff, admin_settings,
-  expect_at, expect_redirect, log_in,
+  move, set_field, University, add_page, post_page, set_up, add_department, add_person, add_staff,
+  admin_settings, expect_at, expect_redirect, log_in,
 }
 
 fn with_server(scene: fn()) { scenarios.run(main, settings: admin_settings, scene) }
@@ -127,5 +127,36 @@ test "records are listed by type, parent and department, a page at a time" with 
     next = ed.get("/_api/records?type=page&limit=2").text_at("next")
     expect ed.get("/_api/records?type=page&from={next}").text_at("items.0.address") == "/art/clay"
     expect ed.get("/_api/records").status() == 400
+  })
+}
+
+test "after several renames, each old address is one redirect from its record" with scenarios {
+  with_server(() => {
+    University { root, ed, physics, .. } = set_up()
+    optics = add_page(ed, physics, "Optics")
+    expect set_field(ed, optics, "title", "Light").text_at("moves.0.to") == "/physics/light"
+    expect set_field(ed, physics, "name", "Science").status() == 403
+    expect set_field(root, physics, "name", "Science").int_at("moves.size") == 2
+    expect_redirect("/physics/optics", "/science/light")
+    expect_redirect("/physics/light", "/science/light")
+    expect_at("/science/light", optics)
+    expect_at("/physics-2", add_department(root, "Physics"))
+  })
+}
+
+test "a move between departments needs a seat in both, and a refused edit changes nothing"
+    with scenarios {
+  with_server(() => {
+    University { root, ed, physics, art } = set_up()
+    (optics, clay) = (add_page(ed, physics, "Optics"), add_page(root, art, "Clay"))
+    expect move(ed, optics, art).status() == 403 and move(ed, clay, physics).status() == 403
+    expect set_field(ed, clay, "title", "Mud").status() == 403
+    both = `{"fields":{"title":"Light"},"parent":"ID"}`.replace("ID", optics)
+    expect ed.patch("/_api/records/{optics}", both).status() == 409
+    expect anonymous().get("/physics/optics").text_at("fields.title") == "Optics"
+
+    expect root.put("/_api/departments/{art}/staff/ed", `{"role":"editor"}`).status() == 204
+    expect move(ed, optics, clay).text_at("record.department") == art
+    expect_redirect("/physics/optics", "/art/clay/optics")
   })
 }

@@ -5,6 +5,8 @@ import json { Json }
 import server/http { Created, Reply, Request, Response, SignedIn }
 import server/verbs { Verbs }
 import ./access
+import ./addresses { Move }
+import ./limits
 import ./paging { PageSize }
 import ./records
 import ./state { database, FieldValue, Record }
@@ -14,6 +16,7 @@ pub fn add_routes(edit router: http.Router<Text>) {
   router.read("GET /_api/records", list)
   router.read("GET /_api/records/:id", show)
   router.write("POST /_api/records", create)
+  router.with(limits.for_moving_addresses, group => group.write("PATCH /_api/records/:id", update))
 }
 
 data Search {
@@ -62,5 +65,24 @@ fn create(caller: SignedIn<Text>, request: Request, new: NewRecord) -> Response 
     id = tx.new_id()
     records.add(edit state, id, new.content_type, new.parent, new.fields)
     Created(views.record(state, id)).respond()
+  })
+}
+
+data Changes is Json { fields: Map<Text, FieldValue?> = Map(), parent: Text? = none }
+data Updated is Json { record: RecordView, moves: List<Move> }
+
+fn update(caller: SignedIn<Text>, request: Request, id: Str, changes: Changes) -> Response {
+  database.write(request, caller, (state, tx) => {
+    access.permit_record_change(state, access.actor(tx), id)
+    if changes.parent is some(parent) {
+      access.permit_adding_under(state, access.actor(tx), parent)
+    }
+
+    before = copy state.book
+    records.update(edit state, id, changes.fields, changes.parent)
+    http.json_of(200, Updated {
+      record: views.record(state, id),
+      moves: state.book.moves_since(before),
+    })
   })
 }

@@ -3,7 +3,7 @@
 import error
 import unicode
 import ./derive
-import ./state { ContentType, Record, State, Values }
+import ./state { ContentType, FieldValue, Record, State, Values }
 
 pub fn add(edit state: State, id: Str, type_name: Str, parent: Str, take values: Values) {
   content_type = error.check_field("type", state.types.get(type_name), "isn't a content type")
@@ -14,6 +14,53 @@ pub fn add(edit state: State, id: Str, type_name: Str, parent: Str, take values:
   state.records.insert(id, Record { content_type: type_name, parent, department })
   state.values.insert(id, values)
   derive.place(edit state, id)
+}
+
+// Sets the fields that `changes` names, clearing those that are none, and moves the record if it's
+// given a parent. It does both before deriving anything, so no address in between is used up.
+pub fn update(edit state: State, id: Str, changes: Map<Text, FieldValue?>, parent: Text?) {
+  content_type = state.content_type(state.record(id).content_type)
+  _ = state.values.update(id, values => {
+    for name, change in changes {
+      if change is some(value) {
+        values[name] = value
+      } else {
+        values.retain((key, _) => key != name)
+      }
+    }
+
+    check_values(content_type, values)
+  })
+
+  if parent is some(new_parent) {
+    check_parent(state, content_type, new_parent)
+    if is_within(state, new_parent, id) {
+      fail error.conflict("a record can't be moved under itself", code: "cycle")
+    }
+
+    put_under(edit state, id, new_parent)
+  }
+
+  derive.refresh(edit state, [id])
+}
+
+fn is_within(state: State, id: Str, top: Str) -> Bool {
+  var at: Text = id
+  while at != top { at = state.record(at).parent else return false }
+  true
+}
+
+// Gives a record a new parent. It and all that's below it join that parent's department.
+fn put_under(edit state: State, id: Str, parent: Str) {
+  _ = state.records.update(id, record => record.parent = parent)
+  department = state.record(parent).department
+  if state.record(id).department == department { return }
+  var pending: List<Text> = [id]
+  while pending.pop() is some(next) {
+    check_usable(state.content_type(state.record(next).content_type), department)
+    _ = state.records.update(next, record => record.department = department)
+    pending.append(state.children(next))
+  }
 }
 
 fn check_values(content_type: ContentType, values: Values) {

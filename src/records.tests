@@ -1,4 +1,5 @@
-import ./campus { titled }
+import ./addresses { Move }
+import ./campus { move, set_field, titled }
 
 test "an address is built from a record's fields and from the records above it" {
   var state = campus.new()
@@ -50,4 +51,61 @@ test "an address can't grow too long to be asked for" {
     code: "address_too_long",
     ..,
   }
+}
+
+test "a rename moves every address that's built on it, however far below" {
+  var state = campus.new()
+  campus.define(edit state, "flat", `/{title}`)
+  campus.define(edit state, "news", `/{department.name}-news/{title}`)
+  campus.add(edit state, "page", "physics", "optics")
+  campus.add(edit state, "flat", "optics", "lasers")
+  campus.add(edit state, "news", "optics", "prize")
+  before = copy state.book
+  set_field(edit state, "physics", "name", "Science")
+  expect state.book.moves_since(before) == [
+    Move { record: "physics", from: "/physics", to: "/science" },
+    Move { record: "prize", from: "/physics-news/prize", to: "/science-news/prize" },
+    Move { record: "optics", from: "/physics/optics", to: "/science/optics" },
+  ]
+}
+
+test "records that clashed keep their numbers when they move together, whichever is older" {
+  var state = campus.new()
+  campus.add(edit state, "page", "physics", "a", "Light")
+  campus.add(edit state, "page", "physics", "b", "Optics")
+  set_field(edit state, "a", "title", "Optics")
+  set_field(edit state, "physics", "name", "Science")
+  expect state.book.address_of("b") == "/science/optics"
+  expect state.book.address_of("a") == "/science/optics-2"
+}
+
+test "only an optional field can be cleared" {
+  var state = campus.new()
+  campus.define(edit state, "course", `/{code}/{title}`)
+  campus.add(edit state, "course", "art", "clay")
+  set_field(edit state, "clay", "code", "A1")
+  expect state.book.address_of("clay") == "/a1/clay"
+  set_field(edit state, "clay", "code", none)
+  expect state.book.address_of("clay") == "/clay"
+  expect set_field(edit state, "clay", "title", none) fails error.Error { status: 400, .. }
+}
+
+test "a record takes those below it to its new parent's department" {
+  var state = campus.new()
+  campus.add(edit state, "site", "physics", "lab")
+  campus.add(edit state, "page", "lab", "people")
+  move(edit state, "lab", "art")
+  expect state.record("people").department == "art"
+  expect state.book.resolve("/physics/lab/people") == :moved("/art/lab/people")
+}
+
+test "a record can't go under itself, or take a department's own type elsewhere" {
+  var state = campus.new()
+  campus.define(edit state, "kiln", "/kiln", "art")
+  campus.add(edit state, "page", "art", "clay")
+  campus.add(edit state, "page", "clay", "pots")
+  campus.add(edit state, "kiln", "pots", "big")
+  expect move(edit state, "clay", each("clay", "pots")) fails error.Error { code: "cycle", .. }
+  expect move(edit state, "art", "physics") fails error.Error { code: "wrong_parent", .. }
+  expect move(edit state, "clay", "physics") fails error.Error { code: "foreign_type", .. }
 }

@@ -65,3 +65,14 @@ pub fn set_up() -> University {
   define_page(root)
   University { ed: add_staff(root, physics, "ed", "editor"), root, physics, art }
 }
+
+pub fn set_field(by: TestClient, id: Str, field: Str, value: Str) -> Reply {
+  by.patch(
+    "/_api/records/{id}",
+    json.object().object("fields", json.object().put(field, value)).finish(),
+  )
+}
+
+pub fn move(by: TestClient, id: Str, parent: Str) -> Reply {
+  by.patch("/_api/records/{id}", json.object().put("parent", parent).finish())
+}

@@ -84,6 +84,10 @@ pub fn State.content_type(self, name: Str) -> ContentType {
   @types.get(name) else panic("no content type is deleted")
 }
 
+pub fn State.children(self, id: Str) -> List<Text> {
+  @records.all_with_key(it => it.parent, id).keys()
+}
+
 pub fn State.add_built_in_type(edit self) {
   if @types.has(department_type) { return }
   fields = [Field { name: "name", required: true }]

@@ -49,9 +49,11 @@ pub fn guard_access(before: State, after: State, edit tx: Tx) {
   tx.guard_rule("only a department's staff change its records", own_records)
 }
 
-// A record that moves between departments needs a seat in both.
+// A department's own record needs its webmaster, and one that moves between departments needs a
+// seat in both.
 fn may_edit(before: State, after: State, user: Str, id: Str) -> Bool {
   now = after.records.get(id) else return false
   was = before.records.get(id) else now
+  if now.parent is none { return before.seats.get((id, user)) == :webmaster }
   before.seats.has((was.department, user)) and before.seats.has((now.department, user))
 }

@@ -85,3 +85,8 @@ test "neither side alone moves a record between departments" {
   moved = Record { content_type: "page", parent: "art", department: "art" }
   expect not is_allowed(each("ed", "ann"), state => state.records.put("optics", moved))
 }
+
+test "an editor can't rename their department" {
+  expect is_allowed("wendy", state => state.book.place("physics", "/science"))
+  expect not is_allowed("ed", state => state.book.place("physics", "/science"))
+}
