@@ -37,3 +37,9 @@ pub fn permit_record_change(state: State, by: Actor, id: Str) {
   record = error.found(state.records.get(id))
   permit(state, by, record.department, if record.parent is none { :webmaster } else { :editor })
 }
+
+// Only an admin closes a department, or opens it again.
+pub fn permit_removal(state: State, by: Actor, id: Str) {
+  record = error.found(state.records.get(id))
+  permit(state, by, if record.parent is none { none } else { record.department }, :editor)
+}

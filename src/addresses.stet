@@ -2,16 +2,20 @@
 // It knows nothing of patterns or departments.
 //
 // An address leads to a record and never to another address, so redirects can't form a chain.
+import json { Json }
 import server/store
 
 // `number` is 1 if the record has the address that it wanted, and else the number that was added.
 pub data Holding { address: Text, number: Int }
 
-pub type Standing = live(Holding)
+// What a visitor is told about a record that has been removed.
+pub data Notice is Json { removed_at: Moment, note: Text }
 
-data OwnerIndexes { owner: store.Index<Text> }
+pub type Standing = live(Holding) | removed(Notice)
 
-OwnerIndexes is store.Indexes<Text, Text> {
+pub data OwnerIndexes { owner: store.Index<Text> }
+
+pub OwnerIndexes is store.Indexes<Text, Text> {
   fn add_keys(edit self, _address: Text, id: Text) { @owner.add(id) }
 }
 
@@ -31,9 +35,12 @@ pub fn Book.new() -> Book { Book {} }
 
 pub fn Book.holding(self, id: Str) -> Holding? {
   match try @standings.get(id) {
-    :live(holding) => holding
+    :live(holding) => some(holding)
+    :removed(_) => none
   }
 }
+
+pub fn Book.is_live(self, id: Str) -> Bool { @holding(id) is not none }
 
 pub fn Book.address_of(self, id: Str) -> Text? { @holding(id)?.address }
 
@@ -80,13 +87,17 @@ fn Book.numbered_holding(self, id: Str, wanted: Str) -> Holding {
   }
 }
 
+// The record keeps its addresses, which all lead to the notice until it's placed again.
+pub fn Book.remove(edit self, id: Str, take notice: Notice) { @standings.put(id, :removed(notice)) }
+
 // `here` has the record's id, and `moved` its current address.
-pub type Resolution = unknown | here(Text) | moved(Text)
+pub type Resolution = unknown | here(Text) | moved(Text) | removed(Notice)
 
 pub fn Book.resolve(self, address: Str) -> Resolution {
   id = @owners.get(address) else return :unknown
   match @standings.get(id) else panic("an address's owner has a standing") {
     :live(holding) => if holding.address == address { :here(id) } else { :moved(holding.address) }
+    :removed(notice) => :removed(notice)
   }
 }
 

@@ -1,4 +1,5 @@
 // A small university for the tests that need no server. Each record's id is its first title.
+import ./addresses { Notice }
 import ./content_types
 import ./departments
 import ./records
@@ -36,3 +37,5 @@ pub fn set_field(edit state: State, id: Str, field: Str, value: Str?) {
 pub fn move(edit state: State, id: Str, parent: Str) {
   records.update(edit state, id, Map(), parent)
 }
+
+pub const notice = Notice { removed_at: Moment.epoch(), note: "closed" }

@@ -1,6 +1,7 @@
 // What can be done to a department that can't be done to other records.
 import error
 import ./derive
+import ./records
 import ./state { department_type, FieldValue, Record, State }
 
 pub fn add(edit state: State, id: Str, name: FieldValue) {
@@ -12,7 +13,5 @@ pub fn add(edit state: State, id: Str, name: FieldValue) {
 // Fails unless `id`, which came from a caller, is a department that's still open.
 pub fn check_open(state: State, id: Str) {
   if error.found(state.records.get(id)).parent is not none { fail error.not_found() }
-  if state.book.holding(id) is none {
-    fail error.conflict("the department has closed or merged", code: "not_live")
-  }
+  records.check_live(state, id)
 }

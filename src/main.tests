@@ -160,3 +160,39 @@ test "a move between departments needs a seat in both, and a refused edit change
     expect_redirect("/physics/optics", "/art/clay/optics")
   })
 }
+
+test "each address of a removed record gives the notice, and none goes to its namesake"
+    with scenarios {
+  with_server(() => {
+    University { ed, physics, art, .. } = set_up()
+    optics = add_page(ed, physics, "Optics")
+    _ = set_field(ed, optics, "title", "Light")
+    expect ed.delete("/_api/records/{optics}?note=No+longer+taught").status() == 204
+    expect_at("/physics/light-2", add_page(ed, physics, "Light"))
+    for address in ["/physics/optics", "/physics/light"] {
+      gone = anonymous().get(address)
+      expect gone.status() == 410 and gone.text_at("note") == "No longer taught"
+      expect gone.is_time_near("removed_at", 0s) and not gone.contains("Light")
+    }
+
+    expect ed.get("/_api/records/{optics}").text_at("removed.note") == "No longer taught"
+    expect ed.post("/_api/records/{optics}/restore", "").text_at("address") == "/physics/light"
+    expect_redirect("/physics/optics", "/physics/light")
+    expect ed.get("/_api/records/{optics}/addresses").json_at("items")
+      == `["/physics/light","/physics/optics"]`
+    expect ed.delete("/_api/records/{art}").status() == 403
+  })
+}
+
+test "only an admin closes a department" with scenarios {
+  with_server(() => {
+    University { root, art, .. } = set_up()
+    ann = add_staff(root, art, "ann", "webmaster")
+    expect ann.delete("/_api/records/{art}").status() == 403
+    expect root.delete("/_api/records/{art}").status() == 204
+    expect anonymous().get("/art").status() == 410 and post_page(ann, art, "Clay").status() == 409
+    expect ann.post("/_api/records/{art}/restore", "").status() == 403
+    expect root.post("/_api/records/{art}/restore", "").status() == 200
+    expect_at("/art", art)
+  })
+}

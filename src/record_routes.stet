@@ -5,9 +5,9 @@ import json { Json }
 import server/http { Created, Reply, Request, Response, SignedIn }
 import server/verbs { Verbs }
 import ./access
-import ./addresses { Move }
+import ./addresses { Move, Notice }
 import ./limits
-import ./paging { PageSize }
+import ./paging { PageSize, Paging }
 import ./records
 import ./state { database, FieldValue, Record }
 import ./views { RecordView }
@@ -15,7 +15,10 @@ import ./views { RecordView }
 pub fn add_routes(edit router: http.Router<Text>) {
   router.read("GET /_api/records", list)
   router.read("GET /_api/records/:id", show)
+  router.read("GET /_api/records/:id/addresses", list_addresses)
   router.write("POST /_api/records", create)
+  router.write("DELETE /_api/records/:id", remove)
+  router.write("POST /_api/records/:id/restore", restore)
   router.with(limits.for_moving_addresses, group => group.write("PATCH /_api/records/:id", update))
 }
 
@@ -56,6 +59,15 @@ fn show(_: SignedIn<Text>, id: Str) -> RecordView {
   views.record(state, id)
 }
 
+// Every address that leads to the record, including its current one.
+fn list_addresses(_: SignedIn<Text>, request: Request, id: Str, wanted: Paging) -> Response {
+  paging.respond(database.read(request, state => {
+    if not state.records.has(id) { fail error.not_found() }
+    rows = state.book.owners.all_with_key(it => it.owner, id)
+    rows.page(wanted.from, wanted.limit, (address, _) => some(copy address))
+  }))
+}
+
 data NewRecord { content_type: Text, parent: Text, fields: Map<Text, FieldValue> = Map() }
 NewRecord is Json { content_type as "type" }
 
@@ -84,5 +96,24 @@ fn update(caller: SignedIn<Text>, request: Request, id: Str, changes: Changes) -
       record: views.record(state, id),
       moves: state.book.moves_since(before),
     })
+  })
+}
+
+type Note = Text where it.size <= 1_000
+data Removal is http.Query { note: Note = "" }
+
+fn remove(caller: SignedIn<Text>, request: Request, id: Str, removal: Removal) -> Response {
+  database.write(request, caller, (state, tx) => {
+    access.permit_removal(state, access.actor(tx), id)
+    records.remove(edit state, id, Notice { removed_at: tx.now, note: removal.note })
+    http.empty(204)
+  })
+}
+
+fn restore(caller: SignedIn<Text>, request: Request, id: Str) -> Response {
+  database.write(request, caller, (state, tx) => {
+    access.permit_removal(state, access.actor(tx), id)
+    records.restore(edit state, id)
+    http.json_of(200, views.record(state, id))
   })
 }

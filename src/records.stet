@@ -2,6 +2,7 @@
 // pattern gives, or fails, and the store then discards its edits.
 import error
 import unicode
+import ./addresses { Notice }
 import ./derive
 import ./state { ContentType, FieldValue, Record, State, Values }
 
@@ -19,6 +20,7 @@ pub fn add(edit state: State, id: Str, type_name: Str, parent: Str, take values:
 // Sets the fields that `changes` names, clearing those that are none, and moves the record if it's
 // given a parent. It does both before deriving anything, so no address in between is used up.
 pub fn update(edit state: State, id: Str, changes: Map<Text, FieldValue?>, parent: Text?) {
+  check_live(state, id)
   content_type = state.content_type(state.record(id).content_type)
   _ = state.values.update(id, values => {
     for name, change in changes {
@@ -57,9 +59,41 @@ fn put_under(edit state: State, id: Str, parent: Str) {
   if state.record(id).department == department { return }
   var pending: List<Text> = [id]
   while pending.pop() is some(next) {
-    check_usable(state.content_type(state.record(next).content_type), department)
+    // A removed record mustn't hold the others back. It's checked if it's ever restored.
+    if state.book.is_live(next) {
+      check_usable(state.content_type(state.record(next).content_type), department)
+    }
+
     _ = state.records.update(next, record => record.department = department)
     pending.append(state.children(next))
+  }
+}
+
+pub fn remove(edit state: State, id: Str, take notice: Notice) {
+  check_live(state, id)
+  if state.children(id).any(child => state.book.is_live(child)) {
+    fail error.conflict("move or remove the records under it first", code: "has_children")
+  }
+
+  state.book.remove(id, notice)
+}
+
+// The records above it may have been renamed meanwhile, so its address is derived afresh.
+pub fn restore(edit state: State, id: Str) {
+  if state.book.standings.get(id) is not some(:removed(_)) {
+    fail error.conflict("the record isn't removed", code: "not_removed")
+  }
+
+  record = state.record(id)
+  content_type = state.content_type(record.content_type)
+  if record.parent is some(parent) { check_parent(state, content_type, parent) }
+  check_usable(content_type, record.department)
+  derive.place(edit state, id)
+}
+
+pub fn check_live(state: State, id: Str) {
+  if not state.book.is_live(id) {
+    fail error.conflict("it has been removed or merged", code: "not_live")
   }
 }
 
@@ -82,7 +116,7 @@ fn check_parent(state: State, content_type: ContentType, parent: Str) {
     fail error.conflict("a record of this type can't be under that one", code: "wrong_parent")
   }
 
-  if state.book.holding(parent) is none {
+  if not state.book.is_live(parent) {
     fail error.conflict("the parent has been removed or merged", code: "parent_not_live")
   }
 }

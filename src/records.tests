@@ -1,5 +1,5 @@
 import ./addresses { Move }
-import ./campus { move, set_field, titled }
+import ./campus { notice, move, set_field, titled }
 
 test "an address is built from a record's fields and from the records above it" {
   var state = campus.new()
@@ -108,4 +108,43 @@ test "a record can't go under itself, or take a department's own type elsewhere"
   expect move(edit state, "clay", each("clay", "pots")) fails error.Error { code: "cycle", .. }
   expect move(edit state, "art", "physics") fails error.Error { code: "wrong_parent", .. }
   expect move(edit state, "clay", "physics") fails error.Error { code: "foreign_type", .. }
+}
+
+test "a record is removed after those under it, and restored before them" {
+  var state = campus.new()
+  campus.add(edit state, "page", "art", "clay")
+  campus.add(edit state, "page", "clay", "pots")
+  expect remove(edit state, each("clay", "art"), notice) fails error.Error {
+    code: "has_children",
+    ..,
+  }
+
+  for id in ["pots", "clay"] { remove(edit state, id, notice) }
+  expect remove(edit state, "clay", notice) fails error.Error { code: "not_live", .. }
+  expect set_field(edit state, "clay", "title", "Mud") fails error.Error { code: "not_live", .. }
+  expect restore(edit state, "pots") fails error.Error { code: "parent_not_live", .. }
+  expect campus.add(edit state, "page", "clay", "x") fails error.Error {
+    code: "parent_not_live",
+    ..,
+  }
+
+  expect restore(edit state, "art") fails error.Error { code: "not_removed", .. }
+
+  set_field(edit state, "art", "name", "Design")
+  expect state.book.resolve("/art/clay") == :removed(notice)
+  expect state.book.resolve("/design/clay") == :unknown
+  restore(edit state, "clay")
+  expect state.book.resolve("/art/clay") == :moved("/design/clay")
+  expect state.book.resolve("/art/clay/pots") == :removed(notice)
+}
+
+test "a removed record follows its parent to a department where it can't be restored" {
+  var state = campus.new()
+  campus.define(edit state, "kiln", "/kiln", "art")
+  campus.add(edit state, "page", "art", "clay")
+  campus.add(edit state, "kiln", "clay", "big")
+  remove(edit state, "big", notice)
+  move(edit state, "clay", "physics")
+  expect state.record("big").department == "physics"
+  expect restore(edit state, "big") fails error.Error { code: "foreign_type", .. }
 }

@@ -1,5 +1,6 @@
-// What a visitor gets for a path: a record, a redirect or 404.
+// What a visitor gets for a path: a record, a redirect, a removal notice or 404.
 import error
+import json { Json }
 import server/http { Anyone, Request, Response }
 import server/verbs { Verbs }
 import ./slug
@@ -7,6 +8,9 @@ import ./state { database }
 import ./views
 
 pub fn add_routes(edit router: http.Router<Text>) { router.read("GET /*", visit) }
+
+// It has the `error` that other refusals have, and nothing of the record itself.
+data Gone is Json { error: Text = "removed", removed_at: Moment, note: Text }
 
 fn visit(_: Anyone, request: Request, rest: http.Rest) -> Response {
   state = database.state()
@@ -16,6 +20,9 @@ fn visit(_: Anyone, request: Request, rest: http.Rest) -> Response {
     :here(id) if address == path => http.json_of(200, views.record(state, id))
     :here(_) => redirect(request, address)
     :moved(current) => redirect(request, current)
+    :removed(notice) => {
+      http.json(410, json.encode(Gone { removed_at: notice.removed_at, note: notice.note }))
+    }
     :unknown => fail error.not_found()
   }
 
