@@ -1,5 +1,6 @@
 // Who may change what. Handlers ask here, and don't test the caller themselves.
 import error
+import server/http
 import server/saved_state { Tx }
 import ./state { admin_role, Role, State }
 
@@ -8,6 +9,8 @@ pub data Actor { id: Text, role: Int }
 
 // Who a change is for, which a handler can't set.
 pub fn actor(tx: Tx) -> Actor { Actor { id: tx.user_id, role: tx.role } }
+
+pub fn reader(caller: http.SignedIn<Text>) -> Actor { Actor { id: caller.id, role: caller.role } }
 
 table covers(held: Role?, needed: Role) -> Bool {
   some(:webmaster) | _       => true

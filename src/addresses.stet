@@ -101,7 +101,7 @@ pub fn Book.resolve(self, address: Str) -> Resolution {
   }
 }
 
-pub data Move { record: Text, from: Text, to: Text }
+pub data Move is Json { record: Text, from: Text, to: Text }
 
 // Lists each live record whose address has changed. `before` is a copy of this book from before
 // the edits, and not one that was read separately.

@@ -1,6 +1,7 @@
 // Defining content types. A type only ever gains fields and parents, so the records and patterns
 // that fit it once always will.
 import error
+import ./derive
 import ./pattern { Placeholder }
 import ./state { ContentType, department_type, Field, Name, State }
 
@@ -21,6 +22,26 @@ pub fn extend(edit state: State, name: Str, fields: [Name], parents: [Name]) {
   content_type.parents.extend(parents)
   state.types.put(name, content_type)
   check_definition(state, name)
+}
+
+pub fn set_pattern(edit state: State, name: Str, text: Str) {
+  if not state.types.update(name, row => row.pattern = text) { fail error.not_found() }
+  check_pattern(state, name, text)
+
+  // `refresh` goes on to the records below these, which covers the rest of this type.
+  ids = state.records.all_with_key(it => it.content_type, name).keys()
+  derive.refresh(edit state, ids.filter(id => not is_below_type(state, id, name)))
+}
+
+fn is_below_type(state: State, id: Str, name: Str) -> Bool {
+  var above = state.record(id).parent
+  while above is some(parent) {
+    record = state.record(parent)
+    if record.content_type == name { return true }
+    above = record.parent
+  }
+
+  false
 }
 
 fn check_definition(state: State, name: Str) {

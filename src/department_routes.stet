@@ -32,9 +32,9 @@ fn create(admin: Staff<Text>, request: Request, new: NewDepartment) -> Response 
 data SeatView is Json { name: Text, role: Role }
 
 fn list_staff(caller: SignedIn<Text>, request: Request, id: Str, wanted: Paging) -> Response {
-  people = database.members()
+  (by, people) = (access.reader(caller), database.members())
   paging.respond(database.read(request, state => {
-    access.permit(state, access.Actor { id: caller.id, role: caller.role }, id, :editor)
+    access.permit(state, by, id, :editor)
     departments.check_open(state, id)
     state.seats.all().under(id).page(wanted.from, wanted.limit, ((_, member), role) => {
       // A removed member's seats are deleted a moment after they are.

@@ -1,8 +1,8 @@
 // These tests run the real server on a simulated network, disk and clock.
 import server/scenarios { anonymous, kill, start }
 import ./scenes {
-  move, set_field, University, add_page, post_page, set_up, add_department, add_person, add_staff,
-  admin_settings, expect_at, expect_redirect, log_in,
+  preview_pattern, set_pattern, move, set_field, University, add_page, post_page, set_up,
+  add_department, add_person, add_staff, admin_settings, expect_at, expect_redirect, log_in,
 }
 
 fn with_server(scene: fn()) { scenarios.run(main, settings: admin_settings, scene) }
@@ -194,5 +194,32 @@ test "only an admin closes a department" with scenarios {
     expect ann.post("/_api/records/{art}/restore", "").status() == 403
     expect root.post("/_api/records/{art}/restore", "").status() == 200
     expect_at("/art", art)
+  })
+}
+
+test "a pattern only changes by a preview that's still true" with scenarios {
+  with_server(() => {
+    University { root, ed, physics, .. } = set_up()
+    optics = add_page(ed, physics, "Optics")
+    pattern = `/pages/{title}`
+    expect preview_pattern(ed, "page", pattern).status() == 403
+    expect preview_pattern(root, "page", `/{titel}`).status() == 400
+    early = preview_pattern(root, "page", pattern)
+    expect early.text_at("moves.0.from") == "/physics/optics"
+      and early.text_at("moves.0.to") == "/pages/optics"
+    expect anonymous().get("/pages/optics").status() == 404
+
+    _ = add_page(ed, optics, "Lenses")
+    expect set_pattern(root, "page", pattern, early.text_at("token")).text_at("error")
+      == "stale_preview"
+    expect root.get("/_api/types/page").text_at("pattern") == `{parent}/{title}`
+    expect_at("/physics/optics", optics)
+
+    listed = preview_pattern(root, "page", pattern)
+    expect listed.int_at("moves.size") == 2
+    _ = set_field(ed, optics, "code", "moves nothing")
+    expect set_pattern(ed, "page", pattern, listed.text_at("token")).status() == 403
+    expect set_pattern(root, "page", pattern, listed.text_at("token")).body == listed.body
+    expect_redirect("/physics/optics/lenses", "/pages/lenses")
   })
 }

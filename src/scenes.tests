@@ -76,3 +76,12 @@ pub fn set_field(by: TestClient, id: Str, field: Str, value: Str) -> Reply {
 pub fn move(by: TestClient, id: Str, parent: Str) -> Reply {
   by.patch("/_api/records/{id}", json.object().put("parent", parent).finish())
 }
+
+pub fn preview_pattern(by: TestClient, type_name: Str, pattern: Str) -> Reply {
+  by.post("/_api/types/{type_name}/pattern/preview", json.object().put("pattern", pattern).finish())
+}
+
+pub fn set_pattern(by: TestClient, type_name: Str, pattern: Str, token: Str) -> Reply {
+  body = json.object().put("pattern", pattern).put("token", token).finish()
+  by.post("/_api/types/{type_name}/pattern", body)
+}

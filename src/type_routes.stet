@@ -6,7 +6,9 @@ import server/verbs { Verbs }
 import ./access
 import ./content_types
 import ./departments
+import ./limits
 import ./paging { Paging }
+import ./previews { NewPattern, Preview }
 import ./state { ContentType, database, department_type, Field, Name, State }
 
 pub fn add_routes(edit router: http.Router<Text>) {
@@ -14,6 +16,10 @@ pub fn add_routes(edit router: http.Router<Text>) {
   router.read("GET /_api/types/:name", show)
   router.write("POST /_api/types", create)
   router.write("PATCH /_api/types/:name", extend)
+  router.with(limits.for_moving_addresses, group => {
+    group.read("POST /_api/types/:name/pattern/preview", preview_pattern)
+    group.write("POST /_api/types/:name/pattern", set_pattern)
+  })
 }
 
 type PatternText = Text where it.size <= 300
@@ -56,5 +62,35 @@ fn extend(caller: SignedIn<Text>, request: Request, name: Str, more: Additions) 
     access.permit_type_change(state, access.actor(tx), name)
     content_types.extend(edit state, name, more.add_fields, more.add_parents)
     http.json_of(200, view(state, name))
+  })
+}
+
+data ProposedPattern is Json { pattern: PatternText }
+
+fn preview_pattern(
+  caller: SignedIn<Text>,
+  request: Request,
+  name: Str,
+  new: ProposedPattern,
+) -> Preview {
+  by = access.reader(caller)
+  database.read(request, state => {
+    access.permit_type_change(state, by, name)
+    previews.preview(state, :set_pattern(NewPattern { type_name: name, pattern: new.pattern }))
+  })
+}
+
+data ConfirmedPattern is Json { pattern: PatternText, token: Text }
+
+fn set_pattern(
+  caller: SignedIn<Text>,
+  request: Request,
+  name: Str,
+  new: ConfirmedPattern,
+) -> Response {
+  database.write(request, caller, (state, tx) => {
+    access.permit_type_change(state, access.actor(tx), name)
+    change: previews.Change = :set_pattern(NewPattern { type_name: name, pattern: new.pattern })
+    http.json_of(200, previews.confirm(edit state, change, new.token))
   })
 }

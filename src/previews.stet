@@ -1,0 +1,52 @@
+// The changes that have to be previewed. A preview makes the real change on a copy of the state, so
+// there's no second version of it that could disagree.
+import codec
+import error
+import json { Json }
+import sha256
+import ./addresses { Move }
+import ./content_types
+import ./state { State }
+
+pub data NewPattern { type_name: Text, pattern: Text }
+
+pub type Change = set_pattern(NewPattern)
+
+// `token` stands for this change with exactly these moves.
+pub data Preview is Json { moves: List<Move>, token: Text }
+
+pub fn preview(state: State, change: Change) -> Preview {
+  var draft = copy state
+  make(edit draft, change)
+}
+
+// Makes the change, and fails unless it moved what the preview with this token listed. Edits since
+// the preview don't matter, as long as they left that list as it was.
+pub fn confirm(edit state: State, change: Change, token: Str) -> Preview {
+  made = make(edit state, change)
+  if made.token != token {
+    fail error.conflict("that isn't this change's current preview", code: "stale_preview")
+  }
+
+  made
+}
+
+fn make(edit state: State, change: Change) -> Preview {
+  before = copy state.book
+  match change {
+    :set_pattern(new) => content_types.set_pattern(edit state, new.type_name, new.pattern)
+  }
+
+  moves = state.book.moves_since(before)
+  Preview { token: token_for(change, moves), moves }
+}
+
+Change is Json
+
+// It needn't be secret, since it only shows that the caller has been sent the list.
+fn token_for(change: Change, moves: [Move]) -> Text {
+  var hash = sha256.Sha256.new()
+  hash.add(json.encode(change))
+  for move in moves { hash.add(json.encode(move)) }
+  codec.hex(hash.digest())
+}
