@@ -11,7 +11,8 @@ pub data Holding { address: Text, number: Int }
 // What a visitor is told about a record that has been removed.
 pub data Notice is Json { removed_at: Moment, note: Text }
 
-pub type Standing = live(Holding) | removed(Notice)
+// `merged` has the id of the record that this one became part of.
+pub type Standing = live(Holding) | removed(Notice) | merged(Text)
 
 pub data OwnerIndexes { owner: store.Index<Text> }
 
@@ -36,7 +37,7 @@ pub fn Book.new() -> Book { Book {} }
 pub fn Book.holding(self, id: Str) -> Holding? {
   match try @standings.get(id) {
     :live(holding) => some(holding)
-    :removed(_) => none
+    :removed(_) | :merged(_) => none
   }
 }
 
@@ -90,6 +91,12 @@ fn Book.numbered_holding(self, id: Str, wanted: Str) -> Holding {
 // The record keeps its addresses, which all lead to the notice until it's placed again.
 pub fn Book.remove(edit self, id: Str, take notice: Notice) { @standings.put(id, :removed(notice)) }
 
+// Gives all of one record's addresses to another. It's the only way that an address changes hands.
+pub fn Book.merge(edit self, from: Str, into: Str) {
+  for address in @all_addresses_of(from) { @owners.put(address, into) }
+  @standings.put(from, :merged(into))
+}
+
 // `here` has the record's id, and `moved` its current address.
 pub type Resolution = unknown | here(Text) | moved(Text) | removed(Notice)
 
@@ -98,17 +105,18 @@ pub fn Book.resolve(self, address: Str) -> Resolution {
   match @standings.get(id) else panic("an address's owner has a standing") {
     :live(holding) => if holding.address == address { :here(id) } else { :moved(holding.address) }
     :removed(notice) => :removed(notice)
+    :merged(_) => panic("a merged record has no addresses")
   }
 }
 
 pub data Move is Json { record: Text, from: Text, to: Text }
 
-// Lists each live record whose address has changed. `before` is a copy of this book from before
-// the edits, and not one that was read separately.
+// Lists each record whose address has become a redirect. `before` is a copy of this book from
+// before the edits, and not one that was read separately.
 pub fn Book.moves_since(self, before: Book) -> List<Move> {
   var moves = List<Move>()
   _ = @standings.all_changes(before.standings, (id, _, _) => {
-    if before.address_of(id) is some(from) and @address_of(id) is some(to) and from != to {
+    if before.address_of(id) is some(from) and @destination(id) is some(to) and from != to {
       moves.push(Move { record: id, from, to })
     }
 
@@ -117,4 +125,8 @@ pub fn Book.moves_since(self, before: Book) -> List<Move> {
 
   moves.sort_by(move => move.from[..])
   moves
+}
+
+fn Book.destination(self, id: Str) -> Text? {
+  if @standings.get(id) is some(:merged(into)) { @address_of(into) } else { @address_of(id) }
 }

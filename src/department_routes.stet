@@ -5,8 +5,10 @@ import unicode
 import server/http { Created, Reply, Request, Response, SignedIn, Staff }
 import server/verbs { Verbs }
 import ./access
-import ./departments
+import ./departments { Merger }
+import ./limits
 import ./paging { Paging }
+import ./previews { Preview }
 import ./state { database, FieldValue, Role }
 import ./views
 
@@ -15,6 +17,10 @@ pub fn add_routes(edit router: http.Router<Text>) {
   router.read("GET /_api/departments/:id/staff", list_staff)
   router.write("PUT /_api/departments/:id/staff/:name", seat)
   router.write("DELETE /_api/departments/:id/staff/:name", unseat)
+  router.with(limits.for_moving_addresses, group => {
+    group.read("POST /_api/departments/:id/merge/preview", preview_merge)
+    group.write("POST /_api/departments/:id/merge", merge)
+  })
 }
 
 type DepartmentName = FieldValue where not unicode.trim(it).is_empty(), "can't be blank"
@@ -26,6 +32,22 @@ fn create(admin: Staff<Text>, request: Request, new: NewDepartment) -> Response 
     id = tx.new_id()
     departments.add(edit state, id, new.name)
     Created(views.record(state, id)).respond()
+  })
+}
+
+data ProposedMerge is Json { into: Text, name: DepartmentName? = none }
+
+fn preview_merge(_: Staff<Text>, request: Request, id: Str, new: ProposedMerge) -> Preview {
+  merger = Merger { from: id, into: new.into, name: new.name }
+  database.read(request, state => previews.preview(state, :merge(merger)))
+}
+
+data ConfirmedMerge is Json { into: Text, name: DepartmentName? = none, token: Text }
+
+fn merge(admin: Staff<Text>, request: Request, id: Str, new: ConfirmedMerge) -> Response {
+  merger = Merger { from: id, into: new.into, name: new.name }
+  database.write(request, admin, (state, _) => {
+    http.json_of(200, previews.confirm(edit state, :merge(merger), new.token))
   })
 }
 

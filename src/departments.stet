@@ -10,6 +10,51 @@ pub fn add(edit state: State, id: Str, name: FieldValue) {
   derive.place(edit state, id)
 }
 
+// `name` is a new one for the department that remains.
+pub data Merger { from: Text, into: Text, name: FieldValue? }
+
+// Gives `into` the addresses, records, types and staff of `from`.
+pub fn merge(edit state: State, merger: Merger) {
+  Merger { from, into, name } = merger
+  check_open(state, from)
+  check_open(state, into)
+  if from == into {
+    fail error.conflict("a department can't merge with itself", code: "cycle")
+  }
+
+  // The addresses go first, so that `into` can take the name of `from` along with its address.
+  state.book.merge(from, into)
+  hand_over_types(edit state, from, into)
+  hand_over_staff(edit state, from, into)
+
+  // If a new name moves the records of both, those that `into` already had choose first.
+  if name is some(new_name) {
+    _ = state.values.update(into, values => values["name"] = new_name)
+  }
+
+  derive.refresh(edit state, [into])
+
+  newcomers = state.children(from)
+  for id in newcomers { records.put_under(edit state, id, into) }
+  derive.refresh(edit state, newcomers)
+}
+
+fn hand_over_types(edit state: State, from: Str, into: Str) {
+  for (name, content_type) in state.types.all().to_list() {
+    if content_type.department == from {
+      _ = state.types.update(name, row => row.department = into)
+    }
+  }
+}
+
+// Someone who is in both keeps their higher role.
+fn hand_over_staff(edit state: State, from: Str, into: Str) {
+  for ((_, member), role) in state.seats.all().under(from).to_list() {
+    state.seats.remove((from, member))
+    if state.seats.get((into, member)) != :webmaster { state.seats.put((into, member), role) }
+  }
+}
+
 // Fails unless `id`, which came from a caller, is a department that's still open.
 pub fn check_open(state: State, id: Str) {
   if error.found(state.records.get(id)).parent is not none { fail error.not_found() }

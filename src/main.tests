@@ -1,8 +1,9 @@
 // These tests run the real server on a simulated network, disk and clock.
 import server/scenarios { anonymous, kill, start }
 import ./scenes {
-  preview_pattern, set_pattern, move, set_field, University, add_page, post_page, set_up,
-  add_department, add_person, add_staff, admin_settings, expect_at, expect_redirect, log_in,
+  preview_merge, merge, preview_pattern, set_pattern, move, set_field, University, add_page,
+  post_page, set_up, add_department, add_person, add_staff, admin_settings, expect_at,
+  expect_redirect, log_in,
 }
 
 fn with_server(scene: fn()) { scenarios.run(main, settings: admin_settings, scene) }
@@ -221,5 +222,26 @@ test "a pattern only changes by a preview that's still true" with scenarios {
     expect set_pattern(ed, "page", pattern, listed.text_at("token")).status() == 403
     expect set_pattern(root, "page", pattern, listed.text_at("token")).body == listed.body
     expect_redirect("/physics/optics/lenses", "/pages/lenses")
+  })
+}
+
+test "an admin merges departments by a preview, and their editors carry on" with scenarios {
+  with_server(() => {
+    University { root, ed, physics, art } = set_up()
+    ann = add_staff(root, art, "ann", "webmaster")
+    optics = add_page(ed, physics, "Optics")
+    listed = preview_merge(root, physics, art)
+    token = listed.text_at("token")
+    expect listed.int_at("moves.size") == 2
+    expect_at("/physics", physics)
+    expect preview_merge(ann, physics, art).status() == 403
+    expect merge(ann, physics, art, token).status() == 403
+    expect merge(root, art, physics, token).status() == 409
+
+    expect merge(root, physics, art, token).body == listed.body
+    expect_redirect("/physics", "/art")
+    expect ed.get("/_api/records/{physics}").text_at("merged_into") == art
+    expect set_field(ed, optics, "title", "Light").status() == 200
+    expect_redirect("/physics/optics", "/art/light")
   })
 }

@@ -6,17 +6,20 @@ import json { Json }
 import sha256
 import ./addresses { Move }
 import ./content_types
+import ./departments { Merger }
 import ./state { State }
 
 pub data NewPattern { type_name: Text, pattern: Text }
 
-pub type Change = set_pattern(NewPattern)
+pub type Change = set_pattern(NewPattern) | merge(Merger)
 
 // `token` stands for this change with exactly these moves.
 pub data Preview is Json { moves: List<Move>, token: Text }
 
 pub fn preview(state: State, change: Change) -> Preview {
   var draft = copy state
+
+  // allow(lost-edit): a preview is a dry run
   make(edit draft, change)
 }
 
@@ -35,6 +38,7 @@ fn make(edit state: State, change: Change) -> Preview {
   before = copy state.book
   match change {
     :set_pattern(new) => content_types.set_pattern(edit state, new.type_name, new.pattern)
+    :merge(merger) => departments.merge(edit state, merger)
   }
 
   moves = state.book.moves_since(before)

@@ -1,4 +1,6 @@
 import ./campus
+import ./records
+import ./state { Role }
 
 fn page_pattern(pattern: Str) -> Change { :set_pattern(NewPattern { type_name: "page", pattern }) }
 
@@ -49,4 +51,86 @@ test "a token is for one change, even if another would move the same" {
     code: "stale_preview",
     ..,
   }
+}
+
+fn merging(from: Str, into: Str, name: Str? = none) -> Change {
+  :merge(Merger { from, into, name })
+}
+
+// Art's Light is older than Physics's.
+fn with_light_in_both() -> State {
+  var state = campus.new()
+  campus.add(edit state, "page", "art", "a", "Light")
+  campus.add(edit state, "page", "physics", "b", "Light")
+  state
+}
+
+test "in a merge, the holder keeps its address and the newcomer gets a number" {
+  var state = with_light_in_both()
+  expect carry_out(edit state, merging("art", "physics"))
+    == ["/art /physics", "/art/light /physics/light-2"]
+  expect state.book.resolve("/physics/light") == :here("b")
+  expect state.record("a").department == "physics"
+}
+
+test "a merge can give a new name, and each address moves only once" {
+  var state = with_light_in_both()
+  expect carry_out(edit state, merging("art", "physics", "Both"))
+    == ["/art /both", "/art/light /both/light-2", "/physics /both", "/physics/light /both/light"]
+
+  expect state.book.owners.size() == 7
+}
+
+test "a merge can take the name and address of the department that ends" {
+  var state = with_light_in_both()
+  expect carry_out(edit state, merging("art", "physics", "Art"))
+    == ["/physics /art", "/physics/light /art/light-2"]
+  expect state.book.resolve("/art") == :here("physics")
+  expect state.book.resolve("/art/light") == :here("a")
+}
+
+test "after two merges and a rename, the first address is still one redirect away" {
+  var state = with_light_in_both()
+  departments.add(edit state, "law", "Law")
+  _ = carry_out(edit state, merging("art", "physics"))
+  _ = carry_out(edit state, merging("physics", "law"))
+  campus.set_field(edit state, "law", "name", "All")
+  expect state.book.resolve("/art") == :moved("/all")
+  expect state.book.resolve("/art/light") == :moved("/all/light-2")
+}
+
+test "a merge brings types, staff and removed records along" {
+  var state = campus.new()
+  campus.define(edit state, "kiln", `{parent}/kiln`, "art")
+  campus.add(edit state, "kiln", "art", "big")
+  records.remove(edit state, "big", campus.notice)
+  for (member, in_art, in_physics) in [
+    ("ann", Role.editor, Role.webmaster),
+    ("bo", :webmaster, :editor),
+  ] {
+    state.seats.put(("art", member), in_art)
+    state.seats.put(("physics", member), in_physics)
+  }
+
+  state.seats.put(("art", "cy"), :editor)
+  expect carry_out(edit state, merging("art", "physics")) == ["/art /physics"]
+  expect state.seats.all().values() == [:webmaster, :webmaster, :editor]
+  expect state.seats.count_under("physics") == 3
+  records.restore(edit state, "big")
+  expect state.book.resolve("/art/kiln") == :moved("/physics/kiln")
+}
+
+test "only two open departments can merge" {
+  var state = with_light_in_both()
+  expect preview(state, merging("art", "art")) fails error.Error { code: "cycle", .. }
+  expect preview(
+    state,
+    each(merging("a", "art"), merging("art", "b"), merging("art", "x")),
+  ) fails error.Error { status: 404, .. }
+  _ = carry_out(edit state, merging("art", "physics"))
+  expect preview(
+    state,
+    each(merging("art", "physics"), merging("physics", "art")),
+  ) fails error.Error { code: "not_live", .. }
+  expect records.restore(edit state, "art") fails error.Error { code: "not_removed", .. }
 }

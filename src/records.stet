@@ -52,8 +52,9 @@ fn is_within(state: State, id: Str, top: Str) -> Bool {
   true
 }
 
-// Gives a record a new parent. It and all that's below it join that parent's department.
-fn put_under(edit state: State, id: Str, parent: Str) {
+// Gives a record a new parent. It and all that's below it join that parent's department. The
+// caller has to refresh their addresses.
+pub fn put_under(edit state: State, id: Str, parent: Str) {
   _ = state.records.update(id, record => record.parent = parent)
   department = state.record(parent).department
   if state.record(id).department == department { return }

@@ -85,3 +85,14 @@ pub fn set_pattern(by: TestClient, type_name: Str, pattern: Str, token: Str) -> 
   body = json.object().put("pattern", pattern).put("token", token).finish()
   by.post("/_api/types/{type_name}/pattern", body)
 }
+
+pub fn preview_merge(by: TestClient, from: Str, into: Str) -> Reply {
+  by.post("/_api/departments/{from}/merge/preview", json.object().put("into", into).finish())
+}
+
+pub fn merge(by: TestClient, from: Str, into: Str, token: Str) -> Reply {
+  by.post(
+    "/_api/departments/{from}/merge",
+    json.object().put("into", into).put("token", token).finish(),
+  )
+}

@@ -11,6 +11,7 @@ pub data RecordView {
   parent: Text?,
   address: Text? = none,
   removed: Notice? = none,
+  merged_into: Text? = none,
   fields: Values,
 }
 
@@ -29,6 +30,7 @@ pub fn record(state: State, id: Str) -> RecordView {
   match state.book.standings.get(id) else panic("each record is in the book") {
     :live(holding) => view.address = holding.address
     :removed(notice) => view.removed = notice
+    :merged(into) => view.merged_into = into
   }
 
   view
