@@ -21,6 +21,12 @@ table covers(held: Role?, needed: Role) -> Bool {
 // Fails with 403 unless the actor is an admin, or has at least this role in this department. What
 // belongs to no department is only for an admin.
 pub fn permit(state: State, by: Actor, department: Str?, needed: Role) {
+  claim succeeds
+    == (by.role >= admin_role
+      or (department is some(id)
+        and state.seats.row((id, by.id)) is some(held)
+        and (held is :webmaster or needed is :editor)))
+
   if by.role >= admin_role { return }
   if department is some(id) and covers(state.seats.get((id, by.id)), needed) { return }
   fail error.forbidden("you don't have the role that this needs", code: "not_allowed")

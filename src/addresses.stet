@@ -32,7 +32,40 @@ pub type Book {
 
 pub Book is store.Tables
 
-pub fn Book.new() -> Book { Book {} }
+// A live record owns its address, so no two records have the same one. And no address is a dead
+// end.
+pub spec fn Book.is_sound(self) -> Bool {
+  (every id: Text {
+    if @standings.row(id) is some(:live(holding)) { @owners.row(holding.address) == id }
+  })
+    and every address: Text {
+      if @owners.row(address) is some(id) { @standings.row(id) is some(:live(_) | :removed(_)) }
+    }
+}
+
+// Every address that `before` had is still the same record's.
+pub spec fn Book.keeps_owners_of(self, before: Book) -> Bool {
+  every address: Text {
+    if before.owners.row(address) is some(owner) { @owners.row(address) == owner }
+  }
+}
+
+// No record has lost an address, and none has been removed, merged or brought back.
+pub spec fn Book.has_only_moved(self, before: Book) -> Bool {
+  @keeps_owners_of(before) and every id: Text {
+    if before.standings.row(id) is some(:live(_)) {
+      @standings.row(id) is some(:live(_))
+    } else {
+      @standings.row(id) == before.standings.row(id)
+    }
+  }
+}
+
+pub fn Book.new() -> Book {
+  claim result.is_sound()
+
+  Book {}
+}
 
 pub fn Book.holding(self, id: Str) -> Holding? {
   match try @standings.get(id) {
@@ -53,6 +86,15 @@ pub fn Book.all_addresses_of(self, id: Str) -> List<Text> {
 // Makes a record live at the first of `wanted`, `wanted-2`, `wanted-3` and so on that isn't another
 // record's. The address that it leaves stays its own.
 pub fn Book.place(edit self, id: Str, wanted: Str) {
+  claim @address_of(id) is some(address) and @resolve(address) == :here(id)
+
+  // It gets what it wanted unless that's another record's.
+  claim (@address_of(id) == wanted) == (((old self).owners.row(wanted) else id) == id)
+
+  // No other record loses an address, or is moved.
+  claim @keeps_owners_of(old self) and @standings.differs_only_at((old self).standings, id)
+  claim if (old self).is_sound() { @is_sound() }
+
   holding = if @is_open_to(id, wanted) {
     Holding { address: wanted, number: 1 }
   } else {
@@ -89,11 +131,35 @@ fn Book.numbered_holding(self, id: Str, wanted: Str) -> Holding {
 }
 
 // The record keeps its addresses, which all lead to the notice until it's placed again.
-pub fn Book.remove(edit self, id: Str, take notice: Notice) { @standings.put(id, :removed(notice)) }
+pub fn Book.remove(edit self, id: Str, take notice: Notice) {
+  claim @standings.row(id) == :removed(old notice)
+  claim @keeps_owners_of(old self) and @standings.differs_only_at((old self).standings, id)
+  claim if (old self).is_sound() { @is_sound() }
+
+  @standings.put(id, :removed(notice))
+}
 
 // Gives all of one record's addresses to another. It's the only way that an address changes hands.
 pub fn Book.merge(edit self, from: Str, into: Str) {
-  for address in @all_addresses_of(from) { @owners.put(address, into) }
+  require from != into and @is_live(into)
+  claim @standings.row(from) == :merged(into)
+    and @standings.differs_only_at((old self).standings, from)
+  claim if (old self).is_sound() { @is_sound() }
+  claim every address: Text {
+    @owners.row(address)
+      == if (old self).owners.row(address) == from { into } else { (old self).owners.row(address) }
+  }
+
+  addresses = @all_addresses_of(from)
+  for done, address in addresses {
+    invariant every other: Text {
+      @owners.row(other)
+        == if addresses[..done].has(other) { into } else { (old self).owners.row(other) }
+    }
+
+    @owners.put(address, into)
+  }
+
   @standings.put(from, :merged(into))
 }
 
@@ -101,6 +167,18 @@ pub fn Book.merge(edit self, from: Str, into: Str) {
 pub type Resolution = unknown | here(Text) | moved(Text) | removed(Notice)
 
 pub fn Book.resolve(self, address: Str) -> Resolution {
+  claim (result is :unknown) == (@owners.row(address) is none)
+  claim if result is :here(id) { @address_of(id) == address }
+
+  // A redirect leads to the address's own record, and not to another redirect.
+  claim if result is :moved(to) {
+    @owners.row(address) is some(id) and @address_of(id) == to and to != address
+  }
+
+  claim if result is :removed(notice) {
+    @owners.row(address) is some(id) and @standings.row(id) == :removed(notice)
+  }
+
   id = @owners.get(address) else return :unknown
   match @standings.get(id) else panic("an address's owner has a standing") {
     :live(holding) => if holding.address == address { :here(id) } else { :moved(holding.address) }
@@ -116,10 +194,7 @@ pub data Move is Json { record: Text, from: Text, to: Text }
 pub fn Book.moves_since(self, before: Book) -> List<Move> {
   var moves = List<Move>()
   _ = @standings.all_changes(before.standings, (id, _, _) => {
-    if before.address_of(id) is some(from) and @destination(id) is some(to) and from != to {
-      moves.push(Move { record: id, from, to })
-    }
-
+    if @move_since(before, id) is some(move) { moves.push(move) }
     true
   })
 
@@ -127,6 +202,19 @@ pub fn Book.moves_since(self, before: Book) -> List<Move> {
   moves
 }
 
-fn Book.destination(self, id: Str) -> Text? {
-  if @standings.get(id) is some(:merged(into)) { @address_of(into) } else { @address_of(id) }
+fn Book.move_since(self, before: Book, id: Str) -> Move? {
+  // What's listed is what a visitor to the old address will get.
+  claim if result is some(move) and @owners.row(move.from) == id and @is_live(id) {
+    before.address_of(id) == move.from and @resolve(move.from) == :moved(move.to)
+  }
+
+  // A record that's left out is where it was, unless it wasn't live or no longer is.
+  claim if result is none and before.is_live(id) and @is_live(id) {
+    @address_of(id) == before.address_of(id)
+  }
+
+  from = try before.address_of(id)
+  heir = if @standings.get(id) is some(:merged(into)) { into } else { id }
+  to = try @address_of(heir)
+  if from == to { none } else { Move { record: id, from, to } }
 }

@@ -15,6 +15,14 @@ pub data Merger { from: Text, into: Text, name: FieldValue? }
 
 // Gives `into` the addresses, records, types and staff of `from`.
 pub fn merge(edit state: State, merger: Merger) {
+  claim if succeeds {
+    state.book.standings.row(merger.from) == :merged(merger.into) and every address: Text {
+      if (old state).book.owners.row(address) is some(owner) {
+        state.book.owners.row(address) == if owner == merger.from { merger.into } else { owner }
+      }
+    }
+  }
+
   Merger { from, into, name } = merger
   check_open(state, from)
   check_open(state, into)

@@ -20,12 +20,18 @@ pub fn place(edit state: State, id: Str) {
 // that clashed before are placed in the order of their numbers, so that they don't trade places
 // when they all move together. Otherwise the oldest goes first.
 pub fn refresh(edit state: State, tops: [Text]) {
+  claim state.book.has_only_moved((old state).book)
+
   var level = copy tops, patterns = Map<Text, Pattern>()
   while not level.is_empty() {
+    invariant state.book.has_only_moved((old state).book)
+
     var queue = level.filter_map(id => some(((try state.book.holding(id)).number, copy id)))
     queue.sort()
     level.clear()
     for (_, id) in queue {
+      invariant state.book.has_only_moved((old state).book)
+
       record = state.record(id)
       its_pattern =
         patterns.get_or_insert_by(record.content_type, () => pattern_of(state, record.content_type))

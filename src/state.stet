@@ -75,6 +75,8 @@ pub type State {
 
 pub State is store.Tables
 
+pub proof fn a_new_book_is_sound() { claim State {}.book.is_sound() }
+
 pub const database = saved_state.Database<State>.new()
 
 // These two are for an id or a name that came from a stored row, and not from a caller.
@@ -110,9 +112,22 @@ pub State is saved_state.Stored {
   // This runs after every change, whichever route made it. If a rule is broken, nothing is saved.
   fn rules(before: State, after: State, edit tx: Tx) {
     // A new table won't compile until it's listed here, so that it isn't left without a rule.
-    State { records: _, values: _, book: _, types: _, seats: _ } = after
+    State { records: _, values: _, book, types: _, seats: _ } = after
 
     state_rules.guard_data(before, after, edit tx)
     state_rules.guard_access(before, after, edit tx)
+
+    // These two are proved of every route, and so have to be written here.
+    stays_owned = book.owners.all_changes(before.book.owners, (_, was, now) => match (was, now) {
+      (_, none) => false
+      (none, some(_)) => true
+      (some(owner), some(heir)) => book.standings.get(owner) == :merged(heir)
+    })
+
+    kept_owners = tx.keeps_rule("an address only changes hands in a merge", stays_owned)
+    proved require kept_owners
+    if not tx.skips_proof {
+      proved require if before.book.is_sound() { book.is_sound() }
+    }
   }
 }

@@ -13,6 +13,16 @@ pub fn guard_data(before: State, after: State, edit tx: Tx) {
 
   types_stay = after.types.all_changes(before.types, (_, _, now) => now is not none)
   tx.guard_rule("a content type is never deleted", types_stay)
+
+  (owners, standings) = (after.book.owners, after.book.standings)
+  owns_its_address = standings.all_changes(before.book.standings, (id, _, now) => match now {
+    some(:live(holding)) => owners.get(holding.address) == id
+    some(:merged(_)) => owners.count_by(it => it.owner, id) == 0
+    some(:removed(_)) => true
+    none => false
+  })
+
+  tx.guard_rule("a live record owns its address, and a merged one has none", owns_its_address)
 }
 
 pub fn guard_access(before: State, after: State, edit tx: Tx) {
