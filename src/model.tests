@@ -1,0 +1,282 @@
+// Runs generated histories, and after each step compares the service with a plain model of the
+// spec. The model calls none of the code. It remembers every address that it has seen, and whose it
+// was.
+import random
+import ./addresses { Move, Resolution }
+import ./campus
+import ./departments { Merger }
+import ./previews { NewPattern }
+import ./records
+import ./state { ContentType, Field, Name, State }
+
+// There are few titles, so that records clash, and one looks like a clash's number.
+table Title | words: Str | slug: Str {
+  a         | "A"        | "a"
+  b         | "B!"       | "b"
+  a_2       | "a 2"      | "a-2"
+}
+
+table Shape     | pattern: Str {
+  nested        | `{parent}/{name}`
+  by_department | `{department}/{name}`
+  flat          | `/{name}`
+  by_names      | `/{department.name}/{parent.name}-{name}`
+}
+
+type Kind = site | page
+type Pick = Int where 0 <= it < 12
+
+type Step =
+  | add_department(Title)
+  | add(Kind, Pick, Title)
+  | rename(Pick, Title)
+  | move(Pick, Pick)
+  | remove(Pick)
+  | restore(Pick)
+  | reshape(Kind, Shape)
+  | merge(Pick, Pick, Title?)
+
+type Fate = live | removed | merged
+
+// A department has no kind and no parent. An entry's position is its record's id.
+data Entry { kind: Kind?, parent: Int?, title: Title, fate: Fate = :live }
+
+type Model {
+  entries: List<Entry> = [],
+  shapes: [Shape; 2] = [:nested, :nested],  // by kind
+  owners: Map<Text, Int> = Map(),
+}
+
+fn id_of(at: Int) -> Text { at.zero_pad(4) }
+
+fn Model.is_live(self, at: Int) -> Bool { @entries[at].fate is :live }
+
+fn Model.is_department(self, at: Int) -> Bool { @entries[at].kind is none }
+
+// The entry and those above it, ending with its department.
+fn Model.lineage(self, at: Int) -> List<Int> {
+  var line: List<Int> = [at]
+  while @entries[line[line.size - 1]].parent is some(parent) { line.push(parent) }
+  line
+}
+
+fn Model.department(self, at: Int) -> Int { @lineage(at).last() else at }
+
+// Takes the step and returns true, or returns false if it should be refused.
+fn Model.take_step(edit self, step: Step) -> Bool {
+  match step {
+    :add_department(title) => @entries.push(Entry { kind: none, parent: none, title })
+    :add(kind, parent, title) => {
+      if not @is_live(parent) { return false }
+      @entries.push(Entry { kind, parent, title })
+    }
+    :rename(at, title) => {
+      if not @is_live(at) { return false }
+      @entries[at].title = title
+    }
+    :move(at, parent) => {
+      if @is_department(at) or not @is_live(at) or not @is_live(parent) { return false }
+      if @lineage(parent).has(at) { return false }
+      @entries[at].parent = parent
+    }
+    :remove(at) => {
+      has_children = @entries.any(entry => entry.parent == at and entry.fate is :live)
+      if has_children or not @is_live(at) { return false }
+      @entries[at].fate = :removed
+    }
+    :restore(at) => {
+      if @entries[at].fate is not :removed { return false }
+      if @entries[at].parent is some(parent) and not @is_live(parent) { return false }
+      @entries[at].fate = :live
+    }
+    :reshape(kind, shape) => @shapes[Int(kind)] = shape
+    :merge(from, into, title) => {
+      if from == into or not [from, into].all(at => @is_department(at) and @is_live(at)) {
+        return false
+      }
+
+      @entries[from].fate = :merged
+      if title is some(new_title) { @entries[into].title = new_title }
+      for edit entry in @entries {
+        if entry.parent == from { entry.parent = into }
+      }
+
+      for address in @owners.keys() {
+        if @owners[address] == from { @owners[address] = into }
+      }
+    }
+  }
+
+  true
+}
+
+fn Model.wanted(self, state: State, at: Int) -> Text {
+  Entry { kind, parent, title, .. } = @entries[at]
+  (some(its_kind), some(above)) = (kind, parent) else return "/{title.slug}"
+  department = @department(at)
+  match @shapes[Int(its_kind)] {
+    :nested => "{address_in(state, above)}/{title.slug}"
+    :by_department => "{address_in(state, department)}/{title.slug}"
+    :flat => "/{title.slug}"
+    :by_names => "/{@entries[department].title.slug}/{@entries[above].title.slug}-{title.slug}"
+  }
+}
+
+fn address_in(state: State, at: Int) -> Text {
+  state.book.address_of(id_of(at)) else panic("a live record has no address")
+}
+
+// Which of two newcomers gets an address is the service's choice, so the model notes the current
+// addresses first. It then checks that each is the first that no other record has ever had.
+fn Model.compare(edit self, state: State) {
+  live = List.filled_by(@entries.size, at => at).filter(at => @is_live(at))
+  for at in live {
+    expect @owners.get_or_insert(address_in(state, at), at) == at
+  }
+
+  for at in live {
+    wanted = @wanted(state, at)
+    var expected = copy wanted, number = 1
+    while (@owners.get(expected) else at) != at {
+      number += 1
+      expected = "{wanted}-{number}"
+    }
+
+    expect address_in(state, at) == expected
+    expect state.record(id_of(at)).department == id_of(@department(at))
+  }
+
+  // No address is used up without having been current.
+  expect state.book.owners.size() == @owners.size
+  for address, at in @owners {
+    expected: Resolution = if not @is_live(at) {
+      :removed(campus.notice)
+    } else if address == address_in(state, at) {
+      :here(id_of(at))
+    } else {
+      :moved(address_in(state, at))
+    }
+
+    expect state.book.resolve(address) == expected
+  }
+}
+
+// Makes the real change. Returns the moves that its preview listed, if it needs one.
+fn perform(edit state: State, step: Step) -> List<Move>? {
+  new_id = id_of(state.records.size())
+  match step {
+    :add_department(title) => departments.add(edit state, new_id, title.words)
+    :add(kind, parent, title) => {
+      records.add(
+        edit state,
+        new_id,
+        kind.name,
+        id_of(parent),
+        Map.of_pairs([("name", title.words)]),
+      )
+    }
+    :rename(at, title) => campus.set_field(edit state, id_of(at), "name", title.words)
+    :move(at, parent) => campus.move(edit state, id_of(at), id_of(parent))
+    :remove(at) => records.remove(edit state, id_of(at), campus.notice)
+    :restore(at) => records.restore(edit state, id_of(at))
+    :reshape(kind, shape) => {
+      return by_preview(edit state, :set_pattern(NewPattern {
+        type_name: kind.name,
+        pattern: shape.pattern,
+      }))
+    }
+    :merge(from, into, title) => {
+      return by_preview(edit state, :merge(Merger {
+        from: id_of(from),
+        into: id_of(into),
+        name: title?.words,
+      }))
+    }
+  }
+
+  none
+}
+
+fn by_preview(edit state: State, change: previews.Change) -> List<Move> {
+  listed = previews.preview(state, change)
+  _ = previews.confirm(edit state, change, listed.token)
+  listed.moves
+}
+
+// The addresses that showed a record before, and now redirect.
+fn moves_between(before: State, after: State) -> List<Move> {
+  before.book.owners.all().keys().filter_map(from => {
+    :here(record) = before.book.resolve(from) else return none
+    :moved(to) = after.book.resolve(from) else return none
+    some(Move { record, from, to })
+  })
+}
+
+// Three departments and nine records, so that every Pick is one of them.
+const opening: List<Step> = [
+  :add_department(:a),
+  :add_department(:b),
+  :add_department(:a),
+  :add(:site, 0, :a),
+  :add(:site, 1, :a),
+  :add(:page, 2, :b),
+  :add(:page, 3, :a),
+  :add(:page, 3, :a),
+  :add(:site, 6, :b),
+  :add(:page, 8, :a_2),
+  :add(:page, 4, :b),
+  :add(:page, 0, :a_2),
+]
+
+fn run(steps: [Step]) {
+  var state = State {}, model = Model {}
+  state.add_built_in_type()
+  for kind in Kind.all {
+    fields = [Field { name: "name" }]
+    parents: List<Name> = ["department", "site", "page"]
+    state.types.insert(kind.name, ContentType {
+      department: none,
+      fields,
+      parents,
+      pattern: Shape.nested.pattern,
+    })
+  }
+
+  for step in opening + steps {
+    is_allowed = model.take_step(step)
+
+    // As in the store, a change that fails is discarded.
+    var after = copy state
+    listed = perform(edit after, step) catch _ {
+      expect not is_allowed
+      continue
+    }
+
+    expect is_allowed
+    if listed is some(moves) { expect moves == moves_between(state, after) }
+    state = after
+    model.compare(state)
+  }
+}
+
+test "the service agrees with the model" (steps: List<Step>) { run(steps) }
+
+// Generated lists are short, and rarely merge two departments that are both still open.
+test "and does so over a long history with merges" (seed: u32) {
+  var rng = random.new(seed), steps = List<Step>()
+  for _ in 0..60 {
+    (at, other) = (Pick(rng.below(12)), Pick(rng.below(12)))
+    (kind, title) = (Kind.all[rng.below(2)], Title.all[rng.below(3)])
+    steps.push(match rng.below(16) {
+      0..=2 => :add(kind, at, title)
+      3..=6 => :rename(at, title)
+      7..=8 => :move(at, other)
+      9..=10 => :remove(at)
+      11..=12 => :restore(at)
+      13..=14 => :reshape(kind, Shape.all[rng.below(4)])
+      else => :merge(at % 3, other % 3, if rng.below(2) == 0 { none } else { title })
+    })
+  }
+
+  run(steps)
+}
