@@ -18,7 +18,7 @@ table covers(held: Role?, needed: Role) -> Bool {
   _                | _       => false
 }
 
-// Fails with 403 unless the actor is an admin, or has at least this role in this department. What
+// Fails unless the actor is an admin, or has at least this role in this department. What
 // belongs to no department is only for an admin.
 pub fn permit(state: State, by: Actor, department: Str?, needed: Role) {
   claim succeeds
@@ -29,11 +29,17 @@ pub fn permit(state: State, by: Actor, department: Str?, needed: Role) {
 
   if by.role >= admin_role { return }
   if department is some(id) and covers(state.seats.get((id, by.id)), needed) { return }
+
+  // Its staff have gone with it, and 403 would suggest that they'd been dismissed.
+  if department is some(id) and state.book.standings.get(id) is some(:merged(_)) {
+    fail error.conflict("the department has merged into another", code: "not_live")
+  }
+
   fail error.forbidden("you don't have the role that this needs", code: "not_allowed")
 }
 
-pub fn permit_type_change(state: State, by: Actor, name: Str) {
-  permit(state, by, error.found(state.types.get(name)).department, :webmaster)
+pub fn permit_type_change(state: State, by: Actor, id: Str) {
+  permit(state, by, error.found(state.types.get(id)).department, :webmaster)
 }
 
 pub fn permit_adding_under(state: State, by: Actor, parent: Str) {

@@ -15,17 +15,17 @@ pub fn new() -> State {
   state
 }
 
-pub fn define(edit state: State, name: Str, pattern: Str, department: Text? = none) {
+pub fn define(edit state: State, name: Name, pattern: Str, department: Text? = none) {
   fields = [Field { name: "title", required: true }, Field { name: "code" }]
-  var parents: List<Name> = ["department"]
+  var parents: List<Text> = ["department"]
   if name != "site" { parents += ["site", "page"] }
-  content_types.add(edit state, name, ContentType { department, fields, parents, pattern })
+  content_types.add(edit state, name, ContentType { name, department, fields, parents, pattern })
 }
 
 pub fn titled(title: Str) -> Values { Map.of_pairs([("title", title)]) }
 
-pub fn add(edit state: State, type_name: Str, parent: Str, id: Str, title: Str? = none) {
-  records.add(edit state, id, type_name, parent, titled(title else id))
+pub fn add(edit state: State, type_id: Str, parent: Str, id: Str, title: Str? = none) {
+  records.add(edit state, id, type_id, parent, titled(title else id))
 }
 
 pub fn set_field(edit state: State, id: Str, field: Str, value: Str?) {

@@ -1,5 +1,11 @@
-fn definition(fields: [Name], parents: [Name], pattern: Str) -> ContentType {
-  ContentType { department: none, fields: fields.map(name => Field { name }), parents, pattern }
+fn definition(fields: [Name], parents: [Text], pattern: Str) -> ContentType {
+  ContentType {
+    name: "any",
+    department: none,
+    fields: fields.map(name => Field { name }),
+    parents,
+    pattern,
+  }
 }
 
 fn with_course() -> State {
@@ -10,7 +16,7 @@ fn with_course() -> State {
 }
 
 // Returns the part of the definition that's refused, or "" if it's accepted.
-fn refused_part(fields: [Name], parents: [Name], pattern: Str) -> Text {
+fn refused_part(fields: [Name], parents: [Text], pattern: Str) -> Text {
   var state = with_course()
   add(edit state, "page", definition(fields, parents, pattern)) catch e { return error.field_of(e) }
 
@@ -32,7 +38,7 @@ test refused_part {
   ["title"], ["course"], `/{department.code}`           => "pattern"
 }
 
-test "a type gains optional fields and parents, and its name is taken for good" {
+test "a type gains optional fields and parents, and its id is taken for good" {
   var state = with_course()
   extend(edit state, "course", ["title"], ["course"])
   expect state.content_type("course")

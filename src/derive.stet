@@ -55,8 +55,8 @@ fn place_by(edit state: State, id: Str, record: Record, its_pattern: Pattern) {
   state.book.place(id, wanted)
 }
 
-fn pattern_of(state: State, type_name: Str) -> Pattern {
-  pattern.parse(state.content_type(type_name).pattern) catch _ { panic("a saved pattern parses") }
+fn pattern_of(state: State, type_id: Str) -> Pattern {
+  pattern.parse(state.content_type(type_id).pattern) catch _ { panic("a saved pattern parses") }
 }
 
 fn base_address(state: State, record: Record, base: pattern.Base) -> Text {

@@ -1,4 +1,7 @@
 // These tests run the real server on a simulated network, disk and clock.
+import tasks
+import server/access_test { Customer }
+import server/request_search
 import server/scenarios { anonymous, kill, start }
 import ./scenes {
   preview_merge, merge, preview_pattern, set_pattern, move, set_field, University, add_page,
@@ -95,12 +98,17 @@ test "a webmaster defines their own department's types, and an admin the shared 
     expect wendy.post("/_api/types", shared).status() == 403
     expect root.post("/_api/types", lab.replace("ID", "nowhere")).status() == 404
     expect root.post("/_api/types", shared).status() == 201
-    expect wendy.post("/_api/types", lab.replace("ID", physics)).status() == 201
+    expect root.post("/_api/types", shared).status() == 409
+    arts_lab = root.post("/_api/types", lab.replace("ID", art)).text_at("id")
+    id = wendy.post("/_api/types", lab.replace("ID", physics)).text_at("id")
 
     expect wendy.patch("/_api/types/page", `{"add_fields":["room"]}`).status() == 403
-    expect wendy.patch("/_api/types/lab", `{"add_fields":["room"]}`).status() == 200
-    expect wendy.patch("/_api/types/lab", `{"add_fields":["room"]}`).status() == 400
-    expect ed.get("/_api/types/lab").int_at("fields.size") == 2
+    expect wendy.patch("/_api/types/{id}", `{"add_fields":["room"]}`).status() == 200
+    expect wendy.patch("/_api/types/{id}", `{"add_fields":["room"]}`).status() == 400
+    expect ed.get("/_api/types/{id}").int_at("fields.size") == 2
+    expect wendy.patch("/_api/types/{id}", `{"add_parents":["self"]}`).text_at("parents.1") == id
+    foreign = `{"add_parents":["ID"]}`.replace("ID", arts_lab)
+    expect wendy.patch("/_api/types/{id}", foreign).status() == 400
   })
 }
 
@@ -244,4 +252,109 @@ test "an admin merges departments by a preview, and their editors carry on" with
     expect set_field(ed, optics, "title", "Light").status() == 200
     expect_redirect("/physics/optics", "/art/light")
   })
+}
+
+// With `only: []` there are no faults, and just the order of the server's tasks changes.
+test "editors who want one address at the same time each get their own" with scenarios {
+  with_server(() => {
+    University { ed, physics, .. } = set_up()
+    replies = simulate(only: [], () => tasks.map_index(3, _ => post_page(ed, physics, "Optics")))
+    addresses = replies.map(reply => reply.text_at("address"))
+    expect addresses.sorted() == ["/physics/optics", "/physics/optics-2", "/physics/optics-3"]
+    for reply in replies { expect_at(reply.text_at("address"), reply.text_at("id")) }
+  })
+}
+
+test "a merge that races with a new record never moves an address that it didn't list"
+    with scenarios {
+  with_server(() => {
+    University { root, ed, physics, art } = set_up()
+    token = preview_merge(root, physics, art).text_at("token")
+    replies = simulate(only: [], () => tasks.map_index(2, i => {
+      if i == 0 { merge(root, physics, art, token) } else { post_page(ed, physics, "Optics") }
+    }))
+
+    statuses = replies.map(reply => reply.status())
+    expect statuses == [200, 409] or statuses == [409, 201]
+    expect anonymous().get("/art/optics").status() == 404
+  })
+}
+
+// This runs many times, each with a different fault inside `simulate`: a crash, a power loss, a
+// full disk or a failed sync, at each write and sync in turn.
+test "whatever fails, a merge is saved whole or not at all, and can be sent again" with scenarios {
+  with_server(() => {
+    University { root, ed, physics, art } = set_up()
+    optics = add_page(ed, physics, "Optics")
+    token = preview_merge(root, physics, art).text_at("token")
+    keyed = root.with_header("idempotency-key", "merge")
+    reply = simulate(() => merge(keyed, physics, art, token))
+
+    is_merged = anonymous().get("/physics").status() == 301
+    if reply.end is :status(200) { expect is_merged }
+    expect_at(if is_merged { "/art/optics" } else { "/physics/optics" }, optics)
+
+    expect merge(keyed, physics, art, token).int_at("moves.size") == 2
+    kill()
+    start([])
+    expect_redirect("/physics/optics", "/art/optics")
+    expect_at("/physics-2", add_department(root, "Physics"))
+  })
+}
+
+// For the next two tests, which find each route by themselves. A customer is a department.
+fn set_up_department(name: Str) -> Customer {
+  root = log_in("root")
+  department = add_department(root, name)
+  webmaster = add_staff(root, department, "{name}-webmaster", "webmaster")
+  editor = add_staff(root, department, "{name}-editor", "editor")
+  leaver = add_staff(root, department, "{name}-leaver", "webmaster")
+
+  own = `{"name":"NAME","department":"ID","fields":[{"name":"title"},{"name":"room"}],`
+    + `"pattern":"/{title}"}`
+  type_id =
+    webmaster.post("/_api/types", own.replace("NAME", name).replace("ID", department)).text_at("id")
+  _ = webmaster.patch("/_api/types/{type_id}", `{"add_fields":["code"],"add_parents":["self"]}`)
+  record =
+    `{"type":"TYPE","parent":"ID","fields":{"title":"NAME","room":"1"}}`.replace("TYPE", type_id)
+  id = editor.post("/_api/records", record.replace("NAME", name).replace("ID", department))
+    .text_at("id")
+  edits = `{"fields":{"title":"NAME lab","room":"2"}}`
+  _ = editor.patch("/_api/records/{id}", edits.replace("NAME", name))
+  _ = editor.delete("/_api/records/{id}")
+  _ = editor.post("/_api/records/{id}/restore", "")
+  _ = editor.get("/_api/records?department={department}")
+  token = preview_pattern(webmaster, type_id, `{parent}/{title}`).text_at("token")
+  _ = set_pattern(webmaster, type_id, `{parent}/{title}`, token)
+  _ = editor.get("/{name}")
+  annex = add_department(root, "{name} annex")
+  _ = merge(root, annex, department, preview_merge(root, annex, department).text_at("token"))
+
+  Customer {
+    people: [webmaster, editor],
+    staff: [root],
+    staff_only: ["POST /_api/departments", "/_api/departments/:id/merge/*", "/_api/people/*"],
+    refused: [(editor, "POST PATCH /_api/types/*")],
+    leavers: [(leaver, root.new_request("DELETE", "/_api/people/{name}-leaver", ""))],
+  }
+}
+
+test "no route lets one department change another's data" with scenarios {
+  set_time_limit(5m)
+  access_test.run(with_server, set_up_department, [
+    // Records and types are published, so they may be read across departments.
+    :shared("GET /* except /_api/departments/*"),
+    // Departments share one set of addresses, so a clash's number depends on the others'.
+    :shared_reply("POST PATCH /_api/records/*"),
+    :shared_table("book.next_numbers"),
+    // One person may work for several departments.
+    :shared_input("PUT /_api/departments/:id/staff/:name", "name"),
+  ])
+}
+
+// This sends thousands of generated requests, and fails if one breaks a rule about the stored data,
+// causes a panic or gets a 500.
+test "no sequence of requests breaks a rule" (seed: request_search.Seed) with scenarios {
+  set_time_limit(5m)
+  request_search.run(with_server, seed, set_up_department)
 }

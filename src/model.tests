@@ -7,7 +7,7 @@ import ./campus
 import ./departments { Merger }
 import ./previews { NewPattern }
 import ./records
-import ./state { ContentType, Field, Name, State }
+import ./state { ContentType, Field, State }
 
 // There are few titles, so that records clash, and one looks like a clash's number.
 table Title | words: Str | slug: Str {
@@ -181,7 +181,7 @@ fn perform(edit state: State, step: Step) -> List<Move>? {
     :restore(at) => records.restore(edit state, id_of(at))
     :reshape(kind, shape) => {
       return by_preview(edit state, :set_pattern(NewPattern {
-        type_name: kind.name,
+        type_id: kind.name,
         pattern: shape.pattern,
       }))
     }
@@ -233,8 +233,9 @@ fn run(steps: [Step]) {
   state.add_built_in_type()
   for kind in Kind.all {
     fields = [Field { name: "name" }]
-    parents: List<Name> = ["department", "site", "page"]
+    parents: List<Text> = ["department", "site", "page"]
     state.types.insert(kind.name, ContentType {
+      name: kind.name,
       department: none,
       fields,
       parents,

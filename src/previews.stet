@@ -9,7 +9,7 @@ import ./content_types
 import ./departments { Merger }
 import ./state { State }
 
-pub data NewPattern { type_name: Text, pattern: Text }
+pub data NewPattern { type_id: Text, pattern: Text }
 
 pub type Change = set_pattern(NewPattern) | merge(Merger)
 
@@ -37,7 +37,7 @@ pub fn confirm(edit state: State, change: Change, token: Str) -> Preview {
 fn make(edit state: State, change: Change) -> Preview {
   before = copy state.book
   match change {
-    :set_pattern(new) => content_types.set_pattern(edit state, new.type_name, new.pattern)
+    :set_pattern(new) => content_types.set_pattern(edit state, new.type_id, new.pattern)
     :merge(merger) => departments.merge(edit state, merger)
   }
 

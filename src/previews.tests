@@ -2,7 +2,7 @@ import ./campus
 import ./records
 import ./state { Role }
 
-fn page_pattern(pattern: Str) -> Change { :set_pattern(NewPattern { type_name: "page", pattern }) }
+fn page_pattern(pattern: Str) -> Change { :set_pattern(NewPattern { type_id: "page", pattern }) }
 
 // Previews the change and confirms it. Returns each move as "from to".
 fn carry_out(edit state: State, change: Change) -> List<Text> {
@@ -36,11 +36,11 @@ test "a pattern change lists the records below its own, and the clashes that it 
 test "the departments' own pattern can change" {
   var state = campus.new()
   campus.add(edit state, "page", "art", "clay")
-  change: Change = :set_pattern(NewPattern { type_name: "department", pattern: `/d/{name}` })
+  change: Change = :set_pattern(NewPattern { type_id: "department", pattern: `/d/{name}` })
   expect carry_out(edit state, change)
     == ["/art /d/art", "/art/clay /d/art/clay", "/physics /d/physics"]
   relative: Change =
-    :set_pattern(NewPattern { type_name: "department", pattern: `{department}/{name}` })
+    :set_pattern(NewPattern { type_id: "department", pattern: `{department}/{name}` })
   expect preview(state, relative) fails error.Error { status: 400, .. }
 }
 

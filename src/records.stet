@@ -6,13 +6,13 @@ import ./addresses { Notice }
 import ./derive
 import ./state { ContentType, FieldValue, Record, State, Values }
 
-pub fn add(edit state: State, id: Str, type_name: Str, parent: Str, take values: Values) {
-  content_type = error.check_field("type", state.types.get(type_name), "isn't a content type")
+pub fn add(edit state: State, id: Str, type_id: Str, parent: Str, take values: Values) {
+  content_type = error.check_field("type", state.types.get(type_id), "isn't a content type")
   check_parent(state, content_type, parent)
   check_values(content_type, values)
   department = state.record(parent).department
   check_usable(content_type, department)
-  state.records.insert(id, Record { content_type: type_name, parent, department })
+  state.records.insert(id, Record { content_type: type_id, parent, department })
   state.values.insert(id, values)
   derive.place(edit state, id)
 }
@@ -124,7 +124,7 @@ fn check_parent(state: State, content_type: ContentType, parent: Str) {
 
 // Otherwise one department's webmaster could move another's addresses, by changing a pattern.
 fn check_usable(content_type: ContentType, department: Str) {
-  if content_type.department is some(owner) and owner != department {
+  if not content_type.is_usable_in(department) {
     fail error.conflict("a record's type is another department's", code: "foreign_type")
   }
 }

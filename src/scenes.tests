@@ -40,7 +40,7 @@ pub fn add_staff(admin: TestClient, department: Str, name: Str, role: Str) -> Te
 // Defines "page", which every department shares, and which can be under a department or a page.
 pub fn define_page(admin: TestClient) {
   page = `{"name":"page","fields":[{"name":"title","required":true},{"name":"code"}],`
-    + `"parents":["department","page"],"pattern":"{parent}/{title}"}`
+    + `"parents":["department","self"],"pattern":"{parent}/{title}"}`
   expect admin.post("/_api/types", page).status() == 201
 }
 
@@ -77,13 +77,13 @@ pub fn move(by: TestClient, id: Str, parent: Str) -> Reply {
   by.patch("/_api/records/{id}", json.object().put("parent", parent).finish())
 }
 
-pub fn preview_pattern(by: TestClient, type_name: Str, pattern: Str) -> Reply {
-  by.post("/_api/types/{type_name}/pattern/preview", json.object().put("pattern", pattern).finish())
+pub fn preview_pattern(by: TestClient, type_id: Str, pattern: Str) -> Reply {
+  by.post("/_api/types/{type_id}/pattern/preview", json.object().put("pattern", pattern).finish())
 }
 
-pub fn set_pattern(by: TestClient, type_name: Str, pattern: Str, token: Str) -> Reply {
+pub fn set_pattern(by: TestClient, type_id: Str, pattern: Str, token: Str) -> Reply {
   body = json.object().put("pattern", pattern).put("token", token).finish()
-  by.post("/_api/types/{type_name}/pattern", body)
+  by.post("/_api/types/{type_id}/pattern", body)
 }
 
 pub fn preview_merge(by: TestClient, from: Str, into: Str) -> Reply {

@@ -16,11 +16,18 @@ pub fn is_name(text: Str) -> Bool {
 
 pub data Field { name: Name, required: Bool = false }
 
+// A shared type's id is its name. A department's type has a generated id, so that departments can't
+// take names from each other, and keep their own when they merge.
 pub data ContentType {
+  name: Name,
   department: Text?,  // the one that may use it, or none if every department may
   fields: List<Field>,
-  parents: List<Name>,  // the types that its records may be under
+  parents: List<Text>,  // the ids of the types that its records may be under
   pattern: Text,
+}
+
+pub fn ContentType.is_usable_in(self, department: Str) -> Bool {
+  @department is none or @department == department
 }
 
 pub fn ContentType.has_field(self, name: Str) -> Bool { @fields.any(field => field.name == name) }
@@ -67,7 +74,7 @@ pub type State {
   pub records: store.Table<Text, Record, store.InMemory, RecordIndexes> = store.Table(),
   pub values: store.Table<Text, Values> = store.Table(),
   pub book: Book = Book(),
-  pub types: store.Table<Text, ContentType> = store.Table(),  // by name
+  pub types: store.Table<Text, ContentType> = store.Table(),
 
   // Each department's staff, by department and member.
   pub seats: store.Table<(Text, Text), Role, store.InMemory, SeatIndexes> = store.Table(),
@@ -79,11 +86,11 @@ pub proof fn a_new_book_is_sound() { claim State {}.book.is_sound() }
 
 pub const database = saved_state.Database<State>.new()
 
-// These two are for an id or a name that came from a stored row, and not from a caller.
+// These two are for an id that came from a stored row, and not from a caller.
 pub fn State.record(self, id: Str) -> Record { @records.get(id) else panic("no record is deleted") }
 
-pub fn State.content_type(self, name: Str) -> ContentType {
-  @types.get(name) else panic("no content type is deleted")
+pub fn State.content_type(self, id: Str) -> ContentType {
+  @types.get(id) else panic("no content type is deleted")
 }
 
 pub fn State.children(self, id: Str) -> List<Text> {
@@ -94,6 +101,7 @@ pub fn State.add_built_in_type(edit self) {
   if @types.has(department_type) { return }
   fields = [Field { name: "name", required: true }]
   @types.insert(department_type, ContentType {
+    name: department_type,
     department: none,
     fields,
     parents: [],

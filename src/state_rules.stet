@@ -36,12 +36,12 @@ pub fn guard_access(before: State, after: State, edit tx: Tx) {
   tx.guard_rule("only a department's webmasters choose its staff", by_webmaster)
 
   // The built-in type is added when the server first starts, for nobody.
-  own_types = after.types.all_changes(before.types, (name, was, now) => {
+  own_types = after.types.all_changes(before.types, (id, was, now) => {
     is_own = now?.department is some(department)
       and before.seats.get((department, user)) == :webmaster
       and (was is none or was?.department == department)
 
-    is_own or (name == department_type and was is none)
+    is_own or (id == department_type and was is none)
   })
 
   tx.guard_rule("only a department's webmasters define its types", own_types)

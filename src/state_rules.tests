@@ -6,7 +6,13 @@ import ./departments
 import ./state { ContentType, Record }
 
 fn put_type(edit state: State, name: Str, department: Text?, pattern: Str = "/lab") {
-  state.types.put(name, ContentType { department, fields: [], parents: ["department"], pattern })
+  state.types.put(name, ContentType {
+    name: "lab",
+    department,
+    fields: [],
+    parents: ["department"],
+    pattern,
+  })
 }
 
 // Physics has a page, a type, a webmaster and an editor, and Art has a webmaster.

@@ -13,55 +13,74 @@ import ./state { ContentType, database, department_type, Field, Name, State }
 
 pub fn add_routes(edit router: http.Router<Text>) {
   router.read("GET /_api/types", list)
-  router.read("GET /_api/types/:name", show)
+  router.read("GET /_api/types/:id", show)
   router.write("POST /_api/types", create)
-  router.write("PATCH /_api/types/:name", extend)
+  router.write("PATCH /_api/types/:id", extend)
   router.with(limits.for_moving_addresses, group => {
-    group.read("POST /_api/types/:name/pattern/preview", preview_pattern)
-    group.write("POST /_api/types/:name/pattern", set_pattern)
+    group.read("POST /_api/types/:id/pattern/preview", preview_pattern)
+    group.write("POST /_api/types/:id/pattern", set_pattern)
   })
 }
 
 type PatternText = Text where it.size <= 300
 
 data TypeView is Json {
-  name: Name,
-  department: Text? = none,
-  fields: List<Field> = [],
-  parents: List<Name> = [department_type],
-  pattern: PatternText,
+  id: Text,
+  name: Text,
+  department: Text?,
+  fields: List<Field>,
+  parents: List<Text>,
+  pattern: Text,
 }
 
-fn view(state: State, name: Str) -> TypeView {
-  ContentType { department, fields, parents, pattern } = error.found(state.types.get(name))
-  TypeView { name, department, fields, parents, pattern }
+fn view(state: State, id: Str) -> TypeView {
+  ContentType { name, department, fields, parents, pattern } = error.found(state.types.get(id))
+  TypeView { id, name, department, fields, parents, pattern }
 }
 
 fn list(_: SignedIn<Text>, request: Request, wanted: Paging) -> Response {
   paging.respond(database.read(request, state => {
-    state.types.all().page(wanted.from, wanted.limit, (name, _) => some(view(state, name)))
+    state.types.all().page(wanted.from, wanted.limit, (id, _) => some(view(state, id)))
   }))
 }
 
-fn show(_: SignedIn<Text>, name: Str) -> TypeView { view(database.state(), name) }
+fn show(_: SignedIn<Text>, id: Str) -> TypeView { view(database.state(), id) }
 
-fn create(caller: SignedIn<Text>, request: Request, new: TypeView) -> Response {
+// Stands in `parents` for the type itself, whose id may not be known yet.
+const own_type = "self"
+
+fn parent_ids(parents: [Text], id: Str) -> List<Text> {
+  parents.map(parent => if parent == own_type { id } else { parent })
+}
+
+data NewType is Json {
+  name: Name,
+  department: Text? = none,
+  fields: List<Field> = [],
+  parents: List<Text> = [department_type],
+  pattern: PatternText,
+}
+
+fn create(caller: SignedIn<Text>, request: Request, new: NewType) -> Response {
+  NewType { name, department, fields, pattern, .. } = new
+  error.check(name != own_type, "a type can't be called self")
   database.write(request, caller, (state, tx) => {
-    access.permit(state, access.actor(tx), new.department, :webmaster)
-    if new.department is some(id) { departments.check_open(state, id) }
-    TypeView { name, department, fields, parents, pattern } = new
-    content_types.add(edit state, name, ContentType { department, fields, parents, pattern })
-    Created(view(state, name)).respond()
+    access.permit(state, access.actor(tx), department, :webmaster)
+    if department is some(owner) { departments.check_open(state, owner) }
+    id: Text = if department is none { name } else { tx.new_id() }
+    parents = parent_ids(new.parents, id)
+    content_types.add(edit state, id, ContentType { name, department, fields, parents, pattern })
+    Created(view(state, id)).respond()
   })
 }
 
-data Additions is Json { add_fields: List<Name> = [], add_parents: List<Name> = [] }
+data Additions is Json { add_fields: List<Name> = [], add_parents: List<Text> = [] }
 
-fn extend(caller: SignedIn<Text>, request: Request, name: Str, more: Additions) -> Response {
+fn extend(caller: SignedIn<Text>, request: Request, id: Str, more: Additions) -> Response {
   database.write(request, caller, (state, tx) => {
-    access.permit_type_change(state, access.actor(tx), name)
-    content_types.extend(edit state, name, more.add_fields, more.add_parents)
-    http.json_of(200, view(state, name))
+    access.permit_type_change(state, access.actor(tx), id)
+    content_types.extend(edit state, id, more.add_fields, parent_ids(more.add_parents, id))
+    http.json_of(200, view(state, id))
   })
 }
 
@@ -70,13 +89,13 @@ data ProposedPattern is Json { pattern: PatternText }
 fn preview_pattern(
   caller: SignedIn<Text>,
   request: Request,
-  name: Str,
+  id: Str,
   new: ProposedPattern,
 ) -> Preview {
   by = access.reader(caller)
   database.read(request, state => {
-    access.permit_type_change(state, by, name)
-    previews.preview(state, :set_pattern(NewPattern { type_name: name, pattern: new.pattern }))
+    access.permit_type_change(state, by, id)
+    previews.preview(state, :set_pattern(NewPattern { type_id: id, pattern: new.pattern }))
   })
 }
 
@@ -85,12 +104,12 @@ data ConfirmedPattern is Json { pattern: PatternText, token: Text }
 fn set_pattern(
   caller: SignedIn<Text>,
   request: Request,
-  name: Str,
+  id: Str,
   new: ConfirmedPattern,
 ) -> Response {
   database.write(request, caller, (state, tx) => {
-    access.permit_type_change(state, access.actor(tx), name)
-    change: previews.Change = :set_pattern(NewPattern { type_name: name, pattern: new.pattern })
+    access.permit_type_change(state, access.actor(tx), id)
+    change: previews.Change = :set_pattern(NewPattern { type_id: id, pattern: new.pattern })
     http.json_of(200, previews.confirm(edit state, change, new.token))
   })
 }
