@@ -1,6 +1,10 @@
-// The limits for routes that need more than the server's defaults.
+// The limits that have to be higher than the server's defaults.
 import server/http
+import server/saved_state
 
 // One change may move every address that there is. It's saved whole or not at all, so other writers
 // wait for it, though visitors don't.
 pub const for_moving_addresses = http.Options { cpu: 30s, time_limit: 120s, memory: 2 << 30 }
+
+// The store's default would refuse to move a few hundred thousand addresses.
+pub const store_options = saved_state.Options { max_change_bytes: 1 << 30 }

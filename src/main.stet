@@ -12,6 +12,7 @@ import server/rules
 import server/saved_state
 import ./accounts
 import ./department_routes
+import ./limits
 import ./record_routes
 import ./state { admin_role, database }
 import ./type_routes
@@ -43,7 +44,7 @@ fn main() {
 
   // Check the settings first, since opening the data may upgrade it, and that can't be undone.
   http_config.validate(host)
-  with saved_state.Store = database.open() {
+  with saved_state.Store = database.open(limits.store_options) {
     members.add_admin_from_env("ADMIN_NAME", "ADMIN_PASSWORD", database)
     database.change(rules.no_caller(), (state, _) => state.add_built_in_type())
     cores.each(config.core_count(port), _ => {

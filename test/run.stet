@@ -1,20 +1,94 @@
-// Checks the built server, for what a simulation can't show: real sockets and files.
+// Checks the built server, for what a simulation can't show: real sockets and files, the largest
+// values, and changes that move a whole large department.
 import exec
+import json { Json }
 import settings
+import tasks
 import web
+
+const page_count = 20_000
+
+data Token is Json { token: Text }
+data Record is Json { id: Text, address: Text }
+data Move is Json { from: Text, to: Text }
+data Moved is Json { moves: List<Move>, token: Text = "" }
 
 // Starts the server, and waits until it says that it's ready.
 fn start() -> exec.Child {
   program = settings.program("PROGRAM") else panic("PROGRAM isn't set")
-  options = exec.Start { output: :pipe, error: :inherit, overrides: exec.any_environment() }
+  admin = [
+    exec.EnvVar { name: "ADMIN_NAME", value: "root" },
+    exec.EnvVar { name: "ADMIN_PASSWORD", value: "a long password" },
+  ]
+
+  options = exec.Start {
+    output: :pipe,
+    error: :discard,
+    settings: admin,
+    overrides: exec.any_environment(),
+  }
+
   :started(server) = exec.start(program, options) else panic("the server didn't start")
   if Exec.stream(server, :output)?.next() is none { panic("the server didn't start") }
   server
 }
 
+fn add_page(api: web.Client, parent: Str, title: Str) -> Record {
+  page = json.object().put("type", "page").put("parent", parent)
+  api.post_json<Record>(
+    "/_api/records",
+    page.object("fields", json.object().put("title", title)).finish(),
+  )
+}
+
+fn path_of(address: Str) -> Url {
+  Url.inside("/", address.split('/').map(part => part.percent_encode()).join("/"))
+    else panic("an address is malformed")
+}
+
+fn check_redirect(api: web.Client, from: Str, to: Str) {
+  :response(reply) = api.send(path_of(from), web.Request {}) else panic("there was no reply")
+  if reply.status != 301 or reply.header("location") != to { panic("a redirect is wrong") }
+}
+
 fn main() {
   url = settings.url("URL") else panic("URL isn't set")
+  var api = web.Client { site: web.site(url), timeout: 120s }, server = start()
+  login = api.post_json<Token>("/_api/login", `{"name":"root","password":"a long password"}`)
+  api.auth = web.bearer_from_secret(copy login.token, url)
+  physics = api.post_json<Record>("/_api/departments", `{"name":"Physics"}`).id
+  art = api.post_json<Record>("/_api/departments", `{"name":"Art"}`).id
+  page_type = `{"name":"page","fields":[{"name":"title"}],"parents":["department","self"],"pattern":"{parent}/{title}"}`
+  _ = api.post("/_api/types", :json(page_type))
+
+  // They all want one address, which is the slowest way to clash.
+  _ = tasks.map_index(page_count, 32, _ => add_page(api, physics, "News"))
+
+  // The longest values, nested until the address is nearly the longest, and none of it ASCII.
+  var deepest = add_page(api, art, "Deep")
+  for _ in 0..8 { deepest = add_page(api, deepest.id, "学".repeat(65_536 / 3)) }
+  if api.get_json<Record>(path_of(deepest.address)) != deepest {
+    panic("the longest address is lost")
+  }
+
+  merge = json.object().put("into", art)
+  listed = api.post_json<Moved>("/_api/departments/{physics}/merge/preview", (copy merge).finish())
+  merged = api.post_json<Moved>(
+    "/_api/departments/{physics}/merge",
+    merge.put("token", listed.token).finish(),
+  )
+  if merged != listed or listed.moves.size != page_count + 1 {
+    panic("the merge's moves are wrong")
+  }
+
+  change = json.object().put("pattern", `/pages/{title}`)
+  token = api.post_json<Moved>("/_api/types/page/pattern/preview", (copy change).finish()).token
+  _ = api.post_json<Moved>("/_api/types/page/pattern", change.put("token", token).finish())
+
+  // It's all really on the disk.
+  _ = exec.stop(server, :kill, 0s)
   server = start()
-  _ = web.Client { site: web.site(url) }.request("/_health", web.Request {})
+  check_redirect(api, "/physics", "/art")
+  check_redirect(api, "/physics/news-{page_count}", "/pages/news-{page_count}")
   if exec.stop(server, :term, 10s) is not :exited(0) { panic("the server didn't stop cleanly") }
 }
