@@ -24,6 +24,7 @@ pub fn update(edit state: State, id: Str, changes: Map<Text, FieldValue?>, paren
   content_type = state.content_type(state.record(id).content_type)
   _ = state.values.update(id, values => {
     for name, change in changes {
+      check_field(content_type, name)
       if change is some(value) {
         values[name] = value
       } else {
@@ -98,13 +99,14 @@ pub fn check_live(state: State, id: Str) {
   }
 }
 
-fn check_values(content_type: ContentType, values: Values) {
-  for name, _ in values {
-    if not content_type.has_field(name) {
-      fail error.with_field(error.bad_request("isn't a field of this type"), "fields.{name}")
-    }
+fn check_field(content_type: ContentType, name: Str) {
+  if not content_type.has_field(name) {
+    fail error.with_field(error.bad_request("isn't a field of this type"), "fields.{name}")
   }
+}
 
+fn check_values(content_type: ContentType, values: Values) {
+  for name, _ in values { check_field(content_type, name) }
   for field in content_type.fields {
     if field.required and unicode.trim(values.get(field.name) else "").is_empty() {
       fail error.with_field(error.bad_request("is required"), "fields.{field.name}")

@@ -87,6 +87,7 @@ test "only an optional field can be cleared" {
   expect state.book.address_of("clay") == "/a1/clay"
   set_field(edit state, "clay", "code", none)
   expect state.book.address_of("clay") == "/clay"
+  expect set_field(edit state, "clay", "cdoe", none) fails error.Error { status: 400, .. }
   expect set_field(edit state, "clay", "title", none) fails error.Error { status: 400, .. }
 }
 
