@@ -6,6 +6,8 @@
   department shares, and is the only one who creates or merges departments.
 - **What is an "unrelated" record?** Every other record is, even a new one with a removed record's
   name. The one exception is a merge, which gives a department's addresses to the one that it joins.
+- **May one department use addresses under another's?** For now, yes. There's one set of addresses,
+  and a pattern may start with any words, so a careless one can use up `/art/…` for good.
 
 ## Rules that must always hold
 1. Every live record has exactly one current address, which no other record has.
@@ -16,3 +18,29 @@
 5. A pattern change or a merge moves exactly the addresses that its preview listed, and a preview
    changes nothing.
 6. Nobody but an admin changes the records, types or staff of a department that isn't theirs.
+
+## Other rules
+- Every live record is public, with all of its fields. There are no drafts.
+- A field's value is text. In an address it's in lower case, with hyphens between its words, and is
+  cut to 80 characters. The letters a to z lose their accents, and other scripts are kept.
+- A segment with no letters or digits is left out of an address, unless it's the last, which becomes
+  `untitled`.
+- A path in capitals or with a final slash gets one redirect to the current address. A redirect keeps
+  the query. Nothing that a visitor gets may be reused from a cache unchecked, since an address can
+  become current again.
+- If one change has several records want an address that none holds, those higher in the tree go
+  first, then those with the lowest number from an earlier clash, and then the oldest.
+- A department's own record is edited by its webmasters, and removed or restored by an admin.
+- Moving a record takes all that's below it, and needs a seat in both departments. A live record
+  can't leave the department that owns its type, and a removed one can't be restored outside it.
+- A record can't be removed while live ones are under it, or edited while it's removed. Restoring it
+  needs a live parent, and derives its address afresh.
+- A merge can't be undone. The records, types and staff go to the department that remains, whose own
+  records choose addresses first. Someone who was in both keeps their higher role.
+- A type is never deleted, and only gains optional fields and parents. A department's type can't have
+  another department's as a parent.
+- Nobody signs up. An admin adds people, whose names can't have an @, and replaces a forgotten
+  password by removing the person and adding them again.
+- Sizes: a request's body is at most 256 KiB, a value 64 KiB, a removal's note 1,000 bytes and a
+  pattern 300. A type has at most 100 fields and 100 parents. A change that would make an address
+  longer than 2,000 bytes, before any number, is refused.

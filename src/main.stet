@@ -1,5 +1,14 @@
 // A service that derives an address for each of a university's records, and keeps every address
 // that was ever used leading to the right one.
+//
+// What must never happen, and what stops it. NOTES.md has these rules in a user's words.
+// - A link stops working, takes several redirects or leads to an unrelated record. Only
+//   addresses.stet can edit the address book, and `State.rules` has what every route is proved to
+//   keep true of it.
+// - A pattern change or a merge moves an address that its preview didn't list. previews.stet makes
+//   both with one function, and compares their moves.
+// - Someone changes another department's data. Routes ask access.stet, and state_rules.stet refuses
+//   the change if one forgets.
 
 import cores
 import settings
