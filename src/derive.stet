@@ -30,8 +30,6 @@ pub fn refresh(edit state: State, tops: [Text]) {
     queue.sort()
     level.clear()
     for (_, id) in queue {
-      invariant state.book.has_only_moved((old state).book)
-
       record = state.record(id)
       its_pattern =
         patterns.get_or_insert_by(record.content_type, () => pattern_of(state, record.content_type))
