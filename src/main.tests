@@ -6,7 +6,7 @@ import server/scenarios { anonymous, kill, start }
 import ./scenes {
   preview_merge, merge, preview_pattern, set_pattern, move, set_field, University, add_page,
   post_page, set_up, add_department, add_person, add_staff, admin_settings, expect_at,
-  expect_redirect, log_in,
+  expect_redirect, log_in, Lab, set_up_lab, expect_pattern_moves,
 }
 
 fn with_server(scene: fn()) { scenarios.run(main, settings: admin_settings, scene) }
@@ -230,6 +230,68 @@ test "a pattern only changes by a preview that's still true" with scenarios {
     expect set_pattern(ed, "page", pattern, listed.text_at("token")).status() == 403
     expect set_pattern(root, "page", pattern, listed.text_at("token")).body == listed.body
     expect_redirect("/physics/optics/lenses", "/pages/lenses")
+  })
+}
+
+test "a pattern change gives the plain address to the higher page" with scenarios {
+  with_server(() => {
+    Lab { root, physics, lab } = set_up_lab()
+    for parent in [lab, physics] { _ = add_page(root, parent, "Contact") }
+    expect_pattern_moves(root, `{department}/pages/{title}`, [
+      ("/physics/contact", "/physics/pages/contact"),
+      ("/physics/laser-lab/contact", "/physics/pages/contact-2"),
+    ])
+  })
+}
+
+test "a higher page goes first even if it has a number from an earlier clash" with scenarios {
+  with_server(() => {
+    Lab { root, physics, lab } = set_up_lab()
+    for parent in [lab, physics, physics] { _ = add_page(root, parent, "Contact") }
+    expect_pattern_moves(root, `{department}/pages/{title}`, [
+      ("/physics/contact", "/physics/pages/contact"),
+      ("/physics/contact-2", "/physics/pages/contact-2"),
+      ("/physics/laser-lab/contact", "/physics/pages/contact-3"),
+    ])
+  })
+}
+
+test "of two equally high pages the older goes first, whatever types are above them"
+    with scenarios {
+  with_server(() => {
+    Lab { root, physics, lab } = set_up_lab()
+    people = add_page(root, physics, "People")
+    for parent in [people, lab] { _ = add_page(root, parent, "Contact") }
+    expect_pattern_moves(root, `{department}/pages/{title}`, [
+      ("/physics/laser-lab/contact", "/physics/pages/contact-2"),
+      ("/physics/people", "/physics/pages/people"),
+      ("/physics/people/contact", "/physics/pages/contact"),
+    ])
+  })
+}
+
+test "a higher page goes first even if it's in another department" with scenarios {
+  with_server(() => {
+    Lab { root, lab, .. } = set_up_lab()
+    _ = add_page(root, lab, "Contact")
+    _ = add_page(root, add_department(root, "Art"), "Contact")
+    expect_pattern_moves(root, `/pages/{title}`, [
+      ("/art/contact", "/pages/contact"),
+      ("/physics/laser-lab/contact", "/pages/contact-2"),
+    ])
+  })
+}
+
+test "a higher page doesn't get an address that a lower one used to have" with scenarios {
+  with_server(() => {
+    Lab { root, physics, lab } = set_up_lab()
+    expect move(root, add_page(root, physics, "Contact"), lab).status() == 200
+    higher = add_page(root, physics, "Contact")
+    expect_pattern_moves(root, `{department}/{title}`, [
+      ("/physics/laser-lab/contact", "/physics/contact"),
+    ])
+
+    expect_at("/physics/contact-2", higher)
   })
 }
 

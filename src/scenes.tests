@@ -44,12 +44,16 @@ pub fn define_page(admin: TestClient) {
   expect admin.post("/_api/types", page).status() == 201
 }
 
-pub fn post_page(by: TestClient, parent: Str, title: Str) -> Reply {
+fn post_record(by: TestClient, type_id: Str, parent: Str, title: Str) -> Reply {
   fields = json.object().put("title", title)
   by.post(
     "/_api/records",
-    json.object().put("type", "page").put("parent", parent).object("fields", fields).finish(),
+    json.object().put("type", type_id).put("parent", parent).object("fields", fields).finish(),
   )
+}
+
+pub fn post_page(by: TestClient, parent: Str, title: Str) -> Reply {
+  post_record(by, "page", parent, title)
 }
 
 pub fn add_page(by: TestClient, parent: Str, title: Str) -> Text {
@@ -64,6 +68,22 @@ pub fn set_up() -> University {
   (physics, art) = (add_department(root, "Physics"), add_department(root, "Art"))
   define_page(root)
   University { ed: add_staff(root, physics, "ed", "editor"), root, physics, art }
+}
+
+// An admin, Physics and its site Laser Lab. A page can be under a department, a site or a page.
+pub data Lab { root: TestClient, physics: Text, lab: Text }
+
+pub fn set_up_lab() -> Lab {
+  root = log_in("root")
+  physics = add_department(root, "Physics")
+  for definition in [
+    `{"name":"site","fields":[{"name":"title"}],"pattern":"{parent}/{title}"}`,
+    `{"name":"page","fields":[{"name":"title"}],"pattern":"{parent}/{title}","parents":["department","site","self"]}`,
+  ] {
+    expect root.post("/_api/types", definition).status() == 201
+  }
+
+  Lab { lab: post_record(root, "site", physics, "Laser Lab").text_at("id"), root, physics }
 }
 
 pub fn set_field(by: TestClient, id: Str, field: Str, value: Str) -> Reply {
@@ -84,6 +104,20 @@ pub fn preview_pattern(by: TestClient, type_id: Str, pattern: Str) -> Reply {
 pub fn set_pattern(by: TestClient, type_id: Str, pattern: Str, token: Str) -> Reply {
   body = json.object().put("pattern", pattern).put("token", token).finish()
   by.post("/_api/types/{type_id}/pattern", body)
+}
+
+// Previews and confirms a pattern for pages. Both have to list just these moves, and each old
+// address then has to be one redirect from its record.
+pub fn expect_pattern_moves(by: TestClient, pattern: Str, moves: [(Str, Str)]) {
+  listed = preview_pattern(by, "page", pattern)
+  made = set_pattern(by, "page", pattern, listed.text_at("token"))
+  expect listed.int_at("moves.size") == moves.size
+  expect made.json_at("moves") == listed.json_at("moves")
+  for at, (from, to) in moves {
+    expect (listed.text_at("moves.{at}.from"), listed.text_at("moves.{at}.to")) == (from, to)
+    expect_redirect(from, to)
+    expect_at(to, listed.text_at("moves.{at}.record"))
+  }
 }
 
 pub fn preview_merge(by: TestClient, from: Str, into: Str) -> Reply {
