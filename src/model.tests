@@ -1,6 +1,6 @@
 // Runs generated histories, and after each step compares the service with a plain model of the
-// spec. The model calls none of the code. It remembers every address that it has seen, and whose it
-// was.
+// spec. The model calls none of the code. It works out every address for itself, and remembers
+// whose each one was.
 import random
 import ./addresses { Move, Resolution }
 import ./campus
@@ -39,7 +39,14 @@ type Step =
 type Fate = live | removed | merged
 
 // A department has no kind and no parent. An entry's position is its record's id.
-data Entry { kind: Kind?, parent: Int?, title: Title, fate: Fate = :live }
+data Entry {
+  kind: Kind?,
+  parent: Int?,
+  title: Title,
+  fate: Fate = :live,
+  address: Text = "",
+  number: Int = 1,  // from a clash, or 1 if it has the address that it wanted
+}
 
 type Model {
   entries: List<Entry> = [],
@@ -50,6 +57,10 @@ type Model {
 fn id_of(at: Int) -> Text { at.zero_pad(4) }
 
 fn Model.is_live(self, at: Int) -> Bool { @entries[at].fate is :live }
+
+fn Model.live(self) -> List<Int> {
+  List.filled_by(@entries.size, at => at).filter(at => @is_live(at))
+}
 
 fn Model.is_department(self, at: Int) -> Bool { @entries[at].kind is none }
 
@@ -64,6 +75,7 @@ fn Model.department(self, at: Int) -> Int { @lineage(at).last() else at }
 
 // Takes the step and returns true, or returns false if it should be refused.
 fn Model.take_step(edit self, step: Step) -> Bool {
+  var newcomers = List<Int>()
   match step {
     :add_department(title) => @entries.push(Entry { kind: none, parent: none, title })
     :add(kind, parent, title) => {
@@ -96,6 +108,7 @@ fn Model.take_step(edit self, step: Step) -> Bool {
       }
 
       @entries[from].fate = :merged
+      newcomers = @live().filter(at => @department(at) == from)
       if title is some(new_title) { @entries[into].title = new_title }
       for edit entry in @entries {
         if entry.parent == from { entry.parent = into }
@@ -107,42 +120,44 @@ fn Model.take_step(edit self, step: Step) -> Bool {
     }
   }
 
+  @give_addresses(newcomers)
   true
 }
 
-fn Model.wanted(self, state: State, at: Int) -> Text {
+// Every live record chooses again, whatever the step was, and takes the first address that no other
+// has ever had. Those that a merge brought choose last. Otherwise the highest goes first, then the
+// lowest number, and then the oldest.
+fn Model.give_addresses(edit self, newcomers: [Int]) {
+  order = @live().sorted_by(at => (newcomers.has(at), @lineage(at).size, @entries[at].number, at))
+  for at in order {
+    wanted = @wanted(at)
+    var address = copy wanted, number = 1
+    while (@owners.get(address) else at) != at {
+      number += 1
+      address = "{wanted}-{number}"
+    }
+
+    @owners[address] = at
+    @entries[at].address = address
+    @entries[at].number = number
+  }
+}
+
+fn Model.wanted(self, at: Int) -> Text {
   Entry { kind, parent, title, .. } = @entries[at]
   (some(its_kind), some(above)) = (kind, parent) else return "/{title.slug}"
   department = @department(at)
   match @shapes[Int(its_kind)] {
-    :nested => "{address_in(state, above)}/{title.slug}"
-    :by_department => "{address_in(state, department)}/{title.slug}"
+    :nested => "{@entries[above].address}/{title.slug}"
+    :by_department => "{@entries[department].address}/{title.slug}"
     :flat => "/{title.slug}"
     :by_names => "/{@entries[department].title.slug}/{@entries[above].title.slug}-{title.slug}"
   }
 }
 
-fn address_in(state: State, at: Int) -> Text {
-  state.book.address_of(id_of(at)) else panic("a live record has no address")
-}
-
-// Which of two newcomers gets an address is the service's choice, so the model notes the current
-// addresses first. It then checks that each is the first that no other record has ever had.
-fn Model.compare(edit self, state: State) {
-  live = List.filled_by(@entries.size, at => at).filter(at => @is_live(at))
-  for at in live {
-    expect @owners.get_or_insert(address_in(state, at), at) == at
-  }
-
-  for at in live {
-    wanted = @wanted(state, at)
-    var expected = copy wanted, number = 1
-    while (@owners.get(expected) else at) != at {
-      number += 1
-      expected = "{wanted}-{number}"
-    }
-
-    expect address_in(state, at) == expected
+fn Model.compare(self, state: State) {
+  for at in @live() {
+    expect state.book.address_of(id_of(at)) == @entries[at].address
     expect state.record(id_of(at)).department == id_of(@department(at))
   }
 
@@ -151,10 +166,10 @@ fn Model.compare(edit self, state: State) {
   for address, at in @owners {
     expected: Resolution = if not @is_live(at) {
       :removed(campus.notice)
-    } else if address == address_in(state, at) {
+    } else if address == @entries[at].address {
       :here(id_of(at))
     } else {
-      :moved(address_in(state, at))
+      :moved(@entries[at].address)
     }
 
     expect state.book.resolve(address) == expected
