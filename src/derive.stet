@@ -16,16 +16,19 @@ pub fn place(edit state: State, id: Str) {
 // Gives each of these records, and every live one below it, the address that its pattern now gives.
 // None of them may be below another.
 //
-// It goes a level at a time, since an address may be built on its parent's. Within a level, records
-// that clashed before are placed in the order of their numbers, so that they don't trade places
-// when they all move together. Otherwise the oldest goes first.
+// It goes down from the departments a level at a time, so a record chooses before any that's lower,
+// and after the parent that its address may be built on. Each of `tops` joins in at its own depth.
+// Within a level, records that clashed before are placed in the order of their numbers, so that
+// they don't trade places when they all move together. Otherwise the oldest goes first.
 pub fn refresh(edit state: State, tops: [Text]) {
   claim state.book.has_only_moved((old state).book)
 
-  var level = copy tops, patterns = Map<Text, Pattern>()
-  while not level.is_empty() {
+  var tops_by_depth = tops.group_by(id => depth_of(state, id))
+  var level = List<Text>(), depth = 0, patterns = Map<Text, Pattern>()
+  while not level.is_empty() or not tops_by_depth.is_empty() {
     invariant state.book.has_only_moved((old state).book)
 
+    if tops_by_depth.swap_remove(depth) is some(joining) { level.append(joining) }
     var queue = level.filter_map(id => some(((try state.book.holding(id)).number, copy id)))
     queue.sort()
     level.clear()
@@ -36,7 +39,20 @@ pub fn refresh(edit state: State, tops: [Text]) {
       place_by(edit state, id, record, its_pattern)
       level.append(state.children(id))
     }
+
+    depth += 1
   }
+}
+
+// The number of records above this one.
+fn depth_of(state: State, id: Str) -> Int {
+  var at: Text = id, depth = 0
+  while state.record(at).parent is some(parent) {
+    at = parent
+    depth += 1
+  }
+
+  depth
 }
 
 fn place_by(edit state: State, id: Str, record: Record, its_pattern: Pattern) {
