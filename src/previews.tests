@@ -81,6 +81,17 @@ test "a merge can give a new name, and each address moves only once" {
   expect state.book.owners.size() == 7
 }
 
+test "in a merge, the remaining department's page chooses before a higher newcomer" {
+  var state = campus.new()
+  _ = carry_out(edit state, page_pattern(`{department}/{title}`))
+  campus.add(edit state, "page", "art", "a", "Contact")
+  campus.add(edit state, "site", "physics", "lab")
+  campus.add(edit state, "page", "lab", "b", "Contact")
+  _ = carry_out(edit state, merging("art", "physics", "Both"))
+  expect state.book.address_of("b") == "/both/contact"
+  expect state.book.address_of("a") == "/both/contact-2"
+}
+
 test "a merge can take the name and address of the department that ends" {
   var state = with_light_in_both()
   expect carry_out(edit state, merging("art", "physics", "Art"))
