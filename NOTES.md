@@ -1,25 +1,29 @@
 # Notes
 
 ## Open questions
-- **Is a webmaster the university's or a department's?** The spec reads both ways, so there are both.
-  A department's webmasters define its own content types. An admin defines those that every
-  department shares, and is the only one who creates or merges departments.
-- **What is an "unrelated" record?** Every other record is, even a new one with a removed record's
-  name. The one exception is a merge, which gives a department's addresses to the one that it joins.
-- **May one department use addresses under another's?** For now, yes. There's one set of addresses,
-  and a pattern may start with any words, so a careless one can use up `/art/…` for good.
+None.
 
 ## Rules that must always hold
 1. Every live record has exactly one current address, which no other record has.
 2. A link that once worked keeps working. It reaches its record in at most one redirect, or says that
    the record was removed.
-3. An address is never handed to an unrelated record.
-4. When two records want the same address, the one that already holds it keeps it.
+3. An address is never handed to an unrelated record. Only a merge makes two records related, by
+   giving a department's addresses to the one that it joins. A new record with a removed one's name
+   is unrelated.
+4. When two records want the same address, the one that holds it or once did keeps it, even if the
+   other is higher in the tree.
 5. A pattern change or a merge moves exactly the addresses that its preview listed, and a preview
    changes nothing.
 6. Nobody but an admin changes the records, types or staff of a department that isn't theirs.
+7. When one change has several records want a free address, this order decides who gets it and who
+   gets each number: the one with fewer records above it, whatever their types and departments, then
+   the lowest number from an earlier clash, and then the oldest. In a merge, the remaining
+   department's own records all choose first.
 
 ## Other rules
+- A department's webmasters define its own content types. An admin defines those that every
+  department shares, and is the only one who creates or merges departments.
+- There's one set of addresses, and a department's pattern may give addresses under another's path.
 - Every live record is public, with all of its fields. There are no drafts.
 - A field's value is text. In an address it's in lower case, with hyphens between its words, and is
   cut to 80 characters. The letters a to z lose their accents, and other scripts are kept.
@@ -28,15 +32,13 @@
 - A path in capitals or with a final slash gets one redirect to the current address. A redirect keeps
   the query. Nothing that a visitor gets may be reused from a cache unchecked, since an address can
   become current again.
-- If one change has several records want an address that none holds, those higher in the tree go
-  first, then those with the lowest number from an earlier clash, and then the oldest.
 - A department's own record is edited by its webmasters, and removed or restored by an admin.
 - Moving a record takes all that's below it, and needs a seat in both departments. A live record
   can't leave the department that owns its type, and a removed one can't be restored outside it.
 - A record can't be removed while live ones are under it, or edited while it's removed. Restoring it
   needs a live parent, and derives its address afresh.
-- A merge can't be undone. The records, types and staff go to the department that remains, whose own
-  records choose addresses first. Someone who was in both keeps their higher role.
+- A merge can't be undone. The records, types and staff go to the department that remains. Someone
+  who was in both keeps their higher role.
 - A type is never deleted, and only gains optional fields and parents. A department's type can't have
   another department's as a parent.
 - Nobody signs up. An admin adds people, whose names can't have an @, and replaces a forgotten

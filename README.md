@@ -48,7 +48,9 @@ address. After that it has lower-case words and fields: `{title}`, `{parent.titl
 `{parent.parent.title}` and so on, or `{department.name}`.
 
 If the address that a record wants is or ever was another's, it gets the first of `-2`, `-3` and so on
-that isn't. It can always go back to an address of its own. [NOTES.md](NOTES.md) has the finer rules.
+that isn't. It can always go back to an address of its own. If one change has several records want a
+free address, the one that's highest in the tree gets it. [NOTES.md](NOTES.md) has the whole order,
+with its ties and merges, and the finer rules.
 
 ## The API
 
@@ -110,6 +112,7 @@ department of 100,000 records took 2 s and merging it 5 s. With 400,000 they too
 records, and only an admin or its webmasters its name, types and staff. A pattern change or a merge
 compares its own moves with the preview's token.
 
-**Only tested:** that a preview lists every move, and that every address follows its pattern after any
-rename, move, merge or pattern change. Generated histories compare both with a plain model. Crashes,
-races and access between departments are tested on a simulated server.
+**Only tested:** that a preview lists every move, that every address follows its pattern after any
+rename, move, merge or pattern change, and that records choose addresses in the stated order.
+Generated histories compare all three with a plain model. Crashes, races and access between
+departments are tested on a simulated server.

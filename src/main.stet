@@ -7,6 +7,8 @@
 //   keep true of it.
 // - A pattern change or a merge moves an address that its preview didn't list. previews.stet makes
 //   both with one function, and compares their moves.
+// - A free address goes to a record that should have chosen later. derive.refresh sets the order,
+//   and model.tests works out every address for itself and compares them.
 // - Someone changes another department's data. Routes ask access.stet, and state_rules.stet refuses
 //   the change if one forgets.
 
