@@ -109,6 +109,14 @@ test "a webmaster defines their own department's types, and an admin the shared 
     expect wendy.patch("/_api/types/{id}", `{"add_parents":["self"]}`).text_at("parents.1") == id
     foreign = `{"add_parents":["ID"]}`.replace("ID", arts_lab)
     expect wendy.patch("/_api/types/{id}", foreign).status() == 400
+
+    // Each of two parents is checked, and a refusal adds neither.
+    for two in [`["page","ID"]`, `["ID","page"]`, `["page","page"]`] {
+      body = `{"add_parents":TWO}`.replace("TWO", two).replace("ID", arts_lab)
+      expect wendy.patch("/_api/types/{id}", body).status() == 400
+    }
+
+    expect wendy.patch("/_api/types/{id}", `{"add_parents":["page"]}`).int_at("parents.size") == 3
   })
 }
 
@@ -376,7 +384,6 @@ fn set_up_department(name: Str) -> Customer {
     + `"pattern":"/{title}"}`
   type_id =
     webmaster.post("/_api/types", own.replace("NAME", name).replace("ID", department)).text_at("id")
-  _ = webmaster.patch("/_api/types/{type_id}", `{"add_fields":["code"],"add_parents":["self"]}`)
   record =
     `{"type":"TYPE","parent":"ID","fields":{"title":"NAME","room":"1"}}`.replace("TYPE", type_id)
   id = editor.post("/_api/records", record.replace("NAME", name).replace("ID", department))
@@ -391,6 +398,12 @@ fn set_up_department(name: Str) -> Customer {
   _ = editor.get("/{name}")
   annex = add_department(root, "{name} annex")
   _ = merge(root, annex, department, preview_merge(root, annex, department).text_at("token"))
+
+  // This only works once, so it comes last, for the others to try first.
+  spare =
+    webmaster.post("/_api/types", own.replace("NAME", "{name}_spare").replace("ID", department))
+  more = `{"add_fields":["code"],"add_parents":["self","ID"]}`.replace("ID", spare.text_at("id"))
+  expect webmaster.patch("/_api/types/{type_id}", more).int_at("parents.size") == 3
 
   Customer {
     people: [webmaster, editor],
