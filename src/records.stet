@@ -36,6 +36,7 @@ pub fn update(edit state: State, id: Str, changes: Map<Text, FieldValue?>, paren
   })
 
   if parent is some(new_parent) {
+    if state.record(id).parent is none { fail wrong_parent() }
     check_parent(state, content_type, new_parent)
     if is_within(state, new_parent, id) {
       fail error.conflict("a record can't be moved under itself", code: "cycle")
@@ -116,12 +117,16 @@ fn check_values(content_type: ContentType, values: Values) {
 
 fn check_parent(state: State, content_type: ContentType, parent: Str) {
   if not content_type.parents.any(name => name == state.record(parent).content_type) {
-    fail error.conflict("a record of this type can't be under that one", code: "wrong_parent")
+    fail wrong_parent()
   }
 
   if not state.book.is_live(parent) {
     fail error.conflict("the parent has been removed or merged", code: "parent_not_live")
   }
+}
+
+fn wrong_parent() -> error.Error {
+  error.conflict("a record of this type can't be under that one", code: "wrong_parent")
 }
 
 // Otherwise one department's webmaster could move another's addresses, by changing a pattern.

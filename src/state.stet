@@ -120,12 +120,12 @@ pub State is saved_state.Stored {
   // This runs after every change, whichever route made it. If a rule is broken, nothing is saved.
   fn rules(before: State, after: State, edit tx: Tx) {
     // A new table won't compile until it's listed here, so that it isn't left without a rule.
-    State { records: _, values: _, book, types: _, seats: _ } = after
+    State { records, values: _, book, types: _, seats: _ } = after
 
     state_rules.guard_data(before, after, edit tx)
     state_rules.guard_access(before, after, edit tx)
 
-    // These two are proved of every route, and so have to be written here.
+    // These are proved of every route, and so have to be written here.
     stays_owned = book.owners.all_changes(before.book.owners, (_, was, now) => match (was, now) {
       (_, none) => false
       (none, some(_)) => true
@@ -134,6 +134,25 @@ pub State is saved_state.Stored {
 
     kept_owners = tx.keeps_rule("an address only changes hands in a merge", stays_owned)
     proved require kept_owners
+
+    kept_merges = tx.keeps_rule(
+      "only an open department is merged, into another, and for good",
+      state_rules.merges_only_departments(before, after),
+    )
+
+    proved require kept_merges
+
+    // Otherwise a page could be made a department, and then be merged.
+    keeps_kind = records.all_changes(before.records, (_, was, now) => match (was, now) {
+      (_, none) => false
+      (none, some(_)) => true
+      (some(a), some(b)) =>
+        a.content_type == b.content_type and (a.parent is none) == (b.parent is none)
+    })
+
+    kept_kinds =
+      tx.keeps_rule("a record keeps its type, and is a department for good or never", keeps_kind)
+    proved require kept_kinds
     if not tx.skips_proof {
       proved require if before.book.is_sound() { book.is_sound() }
     }

@@ -11,6 +11,12 @@ pub fn guard_data(before: State, after: State, edit tx: Tx) {
 
   tx.guard_rule("a record is never deleted, and is in the address book", has_standing)
 
+  roots_are_departments = after.records.all_changes(before.records, (_, _, now) => {
+    (now?.parent is none) == (now?.content_type == department_type)
+  })
+
+  tx.guard_rule("a department has no parent, and any other record has one", roots_are_departments)
+
   types_stay = after.types.all_changes(before.types, (_, _, now) => now is not none)
   tx.guard_rule("a content type is never deleted", types_stay)
 
@@ -23,6 +29,25 @@ pub fn guard_data(before: State, after: State, edit tx: Tx) {
   })
 
   tx.guard_rule("a live record owns its address, and a merged one has none", owns_its_address)
+}
+
+// A merge lets addresses change hands, so this decides which records count as related.
+pub fn merges_only_departments(before: State, after: State) -> Bool {
+  after.book.standings.all_changes(before.book.standings, (id, was, now) => match (was, now) {
+    (some(:merged(_)), _) => false
+    (_, some(:merged(into))) => {
+      is_open_department(before, id)
+        and is_open_department(before, into)
+        and is_open_department(after, into)
+    }
+    else => true
+  })
+}
+
+fn is_open_department(state: State, id: Str) -> Bool {
+  state.records.get(id) is some(record)
+    and record.parent is none
+    and state.book.standings.get(id) is some(:live(_))
 }
 
 pub fn guard_access(before: State, after: State, edit tx: Tx) {

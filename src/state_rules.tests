@@ -15,10 +15,15 @@ fn put_type(edit state: State, name: Str, department: Text?, pattern: Str = "/la
   })
 }
 
-// Physics has a page, a type, a webmaster and an editor, and Art has a webmaster.
+// Physics has two pages, a type, a webmaster and an editor, and Art has a webmaster. One department
+// has been closed, and another merged into Physics.
 fn staffed() -> State {
   var state = campus.new()
   campus.add(edit state, "page", "physics", "optics")
+  campus.add(edit state, "page", "physics", "menu")
+  for name in ["closed", "annex"] { departments.add(edit state, name, name) }
+  state.book.remove("closed", campus.notice)
+  state.book.merge("annex", "physics")
   put_type(edit state, "lab", "physics")
   state.seats.put(("physics", "wendy"), :webmaster)
   state.seats.put(("physics", "ed"), :editor)
@@ -43,6 +48,40 @@ test "not even an admin deletes a record or a type, or leaves a record out of th
   expect not is_allowed("root", state => state.types.remove("department"))
   stray = Record { content_type: "department", parent: none, department: "law" }
   expect not is_allowed("root", state => state.records.insert("law", stray))
+}
+
+test "not even an admin merges anything but two open departments" {
+  expect is_allowed("root", state => state.book.merge("art", "physics"))
+  expect not is_allowed("root", state => state.book.merge("optics", each("physics", "menu")))
+  expect not is_allowed("root", state => state.book.merge("art", "optics"))
+  expect not is_allowed("root", state => state.book.merge("closed", "physics"))
+  expect not is_allowed("root", state => {
+    state.book.merge("art", "physics")
+    state.book.remove("physics", campus.notice)
+  })
+}
+
+test "a merge can't be undone or sent elsewhere" {
+  expect not is_allowed("root", state => state.book.place("annex", "/annex-again"))
+  expect not is_allowed("root", state => state.book.remove("annex", campus.notice))
+  expect not is_allowed("root", state => state.book.merge("annex", "art"))
+}
+
+test "a record can't become a department, stop being one, or change its type" {
+  (id, content_type, parent) = each<(Str, Str, Text?)>(
+    ("optics", "department", none),
+    ("optics", "page", none),
+    ("optics", "site", "physics"),
+    ("art", "page", "physics"),
+    ("art", "department", "physics"),
+    ("new", "page", none),
+    ("new", "department", "physics"),
+  )
+
+  expect not is_allowed("root", state => {
+    state.records.put(id, Record { content_type, parent, department: parent else id })
+    state.book.place(id, "/elsewhere")
+  })
 }
 
 test "only a department's webmasters choose its staff, but anyone can leave" {
