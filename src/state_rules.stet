@@ -82,6 +82,22 @@ pub fn guard_access(before: State, after: State, edit tx: Tx) {
     )
 
   tx.guard_rule("only a department's staff change its records", own_records)
+
+  // A record can gain an address and end up where it was, so its standing needn't have changed.
+  own_addresses = after.book.owners.all_changes(before.book.owners, (_, was, now) => {
+    was is none and now is some(id) and may_edit(before, after, user, id)
+  })
+
+  tx.guard_rule("only a department's staff give its records addresses", own_addresses)
+
+  departments_stay_open = after.book.standings.all_changes(
+    before.book.standings,
+    (id, was, now) => {
+      (was is some(:live(_)) and now is some(:live(_))) or after.records.get(id)?.parent is not none
+    },
+  )
+
+  tx.guard_rule("only an admin opens, closes or merges a department", departments_stay_open)
 }
 
 // A department's own record needs its webmaster, and one that moves between departments needs a

@@ -15,19 +15,19 @@ fn put_type(edit state: State, name: Str, department: Text?, pattern: Str = "/la
   })
 }
 
-// Physics has two pages, a type, a webmaster and an editor, and Art has a webmaster. One department
-// has been closed, and another merged into Physics.
+// Physics has two pages, a type, a webmaster and an editor, and an annex was merged into it.
+// Ann is the webmaster of Art, of Design and of a department that has been closed.
 fn staffed() -> State {
   var state = campus.new()
   campus.add(edit state, "page", "physics", "optics")
   campus.add(edit state, "page", "physics", "menu")
-  for name in ["closed", "annex"] { departments.add(edit state, name, name) }
+  for name in ["design", "closed", "annex"] { departments.add(edit state, name, name) }
   state.book.remove("closed", campus.notice)
   state.book.merge("annex", "physics")
   put_type(edit state, "lab", "physics")
   state.seats.put(("physics", "wendy"), :webmaster)
   state.seats.put(("physics", "ed"), :editor)
-  state.seats.put(("art", "ann"), :webmaster)
+  for department in ["art", "design", "closed"] { state.seats.put((department, "ann"), :webmaster) }
   state
 }
 
@@ -97,7 +97,8 @@ test "only a department's webmasters choose its staff, but anyone can leave" {
 test "a removed member loses their seats, and nobody else does" {
   var state = staffed(), tx = saved_state.fake_tx("ed", Moment.epoch())
   state.remove_member(edit tx, "ed")
-  expect state.seats.all().keys() == [("art", "ann"), ("physics", "wendy")]
+  expect state.seats.all().keys()
+    == [("art", "ann"), ("closed", "ann"), ("design", "ann"), ("physics", "wendy")]
 }
 
 test "only a department's webmasters define its types, and only an admin the shared ones" {
@@ -134,4 +135,23 @@ test "neither side alone moves a record between departments" {
 test "an editor can't rename their department" {
   expect is_allowed("wendy", state => state.book.place("physics", "/science"))
   expect not is_allowed("ed", state => state.book.place("physics", "/science"))
+}
+
+test "only a department's staff give its records addresses, even ones that aren't current" {
+  user = each("root", "wendy", "ed", "ann", "")
+  is_given = is_allowed(user, state => {
+    state.book.place("optics", "/art/optics")
+    state.book.place("optics", "/physics/optics")
+  })
+
+  expect is_given == (user is "root" | "wendy" | "ed")
+}
+
+test "only an admin opens, closes or merges a department, even for its webmaster" {
+  user = each("root", "ann")
+  is_admin = user == "root"
+  expect is_allowed(user, state => state.book.remove("art", campus.notice)) == is_admin
+  expect is_allowed(user, state => state.book.place("closed", "/closed")) == is_admin
+  expect is_allowed(user, state => state.book.merge("art", "design")) == is_admin
+  expect is_allowed(user, state => departments.add(edit state, "law", "Law")) == is_admin
 }
