@@ -35,11 +35,41 @@ pub Book is store.Tables
 // A live record owns its address, so no two records have the same one. And no address is a dead
 // end.
 pub spec fn Book.is_sound(self) -> Bool {
-  (every id: Text {
-    if @standings.row(id) is some(:live(holding)) { @owners.row(holding.address) == id }
-  })
+  @skips_no_free_number()
+    and (every id: Text {
+      if @standings.row(id) is some(:live(holding)) { @owners.row(holding.address) == id }
+    })
     and every address: Text {
       if @owners.row(address) is some(id) { @standings.row(id) is some(:live(_) | :removed(_)) }
+    }
+}
+
+// Every number below a remembered one is taken.
+spec fn Book.skips_no_free_number(self) -> Bool {
+  every wanted: Text {
+    if @next_numbers.row(wanted) is some(next) {
+      next >= 2 and every number in 2..next { @owner_of_choice(wanted, number) is not none }
+    }
+  }
+}
+
+// A record's choices are `wanted`, `wanted-2`, `wanted-3` and so on.
+pub spec fn numbered(wanted: Str, number: Int) -> Str {
+  if number == 1 { wanted } else { "{wanted}-{number}" }
+}
+
+spec fn Book.owner_of_choice(self, wanted: Str, number: Int) -> Text? {
+  address = numbered(wanted, number)
+  if address.size <= Size.max_items() { @owners.row(address) } else { none }
+}
+
+// The record is at one of its choices, and each one before that is another record's.
+pub spec fn Book.has_first_choice(self, id: Str, wanted: Str) -> Bool {
+  @standings.row(id) is some(:live(holding))
+    and holding.number >= 1
+    and holding.address == numbered(wanted, holding.number)
+    and every number in 1..holding.number {
+      @owner_of_choice(wanted, number) is some(owner) and owner != id
     }
 }
 
@@ -91,6 +121,10 @@ pub fn Book.place(edit self, id: Str, wanted: Str) {
   // It gets what it wanted unless that's another record's.
   claim (@address_of(id) == wanted) == (((old self).owners.row(wanted) else id) == id)
 
+  // Otherwise it gets the first number that isn't, and takes no address besides.
+  claim if (old self).is_sound() { @has_first_choice(id, wanted) }
+  claim @address_of(id) is some(address) and @owners.differs_only_at((old self).owners, address)
+
   // No other record loses an address, or is moved.
   claim @keeps_owners_of(old self) and @standings.differs_only_at((old self).standings, id)
   claim if (old self).is_sound() { @is_sound() }
@@ -114,16 +148,51 @@ fn Book.is_open_to(self, id: Str, address: Str) -> Bool {
 fn Book.next_number(self, wanted: Str) -> Int { @next_numbers.get(wanted) else 2 }
 
 fn Book.numbered_holding(self, id: Str, wanted: Str) -> Holding {
+  claim @is_open_to(id, result.address)
+  claim if @skips_no_free_number() {
+    result.number >= 2
+      and result.address == numbered(wanted, result.number)
+      and every number in 2..result.number {
+        @owner_of_choice(wanted, number) is some(owner) and owner != id
+      }
+  }
+
   // A number below the next one is taken, but it may be this record that took it.
   var number = @next_number(wanted)
   stem = "{wanted}-"
-  for own in @owners.all_with_key(it => it.owner, id).with_prefix(stem).keys() {
+  owned = @owners.all_with_key(it => it.owner, id).with_prefix(stem).keys()
+  prove every address: Text {
+    if @owners.row(address) == id and address.starts_with(stem) { owned.has(address) }
+  }
+
+  for done, own in owned {
+    invariant number <= @next_number(wanted) and (number >= 2 or number == @next_number(wanted))
+    invariant every i in 0..done {
+      every lower in 2..number { owned[i] != numbered(wanted, lower) }
+    }
+
+    prove every n in 2..number {
+      if own == numbered(wanted, n) { own.trim_prefix(stem).to_int() == n }
+    } by {
+      int_reads_back(n, 0)
+    }
+
     if own.trim_prefix(stem).to_int() is some(n) and 2 <= n < number and own == "{stem}{n}" {
       number = n
     }
   }
 
+  prove every lower in 2..number { @owner_of_choice(wanted, lower) != id } by {
+    prove if @owner_of_choice(wanted, lower) == id { owned.has(numbered(wanted, lower)) }
+  }
+
   loop {
+    invariant if @skips_no_free_number() {
+      number >= 2 and every lower in 2..number {
+        @owner_of_choice(wanted, lower) is some(owner) and owner != id
+      }
+    }
+
     address = "{stem}{number}"
     if @is_open_to(id, address) { return Holding { address, number } }
     number += 1
