@@ -82,7 +82,7 @@ pub spec fn Book.keeps_owners_of(self, before: Book) -> Bool {
 
 // No record has lost an address, and none has been removed, merged or brought back.
 pub spec fn Book.has_only_moved(self, before: Book) -> Bool {
-  @keeps_owners_of(before) and every id: Text {
+  @standings.has_same_origin(before.standings) and @keeps_owners_of(before) and every id: Text {
     if before.standings.row(id) is some(:live(_)) {
       @standings.row(id) is some(:live(_))
     } else {
@@ -258,20 +258,64 @@ pub fn Book.resolve(self, address: Str) -> Resolution {
 
 pub data Move is Json { record: Text, from: Text, to: Text }
 
+// A visitor to `move.from` got the record from `before`, and now gets a redirect to `move.to`.
+pub spec fn Book.has_made(self, before: Book, move: Move) -> Bool {
+  before.standings.row(move.record) is some(:live(was))
+    and was.address == move.from
+    and @owners.row(move.from) is some(owner)
+    and @standings.row(owner) is some(:live(now))
+    and now.address == move.to
+    and move.to != move.from
+}
+
+pub spec fn Book.has_made_just(self, before: Book, moves: [Move]) -> Bool {
+  every move: Move { moves.has(move) == @has_made(before, move) }
+}
+
+// This book is `before` after some edits, and each address is still its record's, or went with it
+// in a merge.
+pub spec fn Book.descends_from(self, before: Book) -> Bool {
+  @standings.has_same_origin(before.standings) and every address: Text {
+    if before.owners.row(address) is some(owner) {
+      @owners.row(address)
+        == if @standings.row(owner) is some(:merged(heir)) { heir } else { owner }
+    }
+  }
+}
+
 // Lists each record whose address has become a redirect. `before` is a copy of this book from
 // before the edits, and not one that was read separately.
 pub fn Book.moves_since(self, before: Book) -> List<Move> {
+  claim if before.is_sound() and @descends_from(before) { @has_made_just(before, result) }
+
   var moves = List<Move>()
   _ = @standings.all_changes(before.standings, (id, _, _) => {
+    invariant if before.is_sound() and @descends_from(before) {
+      every move in moves { @has_made(before, move) }
+    }
+
     if @move_since(before, id) is some(move) { moves.push(move) }
     true
   })
 
+  // A proof can't follow which rows that closure was given, so this checks that none was missed.
+  listed = Set<Text>.of(moves.map(move => move.record))
+  is_complete = @standings.all_changes(before.standings, (id, _, _) => {
+    listed.has(id) or @move_since(before, id) is none
+  })
+
+  if not is_complete { panic("every move is listed") }
   moves.sort_by(move => move.from[..])
   moves
 }
 
 fn Book.move_since(self, before: Book, id: Str) -> Move? {
+  claim if before.is_sound() and @descends_from(before) {
+    every move: Move {
+      (result == move) == (move.record == id and @has_made(before, move))
+    }
+  }
+
   // What's listed is what a visitor to the old address will get.
   claim if result is some(move) and @owners.row(move.from) == id and @is_live(id) {
     before.address_of(id) == move.from and @resolve(move.from) == :moved(move.to)

@@ -17,6 +17,8 @@ pub type Change = set_pattern(NewPattern) | merge(Merger)
 pub data Preview is Json { moves: List<Move>, token: Text }
 
 pub fn preview(state: State, change: Change) -> Preview {
+  claim if succeeds { result.token == token_for(change, result.moves) }
+
   var draft = copy state
 
   // allow(lost-edit): a preview is a dry run
@@ -26,6 +28,19 @@ pub fn preview(state: State, change: Change) -> Preview {
 // Makes the change, and fails unless it moved what the preview with this token listed. Edits since
 // the preview don't matter, as long as they left that list as it was.
 pub fn confirm(edit state: State, change: Change, token: Str) -> Preview {
+  claim if succeeds {
+    result.token == token and token == token_for(change, result.moves)
+  }
+
+  // It goes ahead just when a preview made now would give this token, and lists the same.
+  claim if preview(old state, change) returns listed {
+    succeeds == (listed.token == token) and (fails or result == listed)
+  }
+
+  claim if succeeds and (old state).book.is_sound() {
+    state.book.has_made_just((old state).book, result.moves)
+  }
+
   made = make(edit state, change)
   if made.token != token {
     fail error.conflict("that isn't this change's current preview", code: "stale_preview")
@@ -35,6 +50,11 @@ pub fn confirm(edit state: State, change: Change, token: Str) -> Preview {
 }
 
 fn make(edit state: State, change: Change) -> Preview {
+  claim if succeeds { result.token == token_for(change, result.moves) }
+  claim if succeeds and (old state).book.is_sound() {
+    state.book.has_made_just((old state).book, result.moves)
+  }
+
   before = copy state.book
   match change {
     :set_pattern(new) => content_types.set_pattern(edit state, new.type_id, new.pattern)

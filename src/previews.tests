@@ -53,6 +53,16 @@ test "a token is for one change, even if another would move the same" {
   }
 }
 
+test "a token stands for each part of each move" {
+  (change, first) = (page_pattern("/a"), Move { record: "r", from: "/r", to: "/a" })
+  last = Move { record: "s", from: "/s", to: "/a-2" }
+  other =
+    each(Move { ..last, record: "t" }, Move { ..last, from: "/t" }, Move { ..last, to: "/a-3" })
+  expect token_for(change, [first, last]) != token_for(change, [first, other])
+  expect token_for(change, [last, first]) != token_for(change, [other, first])
+  expect token_for(change, [first, last]) != token_for(change, [first])
+}
+
 fn merging(from: Str, into: Str, name: Str? = none) -> Change {
   :merge(Merger { from, into, name })
 }
