@@ -1,7 +1,9 @@
 # Notes
 
 ## Open questions
-None.
+- Should a path with a doubled slash count as a spelling of an address? Today it doesn't. The server
+  library answers `/physics//optics` with a 308 to `/physics/optics`, so if that's an old address, the
+  visitor needs a second redirect. The service never gives out such a path.
 
 ## Rules that must always hold
 1. Every live record has exactly one current address, which no other record has.

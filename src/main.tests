@@ -47,6 +47,60 @@ test "another spelling of an address redirects to it, with its query" with scena
   })
 }
 
+// The proofs in visits.stet start from the decoded path, so this covers the server's own steps.
+fn expect_links_survive(first: Str, second: Str) {
+  Lab { root, physics, .. } = set_up_lab()
+  added = post_page(root, physics, first)
+  (id, was) = (added.text_at("id"), link_to(added.text_at("address")))
+  expect_at(was, id)
+
+  now = link_to(set_field(root, id, "title", "new {second}").text_at("record.address"))
+  expect_at(now, id)
+  expect_redirect("{was}/?a=%20b", "{now}?a=%20b")
+  if was != now { expect_redirect(was, now) }
+
+  expect root.delete("/_api/records/{id}").status() == 204
+  for link in [was, now] {
+    gone = anonymous().get(link)
+    expect gone.status() == 410 and gone.header("cache-control").contains("no-cache")
+  }
+}
+
+fn link_to(address: Str) -> Text {
+  address.split('/').map(part => part.percent_encode()).join("/")
+}
+
+type Title = Text where it.size <= 1_000
+
+test "a link survives a rename, whatever the titles" (first: Title, second: Title) with scenarios {
+  with_server(() => expect_links_survive(first, second))
+}
+
+test "and whatever their script" with scenarios {
+  title = each("Straße", "İstanbul", "ΟΔΟΣ", "한국어", "हिन्दी", "𐐀𠀀", "a%2Fb\u{ff0f}..", "?", "")
+  with_server(() => expect_links_survive(title, title))
+}
+
+test "a path that only looks like an address is never shown its record" with scenarios {
+  with_server(() => {
+    University { ed, physics, .. } = set_up()
+    _ = add_page(ed, physics, "Optics")
+    for path in ["/physics%2Foptics", "/art/../physics", "/physics%00", "/physics%FF"] {
+      expect anonymous().get(path).status() == 400
+    }
+
+    for path in ["/physics%252Foptics", "/physics%20", "/physics/optic"] {
+      reply = anonymous().get(path)
+      expect reply.status() == 404 and reply.header("cache-control") == "no-store"
+    }
+
+    // The server library answers this one, before the address is looked up.
+    doubled = anonymous().get("/physics//optics")
+    expect doubled.status() == 308 and doubled.header("location") == "/physics/optics"
+    expect doubled.header("cache-control") == "no-store"
+  })
+}
+
 test "only an admin and its own webmasters choose a department's staff" with scenarios {
   with_server(() => {
     root = log_in("root")
