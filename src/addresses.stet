@@ -44,6 +44,8 @@ pub spec fn Book.is_sound(self) -> Bool {
     }
 }
 
+pub spec fn Book.has_live(self, id: Str) -> Bool { @standings.row(id) is some(:live(_)) }
+
 // Every number below a remembered one is taken.
 spec fn Book.skips_no_free_number(self) -> Bool {
   every wanted: Text {

@@ -3,10 +3,17 @@ import error
 import ./derive
 import ./records
 import ./state { department_type, FieldValue, Record, State }
+import ./tree { Id }
 
 pub fn add(edit state: State, id: Str, name: FieldValue) {
+  claim if succeeds and (old state).is_valid() { state.is_valid() }
+
   state.records.insert(id, Record { content_type: department_type, parent: none, department: id })
   state.values.insert(id, Map.of_pairs([("name", name)]))
+  prove if (old state).is_valid() { tree.is_forest(state.records) } by {
+    tree.adding_keeps_forest((old state).records, state.records, id)
+  }
+
   derive.place(edit state, id)
 }
 
@@ -15,6 +22,7 @@ pub data Merger { from: Text, into: Text, name: FieldValue? }
 
 // Gives `into` the addresses, records, types and staff of `from`.
 pub fn merge(edit state: State, merger: Merger) {
+  claim if succeeds and (old state).is_valid() { state.is_valid() }
   claim if succeeds {
     state.book.standings.row(merger.from) == :merged(merger.into) and every address: Text {
       if (old state).book.owners.row(address) is some(owner) {
@@ -43,7 +51,22 @@ pub fn merge(edit state: State, merger: Merger) {
   derive.refresh(edit state, [into])
 
   newcomers = state.children(from)
-  for id in newcomers { records.put_under(edit state, id, into) }
+  spec was = state.records
+  for done, id in newcomers {
+    invariant if tree.is_forest(was) {
+      tree.is_forest(state.records) and every other: Id {
+        (state.records.row(other) is none) == (was.row(other) is none)
+          and state.records.row(other)?.content_type == was.row(other)?.content_type
+          and tree.parent_of(state.records, other)
+            == (if newcomers[..done].has(other) { into } else { tree.parent_of(was, other) })
+      }
+    }
+
+    proof tree.step_up(state.records, into, id)
+    proof tree.step_up(state.records, id, id)
+    records.put_under(edit state, id, into)
+  }
+
   derive.refresh(edit state, newcomers)
 }
 

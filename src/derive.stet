@@ -24,11 +24,13 @@ pub fn place(edit state: State, id: Str) {
 // they don't trade places when they all move together. Otherwise the oldest goes first.
 pub fn refresh(edit state: State, tops: [Text]) {
   claim state.book.has_only_moved((old state).book)
+  claim if (old state).book.is_sound() { state.book.is_sound() }
 
   var tops_by_depth = tops.group_by(id => depth_of(state, id))
   var level = List<Text>(), depth = 0, patterns = Map<Text, Pattern>()
   while not level.is_empty() or not tops_by_depth.is_empty() {
     invariant state.book.has_only_moved((old state).book)
+    invariant if (old state).book.is_sound() { state.book.is_sound() }
 
     if tops_by_depth.swap_remove(depth) is some(joining) { level.append(joining) }
     var queue = level.filter_map(id => some(((try state.book.holding(id)).number, copy id)))

@@ -5,8 +5,11 @@ import unicode
 import ./addresses { Notice }
 import ./derive
 import ./state { ContentType, FieldValue, Record, State, Values }
+import ./tree { Id }
 
 pub fn add(edit state: State, id: Str, type_id: Str, parent: Str, take values: Values) {
+  claim if succeeds and (old state).is_valid() { state.is_valid() }
+
   content_type = error.check_field("type", state.types.get(type_id), "isn't a content type")
   check_parent(state, content_type, parent)
   check_values(content_type, values)
@@ -14,12 +17,18 @@ pub fn add(edit state: State, id: Str, type_id: Str, parent: Str, take values: V
   check_usable(content_type, department)
   state.records.insert(id, Record { content_type: type_id, parent, department })
   state.values.insert(id, values)
+  prove if (old state).is_valid() { tree.is_forest(state.records) } by {
+    tree.adding_keeps_forest((old state).records, state.records, id)
+  }
+
   derive.place(edit state, id)
 }
 
 // Sets the fields that `changes` names, clearing those that are none, and moves the record if it's
 // given a parent. It does both before deriving anything, so no address in between is used up.
 pub fn update(edit state: State, id: Str, changes: Map<Text, FieldValue?>, parent: Text?) {
+  claim if succeeds and (old state).is_valid() { state.is_valid() }
+
   check_live(state, id)
   content_type = state.content_type(state.record(id).content_type)
   _ = state.values.update(id, values => {
@@ -49,30 +58,113 @@ pub fn update(edit state: State, id: Str, changes: Map<Text, FieldValue?>, paren
 }
 
 fn is_within(state: State, id: Str, top: Str) -> Bool {
+  claim result == tree.is_within(state.records, id, top)
+
   var at: Text = id
-  while at != top { at = state.record(at).parent else return false }
+  while at != top {
+    invariant tree.is_within(state.records, at, top) == tree.is_within(state.records, id, top)
+
+    proof tree.step_up(state.records, at, top)
+    at = state.record(at).parent else return false
+  }
+
+  proof tree.step_up(state.records, at, top)
   true
 }
 
 // Gives a record a new parent. It and all that's below it join that parent's department. The
 // caller has to refresh their addresses.
 pub fn put_under(edit state: State, id: Str, parent: Str) {
+  spec was = old state.records
+  claim if succeeds
+      and tree.is_forest(was)
+      and tree.parent_of(was, id) is not none
+      and not tree.is_within(was, parent, id) {
+    tree.is_move(was, state.records, id, parent) and tree.is_forest(state.records)
+  }
+
   _ = state.records.update(id, record => record.parent = parent)
+  spec moved = state.records
   department = state.record(parent).department
-  if state.record(id).department == department { return }
-  var pending: List<Text> = [id]
+  proof tree.step_up(was, id, id)
+  if state.record(id).department != department {
+    join_department(edit state, id, department)
+    prove every other: Id {
+      tree.is_within(moved, other, id) == tree.is_within(was, other, id)
+    } by {
+      tree.goes_along(was, moved, other, [id])
+    }
+  } else {
+    prove every other: Id {
+      if tree.is_forest(was) and tree.is_within(was, other, id) {
+        tree.department_of(was, other) == department
+      }
+    } by {
+      tree.shares_department(was, other, id)
+    }
+  }
+
+  prove if tree.is_forest(was)
+      and tree.parent_of(was, id) is not none
+      and not tree.is_within(was, parent, id) {
+    tree.is_forest(state.records)
+  } by {
+    tree.moving_keeps_forest(was, state.records, id, parent)
+  }
+}
+
+fn join_department(edit state: State, top: Str, department: Str) {
+  spec was = old state.records
+  claim if succeeds {
+    every id: Id {
+      state.records.row(id)
+        == if was.row(id) is some(record) and tree.is_within(was, id, top) {
+          Record { ..record, department }
+        } else {
+          was.row(id)
+        }
+    }
+  }
+
+  var pending: List<Text> = [top]
+  proof tree.step_up(was, top, top)
   while pending.pop() is some(next) {
+    invariant every id in pending { tree.is_within(was, id, top) }
+    invariant every id: Id {
+      state.records.row(id) == was.row(id)
+        or (was.row(id) is some(record)
+          and tree.is_within(was, id, top)
+          and state.records.row(id) == Record { ..record, department })
+    }
+
+    invariant every id: Id {
+      if tree.is_within(was, id, top) and state.records.row(id) is some(record) {
+        record.department == department or tree.is_within_any(was, id, pending)
+      }
+    }
+
     // A removed record mustn't hold the others back. It's checked if it's ever restored.
     if state.book.is_live(next) {
       check_usable(state.content_type(state.record(next).content_type), department)
     }
 
     _ = state.records.update(next, record => record.department = department)
-    pending.append(state.children(next))
+    children = state.children(next)
+    prove every id: Id { children.has(id) == (tree.parent_of(was, id) == next) }
+    prove every id in children { tree.is_within(was, id, top) } by { tree.step_up(was, id, top) }
+    prove every id: Id {
+      if tree.is_within(was, id, next) and id != next { tree.is_within_any(was, id, children) }
+    } by {
+      tree.step_down(was, id, next)
+    }
+
+    pending.append(children)
   }
 }
 
 pub fn remove(edit state: State, id: Str, take notice: Notice) {
+  claim if succeeds and (old state).is_valid() { state.is_valid() }
+
   check_live(state, id)
   if state.children(id).any(child => state.book.is_live(child)) {
     fail error.conflict("move or remove the records under it first", code: "has_children")
@@ -83,6 +175,8 @@ pub fn remove(edit state: State, id: Str, take notice: Notice) {
 
 // The records above it may have been renamed meanwhile, so its address is derived afresh.
 pub fn restore(edit state: State, id: Str) {
+  claim if succeeds and (old state).is_valid() { state.is_valid() }
+
   if state.book.standings.get(id) is not some(:removed(_)) {
     fail error.conflict("the record isn't removed", code: "not_removed")
   }

@@ -4,6 +4,7 @@ import server/saved_state { Tx }
 import server/store
 import ./addresses { Book }
 import ./state_rules
+import ./tree
 
 // The name of a content type or of a field.
 pub type Name = Text where is_name(it), "must be 1 to 64 of a-z, 0-9 and _, starting with a letter"
@@ -82,7 +83,12 @@ pub type State {
 
 pub State is store.Tables
 
-pub proof fn a_new_book_is_sound() { claim State {}.book.is_sound() }
+// What every change is proved to keep true.
+pub spec fn State.is_valid(self) -> Bool {
+  @book.is_sound() and tree.is_forest(@records) and tree.has_live_parents(@records, @book)
+}
+
+pub proof fn a_new_state_is_valid() { claim State {}.is_valid() }
 
 pub const database = saved_state.Database<State>.new()
 
@@ -94,6 +100,8 @@ pub fn State.content_type(self, id: Str) -> ContentType {
 }
 
 pub fn State.children(self, id: Str) -> List<Text> {
+  claim every child: Text { result.has(child) == (tree.parent_of(@records, child) == id) }
+
   @records.all_with_key(it => it.parent, id).keys()
 }
 
@@ -155,6 +163,7 @@ pub State is saved_state.Stored {
     proved require kept_kinds
     if not tx.skips_proof {
       proved require if before.book.is_sound() { book.is_sound() }
+      proved require if before.is_valid() { after.is_valid() }
     }
   }
 }
