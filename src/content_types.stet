@@ -80,7 +80,7 @@ fn check_pattern(state: State, id: Str, text: Str) {
     fail invalid("pattern", "must start with / for a department")
   }
 
-  if not parsed.placeholders().all(placeholder => may_have_value(state, id, placeholder)) {
+  if not parsed.placeholders.all(placeholder => may_have_value(state, id, placeholder)) {
     fail invalid("pattern", "names a field that the type doesn't have")
   }
 }

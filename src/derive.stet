@@ -61,7 +61,8 @@ fn depth_of(state: State, id: Str) -> Int {
 
 fn place_by(edit state: State, id: Str, record: Record, its_pattern: Pattern) {
   base = base_address(state, record, its_pattern.base)
-  wanted = its_pattern.render(base, placeholder => slug_for(state, id, record, placeholder))
+  slugs = its_pattern.placeholders.map(placeholder => slug_for(state, id, record, placeholder))
+  wanted = its_pattern.render(base, slugs)
   if wanted.size > max_address_bytes {
     too_long = error.conflict(
       "would have an address of over {max_address_bytes} bytes",

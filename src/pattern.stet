@@ -11,9 +11,14 @@ pub type Source = ancestor(Int) | department
 
 pub data Placeholder { source: Source, field: Text }
 
-type Piece = words(Text) | value(Placeholder)
+// `value` has a position in the pattern's `placeholders`.
+type Piece = words(Text) | value(Size)
 
-pub type Pattern { pub readonly base: Base, segments: List<List<Piece>> }
+pub type Pattern {
+  pub readonly base: Base,
+  pub readonly placeholders: List<Placeholder>,
+  segments: List<List<Piece>>,
+}
 
 pub table Invalid   | message: Literal {
   bad_start         | `must start with /, {parent}/ or {department}/`
@@ -36,15 +41,15 @@ pub fn parse(text: Str) -> Pattern {
     else => fail Invalid.bad_start
   }
 
-  var segments = List<List<Piece>>()
+  var segments = List<List<Piece>>(), placeholders = List<Placeholder>()
   for segment in (rest else fail Invalid.bad_start).split('/') {
-    segments.push(parse_segment(segment))
+    segments.push(parse_segment(segment, edit placeholders))
   }
 
-  Pattern { base, segments }
+  Pattern { base, placeholders, segments }
 }
 
-fn parse_segment(segment: Str) -> List<Piece> {
+fn parse_segment(segment: Str, edit placeholders: List<Placeholder>) -> List<Piece> {
   if segment.is_empty() { fail Invalid.empty_segment }
   var pieces = List<Piece>(), rest = segment
   loop {
@@ -53,7 +58,8 @@ fn parse_segment(segment: Str) -> List<Piece> {
     if not words.is_empty() { pieces.push(:words(words)) }
     (inside, closed) = (opened else return pieces).cut('}')
     rest = closed else fail Invalid.unclosed_brace
-    pieces.push(:value(parse_placeholder(inside)))
+    pieces.push(:value(placeholders.size))
+    placeholders.push(parse_placeholder(inside))
   }
 }
 
@@ -68,26 +74,21 @@ fn parse_placeholder(inside: Str) -> Placeholder {
   Placeholder { source: :ancestor(route.size), field }
 }
 
-pub fn Pattern.placeholders(self) -> List<Placeholder> {
-  @segments.flat_map(pieces => pieces.filter_map(piece => match piece {
-    :value(placeholder) => some(copy placeholder)
-    :words(_) => none
-  }))
-}
-
-// Returns the address that a record wants. `base_address` is "" for the root, and `slug_of` returns
-// "" for a field that has no value.
+// Returns the address that a record wants. `base_address` is "" for the root, and `slugs` has one
+// for each placeholder, which is "" if its field has no value.
 //
 // A segment that comes out empty is left out. But the last one becomes "untitled", or the record
 // would want its parent's address.
-pub fn Pattern.render(self, base_address: Str, slug_of: fn(Placeholder) -> Text) -> Text {
+pub fn Pattern.render(self, base_address: Str, slugs: [Text]) -> Text {
+  require slugs.size == @placeholders.size
+
   var address: Text = base_address
   for at, pieces in @segments {
     var joined = ""
     for piece in pieces {
       match piece {
         :words(words) => joined.add(words)
-        :value(placeholder) => joined.add(slug_of(placeholder))
+        :value(position) => joined.add(slugs[position])
       }
     }
 

@@ -17,7 +17,7 @@ fn rendered(text: Str) -> Text {
     :department => "/d"
   }
 
-  pattern.render(base, sample_value)
+  pattern.render(base, pattern.placeholders.map(sample_value))
 }
 
 test rendered {
@@ -41,15 +41,14 @@ test "a malformed pattern is refused" {
 }
 
 test "a pattern lists the fields that it reads" {
-  expect parse(`/{parent.a}/x{b}`).placeholders() == [
+  expect parse(`/{parent.a}/x{b}`).placeholders == [
     Placeholder { source: :ancestor(1), field: "a" },
     Placeholder { source: :ancestor(0), field: "b" },
   ]
 }
 
 test "no values can make an address that's malformed, or the service's own" (a: Text, b: Text) {
-  address =
-    parse(`/{a}/{a}{b}`).render("", placeholder => if placeholder.field == "a" { a } else { b })
+  address = parse(`/{a}/{a}{b}`).render("", [a, a, b])
   expect address.starts_with("/") and not address.contains("//") and not address.has('_')
   expect slug.normal_path(address) == address
 }
