@@ -49,6 +49,10 @@ pub fn parse(text: Str) -> Pattern {
   Pattern { base, placeholders, segments }
 }
 
+pub fn try_parse(text: Str) -> Pattern? {
+  parse(text) catch _ { return none }
+}
+
 fn parse_segment(segment: Str, edit placeholders: List<Placeholder>) -> List<Piece> {
   if segment.is_empty() { fail Invalid.empty_segment }
   var pieces = List<Piece>(), rest = segment

@@ -64,7 +64,7 @@ pub proof fn is_within_above(records: Records, id: Id, steps: Int) {
   prove above(records, id, counted.count) == above(records, id, steps)
 }
 
-proof fn steps_add_up(records: Records, id: Id, first: Int, more: Int) {
+pub proof fn steps_add_up(records: Records, id: Id, first: Int, more: Int) {
   require first >= 0, more >= 0
   claim above(records, id, first + more)
     == if above(records, id, first) is some(at) { above(records, at, more) } else { none }
@@ -147,6 +147,22 @@ proof fn department_above(records: Records, id: Id, steps: Int) {
   }
 
   if steps > 0 { department_above(records, id, steps - 1) }
+}
+
+pub proof fn is_not_its_own_parent(records: Records, id: Id) {
+  require is_forest(records)
+  claim parent_of(records, id) != id
+
+  prove every steps: Steps {
+    if parent_of(records, id) == id { above(records, id, steps.count) == id }
+  } by {
+    stays_in_loop(records, id, steps.count)
+  }
+}
+
+proof fn stays_in_loop(records: Records, id: Id, steps: Int) {
+  require parent_of(records, id) == id
+  claim above(records, id, steps) == id
 }
 
 // An edit that leaves alone a record and all that's above it, leaves it where it was.
