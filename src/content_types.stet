@@ -4,38 +4,86 @@ import error
 import ./derive
 import ./pattern { Placeholder }
 import ./state { ContentType, department_type, Field, Name, State }
+import ./tree { Id }
+import ./wishes
 
 const max_list_size = 100
 
 pub fn add(edit state: State, id: Str, take new: ContentType) {
+  claim if succeeds and (old state).is_valid() { state.is_valid() }
+
   if state.types.has(id) {
     fail error.conflict("a type already has that name", code: "taken")
   }
 
   state.types.insert(id, new)  // first, since it may be its own parent
   check_definition(state, id)
+  prove if (old state).is_valid() { wishes.all_follow_patterns(state) } by {
+    wishes.others_keep_following(old state, state, [])
+  }
 }
 
 pub fn extend(edit state: State, id: Str, fields: [Name], parents: [Text]) {
+  claim if succeeds and (old state).is_valid() { state.is_valid() }
+
   var content_type = error.found(state.types.get(id))
   for field in fields { content_type.fields.push(Field { name: field }) }
   content_type.parents.extend(parents)
   state.types.put(id, content_type)
   check_definition(state, id)
+  prove if (old state).is_valid() { wishes.all_follow_patterns(state) } by {
+    wishes.others_keep_following(old state, state, [])
+  }
 }
 
 pub fn set_pattern(edit state: State, id: Str, text: Str) {
+  claim if succeeds and (old state).is_valid() { state.is_valid() }
+
   if not state.types.update(id, row => row.pattern = text) { fail error.not_found() }
   check_pattern(state, id, text)
 
   // `refresh` goes on to the records below these, which covers the rest of this type.
   of_type = state.records.all_with_key(it => it.content_type, id).keys()
-  derive.refresh(edit state, of_type.filter(record => not is_below_type(state, record, id)))
+  tops = of_type.filter(record => not is_below_type(state, record, id))
+  prove if (old state).is_valid() { wishes.all_will_follow(state, tops) } by {
+    prove every top: Id {
+      if tree.is_topmost(state.records, top, id) { tops.has(top) }
+    }
+
+    prove every record: Id {
+      if state.records.row(record)?.content_type == id {
+        tree.is_within_any(state.records, record, tops)
+      }
+    } by {
+      tree.has_topmost(state.records, record, id)
+    }
+
+    wishes.edit_is_covered(old state, state, tops)
+  }
+
+  derive.refresh(edit state, tops)
 }
 
 fn is_below_type(state: State, record_id: Str, type_id: Str) -> Bool {
+  claim if result { not tree.is_topmost(state.records, record_id, type_id) }
+
   var above = state.record(record_id).parent
   while above is some(parent) {
+    invariant every top: Id {
+      if above is some(at) and tree.is_within(state.records, at, top) {
+        tree.is_below(state.records, record_id, top)
+      }
+    }
+
+    prove every top: Id {
+      if top == parent or tree.is_below(state.records, parent, top) {
+        tree.is_within(state.records, parent, top)
+      }
+    } by {
+      tree.step_up(state.records, parent, top)
+    }
+
+    prove tree.is_within(state.records, parent, parent)
     record = state.record(parent)
     if record.content_type == type_id { return true }
     above = record.parent

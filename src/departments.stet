@@ -4,6 +4,7 @@ import ./derive
 import ./records
 import ./state { department_type, FieldValue, Record, State }
 import ./tree { Id }
+import ./wishes
 
 pub fn add(edit state: State, id: Str, name: FieldValue) {
   claim if succeeds and (old state).is_valid() { state.is_valid() }
@@ -15,6 +16,9 @@ pub fn add(edit state: State, id: Str, name: FieldValue) {
   }
 
   derive.place(edit state, id)
+  prove if (old state).is_valid() { wishes.all_follow_patterns(state) } by {
+    wishes.leaf_affects_no_other(old state, state, id)
+  }
 }
 
 // `name` is a new one for the department that remains.
@@ -48,15 +52,21 @@ pub fn merge(edit state: State, merger: Merger) {
     _ = state.values.update(into, values => values["name"] = new_name)
   }
 
+  prove if (old state).is_valid() { wishes.is_ready_to_move(state, from, [into]) } by {
+    wishes.merge_is_covered(old state, state, from, into)
+  }
+
   derive.refresh(edit state, [into])
 
   newcomers = state.children(from)
-  spec was = state.records
+  spec unmoved = state
+  spec was = unmoved.records
   for done, id in newcomers {
     invariant if tree.is_forest(was) {
       tree.is_forest(state.records) and every other: Id {
         (state.records.row(other) is none) == (was.row(other) is none)
           and state.records.row(other)?.content_type == was.row(other)?.content_type
+          and (tree.department_of(was, other) == from or state.records.row(other) == was.row(other))
           and tree.parent_of(state.records, other)
             == (if newcomers[..done].has(other) { into } else { tree.parent_of(was, other) })
       }
@@ -64,13 +74,29 @@ pub fn merge(edit state: State, merger: Merger) {
 
     proof tree.step_up(state.records, into, id)
     proof tree.step_up(state.records, id, id)
+    prove every other: Id {
+      if tree.is_forest(state.records) and tree.is_within(state.records, other, id) {
+        tree.department_of(state.records, other) == tree.department_of(state.records, id)
+      }
+    } by {
+      tree.shares_department(state.records, other, id)
+    }
+
     records.put_under(edit state, id, into)
+  }
+
+  prove if (old state).is_valid() { wishes.all_will_follow(state, newcomers) } by {
+    wishes.newcomers_are_covered(unmoved, state, from, newcomers)
   }
 
   derive.refresh(edit state, newcomers)
 }
 
 fn hand_over_types(edit state: State, from: Str, into: Str) {
+  claim every id: Id {
+    state.types.row(id)?.pattern == (old state).types.row(id)?.pattern
+  }
+
   for (name, content_type) in state.types.all().to_list() {
     if content_type.department == from {
       _ = state.types.update(name, row => row.department = into)

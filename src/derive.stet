@@ -12,6 +12,9 @@ const max_address_bytes = 2_000
 // Makes one record live at the address that its pattern gives. Its parent has to be live.
 pub fn place(edit state: State, id: Str) {
   require state.book.standings.get(id) is not some(:merged(_))
+  claim if succeeds and (old state).book.is_sound() and tree.is_forest(state.records) {
+    wishes.follows_pattern(state, id)
+  }
 
   record = state.record(id)
   place_by(edit state, id, record, pattern_of(state, record.content_type))

@@ -6,6 +6,7 @@ import ./addresses { Notice }
 import ./derive
 import ./state { ContentType, FieldValue, Record, State, Values }
 import ./tree { Id }
+import ./wishes
 
 pub fn add(edit state: State, id: Str, type_id: Str, parent: Str, take values: Values) {
   claim if succeeds and (old state).is_valid() { state.is_valid() }
@@ -22,6 +23,9 @@ pub fn add(edit state: State, id: Str, type_id: Str, parent: Str, take values: V
   }
 
   derive.place(edit state, id)
+  prove if (old state).is_valid() { wishes.all_follow_patterns(state) } by {
+    wishes.leaf_affects_no_other(old state, state, id)
+  }
 }
 
 // Sets the fields that `changes` names, clearing those that are none, and moves the record if it's
@@ -52,6 +56,11 @@ pub fn update(edit state: State, id: Str, changes: Map<Text, FieldValue?>, paren
     }
 
     put_under(edit state, id, new_parent)
+  }
+
+  prove if (old state).is_valid() { wishes.all_will_follow(state, [id]) } by {
+    tree.is_within_above((old state).records, id, 0)
+    wishes.edit_is_covered(old state, state, [id])
   }
 
   derive.refresh(edit state, [id])
@@ -171,6 +180,9 @@ pub fn remove(edit state: State, id: Str, take notice: Notice) {
   }
 
   state.book.remove(id, notice)
+  prove if (old state).is_valid() { wishes.all_follow_patterns(state) } by {
+    wishes.leaf_affects_no_other(old state, state, id)
+  }
 }
 
 // The records above it may have been renamed meanwhile, so its address is derived afresh.
@@ -186,6 +198,9 @@ pub fn restore(edit state: State, id: Str) {
   if record.parent is some(parent) { check_parent(state, content_type, parent) }
   check_usable(content_type, record.department)
   derive.place(edit state, id)
+  prove if (old state).is_valid() { wishes.all_follow_patterns(state) } by {
+    wishes.leaf_affects_no_other(old state, state, id)
+  }
 }
 
 pub fn check_live(state: State, id: Str) {

@@ -5,6 +5,7 @@ import server/store
 import ./addresses { Book }
 import ./state_rules
 import ./tree
+import ./wishes
 
 // The name of a content type or of a field.
 pub type Name = Text where is_name(it), "must be 1 to 64 of a-z, 0-9 and _, starting with a letter"
@@ -85,7 +86,10 @@ pub State is store.Tables
 
 // What every change is proved to keep true.
 pub spec fn State.is_valid(self) -> Bool {
-  @book.is_sound() and tree.is_forest(@records) and tree.has_live_parents(@records, @book)
+  @book.is_sound()
+    and tree.is_forest(@records)
+    and tree.has_live_parents(@records, @book)
+    and wishes.all_follow_patterns(self)
 }
 
 pub proof fn a_new_state_is_valid() { claim State {}.is_valid() }
@@ -106,6 +110,8 @@ pub fn State.children(self, id: Str) -> List<Text> {
 }
 
 pub fn State.add_built_in_type(edit self) {
+  claim if (old self).is_valid() { @is_valid() }
+
   if @types.has(department_type) { return }
   fields = [Field { name: "name", required: true }]
   @types.insert(department_type, ContentType {
@@ -115,6 +121,10 @@ pub fn State.add_built_in_type(edit self) {
     parents: [],
     pattern: `/{name}`,
   })
+
+  prove if (old self).is_valid() { wishes.all_follow_patterns(self) } by {
+    wishes.others_keep_following(old self, self, [])
+  }
 }
 
 // The library calls this as the member who has been removed.
@@ -163,7 +173,10 @@ pub State is saved_state.Stored {
     proved require kept_kinds
     if not tx.skips_proof {
       proved require if before.book.is_sound() { book.is_sound() }
-      proved require if before.is_valid() { after.is_valid() }
+
+      // As a proof-only value, this may suppose that parsing and filling in a pattern return.
+      stays_valid: ProofOnly<Bool> = proof_only(if before.is_valid() { after.is_valid() })
+      proved require stays_valid
     }
   }
 }

@@ -28,6 +28,10 @@ pub spec fn is_within(records: Records, id: Id, top: Id) -> Bool {
   any steps: Steps { above(records, id, steps.count) == top }
 }
 
+pub spec fn is_below(records: Records, id: Id, top: Id) -> Bool {
+  parent_of(records, id) is some(parent) and is_within(records, parent, top)
+}
+
 pub spec fn is_within_any(records: Records, id: Id, tops: [Id]) -> Bool {
   any top in tops { is_within(records, id, top) }
 }
@@ -90,8 +94,7 @@ pub proof fn is_within_both(records: Records, id: Id, middle: Id, top: Id) {
 
 // To be within a record is to be it, or to have a parent that's within it.
 pub proof fn step_up(records: Records, id: Id, top: Id) {
-  claim is_within(records, id, top)
-    == (id == top or (parent_of(records, id) is some(parent) and is_within(records, parent, top)))
+  claim is_within(records, id, top) == (id == top or is_below(records, id, top))
 
   is_within_above(records, id, 0)
   is_within_above(records, id, 1)
@@ -147,6 +150,80 @@ proof fn department_above(records: Records, id: Id, steps: Int) {
   }
 
   if steps > 0 { department_above(records, id, steps - 1) }
+}
+
+pub proof fn is_live_above(records: Records, book: Book, id: Id, top: Id) {
+  require has_live_parents(records, book), book.has_live(id), is_within(records, id, top)
+  claim book.has_live(top)
+
+  prove every steps: Steps {
+    if above(records, id, steps.count) is some(at) { book.has_live(at) }
+  } by {
+    is_live_after_steps(records, book, id, steps.count)
+  }
+}
+
+proof fn is_live_after_steps(records: Records, book: Book, id: Id, steps: Int) {
+  require has_live_parents(records, book), book.has_live(id)
+  claim if above(records, id, steps) is some(at) { book.has_live(at) }
+
+  if steps > 0 { is_live_after_steps(records, book, id, steps - 1) }
+}
+
+// The record is of this type, and none above it is.
+pub spec fn is_topmost(records: Records, id: Id, type_id: Id) -> Bool {
+  records.row(id)?.content_type == type_id and every at: Id {
+    if is_below(records, id, at) { records.row(at)?.content_type != type_id }
+  }
+}
+
+// A record of a type is within one that has no other of that type above it.
+pub proof fn has_topmost(records: Records, id: Id, type_id: Id) {
+  require is_forest(records), records.row(id)?.content_type == type_id
+  claim any top: Id {
+    is_within(records, id, top) and is_topmost(records, top, type_id)
+  }
+
+  is_within_above(records, id, 0)
+  prove every steps: Steps {
+    if above(records, id, steps.count) == department_of(records, id) {
+      any top: Id {
+        is_within(records, id, top) and is_topmost(records, top, type_id)
+      }
+    }
+  } by {
+    has_topmost_or_none(records, id, type_id, steps.count)
+  }
+}
+
+proof fn has_topmost_or_none(records: Records, id: Id, type_id: Id, depth: Int) {
+  require above(records, id, depth) is some(root) and parent_of(records, root) is none
+  decreases max(depth, 0)
+  claim (any top: Id {
+    is_within(records, id, top) and is_topmost(records, top, type_id)
+  })
+    or every at: Id {
+      if is_within(records, id, at) { records.row(at)?.content_type != type_id }
+    }
+
+  prove every at: Id {
+    is_within(records, id, at) == (id == at or is_below(records, id, at))
+  } by {
+    step_up(records, id, at)
+  }
+
+  prove is_within(records, id, id)
+
+  if depth > 0 and parent_of(records, id) is some(parent) {
+    steps_add_up(records, id, 1, depth - 1)
+    has_topmost_or_none(records, parent, type_id, depth - 1)
+  }
+
+  prove if is_topmost(records, id, type_id) {
+    any top: Id {
+      is_within(records, id, top) and is_topmost(records, top, type_id)
+    }
+  }
 }
 
 pub proof fn is_not_its_own_parent(records: Records, id: Id) {
