@@ -50,6 +50,11 @@ fn reply(state: State, request: Request, path: Str) -> Response {
     }
   }
 
+  // A reply is made in one of these three ways, and each is given the right record's details.
+  claim if succeeds {
+    http.json_of<RecordView> called or http.redirect_with_query called or json.encode<Gone> called
+  }
+
   claim before http.json_of<RecordView>(_, view) {
     if book.is_sound() { view.id == owner and view.address == path }
   }
