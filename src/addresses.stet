@@ -32,8 +32,8 @@ pub type Book {
 
 pub Book is store.Tables
 
-// A live record owns its address, so no two records have the same one. And no address is a dead
-// end.
+// A live record owns its address, so no two records have the same one. No address is a dead end,
+// and a clash skips no number that's free.
 pub spec fn Book.is_sound(self) -> Bool {
   @skips_no_free_number()
     and (every id: Text {

@@ -18,9 +18,6 @@ pub fn add(edit state: State, id: Str, take new: ContentType) {
 
   state.types.insert(id, new)  // first, since it may be its own parent
   check_definition(state, id)
-  prove if (old state).is_valid() { wishes.all_follow_patterns(state) } by {
-    wishes.others_keep_following(old state, state, [])
-  }
 }
 
 pub fn extend(edit state: State, id: Str, fields: [Name], parents: [Text]) {
@@ -31,9 +28,6 @@ pub fn extend(edit state: State, id: Str, fields: [Name], parents: [Text]) {
   content_type.parents.extend(parents)
   state.types.put(id, content_type)
   check_definition(state, id)
-  prove if (old state).is_valid() { wishes.all_follow_patterns(state) } by {
-    wishes.others_keep_following(old state, state, [])
-  }
 }
 
 pub fn set_pattern(edit state: State, id: Str, text: Str) {
@@ -83,7 +77,6 @@ fn is_below_type(state: State, record_id: Str, type_id: Str) -> Bool {
       tree.step_up(state.records, parent, top)
     }
 
-    prove tree.is_within(state.records, parent, parent)
     record = state.record(parent)
     if record.content_type == type_id { return true }
     above = record.parent

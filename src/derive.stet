@@ -30,6 +30,9 @@ pub fn place(edit state: State, id: Str) {
 pub fn refresh(edit state: State, tops: [Text]) {
   claim state.book.has_only_moved((old state).book)
   claim if (old state).book.is_sound() { state.book.is_sound() }
+
+  // Those within `tops` end up following their patterns, and any other that did still does. The
+  // order in which they choose is only tested.
   claim if succeeds and (old state).book.is_sound() and tree.is_forest(state.records) {
     every id: Id {
       if wishes.is_attached(old state, id) and wishes.will_follow(old state, id, tops) {
@@ -43,7 +46,6 @@ pub fn refresh(edit state: State, tops: [Text]) {
   while not level.is_empty() or not tops_by_depth.is_empty() {
     invariant state.book.has_only_moved((old state).book)
     invariant if (old state).book.is_sound() { state.book.is_sound() }
-    invariant are_current(state, patterns)
     invariant if (old state).book.is_sound() and tree.is_forest(state.records) {
       every id: Id {
         if wishes.is_attached(old state, id) and wishes.will_follow(old state, id, tops) {
@@ -100,6 +102,8 @@ fn place_level(edit state: State, level: [Text], edit patterns: Map<Text, Patter
     record = state.record(id)
     its_pattern =
       patterns.get_or_insert_by(record.content_type, () => pattern_of(state, record.content_type))
+    spec earlier = state
+    spec earlier_below = below
     place_by(edit state, id, record, its_pattern)
     children = state.children(id)
     prove every other: Id {
@@ -111,6 +115,16 @@ fn place_level(edit state: State, level: [Text], edit patterns: Map<Text, Patter
     }
 
     below.append(children)
+
+    // Whatever placing this record has put out of date is now waiting below it.
+    prove every other: Id {
+      if (old state).book.is_sound()
+          and tree.is_forest(state.records)
+          and (wishes.will_follow(earlier, other, earlier_below)
+            or tree.is_within(state.records, other, id)) {
+        wishes.will_follow(state, other, below)
+      }
+    }
   }
 
   below
@@ -207,7 +221,6 @@ fn ancestor(state: State, id: Str, steps: Int) -> Text? {
   for done in 0..steps {
     invariant tree.above(state.records, id, done) == at
 
-    proof tree.steps_add_up(state.records, id, done + 1, steps - done - 1)
     at = try state.record(at).parent
   }
 

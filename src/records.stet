@@ -71,13 +71,13 @@ fn is_within(state: State, id: Str, top: Str) -> Bool {
 
   var at: Text = id
   while at != top {
+    // Going up a step doesn't change the answer.
     invariant tree.is_within(state.records, at, top) == tree.is_within(state.records, id, top)
 
     proof tree.step_up(state.records, at, top)
     at = state.record(at).parent else return false
   }
 
-  proof tree.step_up(state.records, at, top)
   true
 }
 

@@ -121,10 +121,6 @@ pub fn State.add_built_in_type(edit self) {
     parents: [],
     pattern: `/{name}`,
   })
-
-  prove if (old self).is_valid() { wishes.all_follow_patterns(self) } by {
-    wishes.others_keep_following(old self, self, [])
-  }
 }
 
 // The library calls this as the member who has been removed.

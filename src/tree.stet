@@ -63,12 +63,9 @@ pub spec fn has_live_parents(records: Records, book: Book) -> Bool {
 
 pub proof fn is_within_above(records: Records, id: Id, steps: Int) {
   claim if above(records, id, steps) is some(top) { is_within(records, id, top) }
-
-  spec counted = Steps { count: steps }
-  prove above(records, id, counted.count) == above(records, id, steps)
 }
 
-pub proof fn steps_add_up(records: Records, id: Id, first: Int, more: Int) {
+proof fn steps_add_up(records: Records, id: Id, first: Int, more: Int) {
   require first >= 0, more >= 0
   claim above(records, id, first + more)
     == if above(records, id, first) is some(at) { above(records, at, more) } else { none }
@@ -88,7 +85,6 @@ pub proof fn is_within_both(records: Records, id: Id, middle: Id, top: Id) {
     }
   } by {
     steps_add_up(records, id, max(a.count, 0), max(b.count, 0))
-    is_within_above(records, id, max(a.count, 0) + max(b.count, 0))
   }
 }
 
@@ -96,7 +92,6 @@ pub proof fn is_within_both(records: Records, id: Id, middle: Id, top: Id) {
 pub proof fn step_up(records: Records, id: Id, top: Id) {
   claim is_within(records, id, top) == (id == top or is_below(records, id, top))
 
-  is_within_above(records, id, 0)
   is_within_above(records, id, 1)
   if parent_of(records, id) is some(parent) and is_within(records, parent, top) {
     is_within_both(records, id, parent, top)
@@ -108,7 +103,6 @@ pub proof fn step_up(records: Records, id: Id, top: Id) {
     }
   } by {
     steps_add_up(records, id, 1, steps.count - 1)
-    if parent_of(records, id) is some(parent) { is_within_above(records, parent, steps.count - 1) }
   }
 }
 
@@ -117,16 +111,6 @@ pub proof fn step_down(records: Records, id: Id, top: Id) {
   require is_within(records, id, top), id != top
   claim any child: Text {
     parent_of(records, child) == top and is_within(records, id, child)
-  }
-
-  prove every steps: Steps {
-    if above(records, id, steps.count) == top {
-      any child: Text {
-        parent_of(records, child) == top and is_within(records, id, child)
-      }
-    }
-  } by {
-    is_within_above(records, id, steps.count - 1)
   }
 }
 
@@ -158,16 +142,7 @@ pub proof fn is_live_above(records: Records, book: Book, id: Id, top: Id) {
 
   prove every steps: Steps {
     if above(records, id, steps.count) is some(at) { book.has_live(at) }
-  } by {
-    is_live_after_steps(records, book, id, steps.count)
   }
-}
-
-proof fn is_live_after_steps(records: Records, book: Book, id: Id, steps: Int) {
-  require has_live_parents(records, book), book.has_live(id)
-  claim if above(records, id, steps) is some(at) { book.has_live(at) }
-
-  if steps > 0 { is_live_after_steps(records, book, id, steps - 1) }
 }
 
 // The record is of this type, and none above it is.
@@ -184,7 +159,6 @@ pub proof fn has_topmost(records: Records, id: Id, type_id: Id) {
     is_within(records, id, top) and is_topmost(records, top, type_id)
   }
 
-  is_within_above(records, id, 0)
   prove every steps: Steps {
     if above(records, id, steps.count) == department_of(records, id) {
       any top: Id {
@@ -196,6 +170,7 @@ pub proof fn has_topmost(records: Records, id: Id, type_id: Id) {
   }
 }
 
+// The induction for `has_topmost`, on how far the record is from its department.
 proof fn has_topmost_or_none(records: Records, id: Id, type_id: Id, depth: Int) {
   require above(records, id, depth) is some(root) and parent_of(records, root) is none
   decreases max(depth, 0)
@@ -212,17 +187,9 @@ proof fn has_topmost_or_none(records: Records, id: Id, type_id: Id, depth: Int) 
     step_up(records, id, at)
   }
 
-  prove is_within(records, id, id)
-
   if depth > 0 and parent_of(records, id) is some(parent) {
     steps_add_up(records, id, 1, depth - 1)
     has_topmost_or_none(records, parent, type_id, depth - 1)
-  }
-
-  prove if is_topmost(records, id, type_id) {
-    any top: Id {
-      is_within(records, id, top) and is_topmost(records, top, type_id)
-    }
   }
 }
 
@@ -232,14 +199,7 @@ pub proof fn is_not_its_own_parent(records: Records, id: Id) {
 
   prove every steps: Steps {
     if parent_of(records, id) == id { above(records, id, steps.count) == id }
-  } by {
-    stays_in_loop(records, id, steps.count)
   }
-}
-
-proof fn stays_in_loop(records: Records, id: Id, steps: Int) {
-  require parent_of(records, id) == id
-  claim above(records, id, steps) == id
 }
 
 // An edit that leaves alone a record and all that's above it, leaves it where it was.
@@ -249,10 +209,6 @@ pub proof fn stays_put(was: Records, now: Records, id: Id) {
   }
 
   claim every top: Text { is_within(now, id, top) == is_within(was, id, top) }
-
-  prove every steps: Steps { above(now, id, steps.count) == above(was, id, steps.count) } by {
-    same_above(was, now, id, steps.count)
-  }
 }
 
 pub proof fn same_above(was: Records, now: Records, id: Id, steps: Int) {
@@ -262,10 +218,7 @@ pub proof fn same_above(was: Records, now: Records, id: Id, steps: Int) {
 
   claim above(now, id, steps) == above(was, id, steps)
 
-  if steps > 0 {
-    same_above(was, now, id, steps - 1)
-    is_within_above(was, id, steps - 1)
-  }
+  if steps > 0 { same_above(was, now, id, steps - 1) }
 }
 
 // Records that get new parents take all that's below them along.

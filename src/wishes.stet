@@ -88,14 +88,12 @@ pub proof fn keeps_following(was: State, now: State, id: Id) {
   require tree.is_forest(was.records), is_unaffected(was, now, id), follows_pattern(was, id)
   claim follows_pattern(now, id)
 
-  tree.is_within_above(was.records, id, 0)
   tree.is_within_above(was.records, id, 1)
   prove every placeholder: Placeholder {
     slug_of(now, id, placeholder) == slug_of(was, id, placeholder)
   } by {
     if placeholder.source is :ancestor(steps) {
       tree.same_above(was.records, now.records, id, steps)
-      tree.is_within_above(was.records, id, steps)
     }
   }
 
@@ -172,7 +170,6 @@ pub proof fn leaf_affects_no_other(was: State, now: State, leaf: Id) {
     if now.book.has_live(id) and id != leaf { follows_pattern(now, id) }
   } by {
     live_records_are_attached(was)
-    if tree.is_within(was.records, id, leaf) { tree.step_down(was.records, id, leaf) }
     keeps_following(was, now, id)
   }
 }
@@ -257,8 +254,6 @@ pub proof fn merge_is_covered(was: State, now: State, from: Id, into: Id) {
 
   claim is_ready_to_move(now, from, [into])
 
-  tree.is_within_above(was.records, from, 0)
-  tree.is_within_above(was.records, into, 0)
   others_keep_following(was, now, [from, into])
   live_records_are_attached(was)
   prove every id: Id {
