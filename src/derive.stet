@@ -10,6 +10,7 @@ import ./wishes
 const max_address_bytes = 2_000
 
 // Makes one record live at the address that its pattern gives. Its parent has to be live.
+// allow(slow-guard): the test looks up one row
 pub fn place(edit state: State, id: Str) {
   require state.book.standings.get(id) is not some(:merged(_))
   claim if succeeds and (old state).book.is_sound() and tree.is_forest(state.records) {

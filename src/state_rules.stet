@@ -83,9 +83,12 @@ pub fn guard_access(before: State, after: State, edit tx: Tx) {
 
   tx.guard_rule("only a department's staff change its records", own_records)
 
-  // A record can gain an address and end up where it was, so its standing needn't have changed.
-  own_addresses = after.book.owners.all_changes(before.book.owners, (_, was, now) => {
-    was is none and now is some(id) and may_edit(before, after, user, id)
+  // A new address that's now current has changed its record's standing, which was checked above.
+  // But a record can also gain one, and end up where it was.
+  own_addresses = after.book.owners.all_changes(before.book.owners, (address, was, now) => {
+    was is none
+      and now is some(id)
+      and (is_current(after, id, address) or may_edit(before, after, user, id))
   })
 
   tx.guard_rule("only a department's staff give its records addresses", own_addresses)
@@ -100,11 +103,16 @@ pub fn guard_access(before: State, after: State, edit tx: Tx) {
   tx.guard_rule("only an admin opens, closes or merges a department", departments_stay_open)
 }
 
+fn is_current(state: State, id: Str, address: Str) -> Bool {
+  state.book.standings.get(id) is some(:live(holding)) and holding.address == address
+}
+
 // A department's own record needs its webmaster, and one that moves between departments needs a
 // seat in both.
 fn may_edit(before: State, after: State, user: Str, id: Str) -> Bool {
   now = after.records.get(id) else return false
   was = before.records.get(id) else now
   if now.parent is none { return before.seats.get((id, user)) == :webmaster }
-  before.seats.has((was.department, user)) and before.seats.has((now.department, user))
+  before.seats.has((was.department, user))
+    and (now.department == was.department or before.seats.has((now.department, user)))
 }
