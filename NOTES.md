@@ -9,18 +9,22 @@
 1. Every live record has exactly one current address, which no other record has.
 2. A link that once worked keeps working. It reaches its record in at most one redirect, or says that
    the record was removed.
-3. An address is never handed to an unrelated record. Only a merge makes two records related, by
-   giving a department's addresses to the one that it joins. A new record with a removed one's name
-   is unrelated.
+3. An address is never handed to an unrelated record. Only a merge of two open departments makes two
+   records related, by giving a department's addresses to the one that it joins. A new record with a
+   removed one's name is unrelated.
 4. When two records want the same address, the one that holds it or once did keeps it, even if the
    other is higher in the tree.
 5. A pattern change or a merge moves exactly the addresses that its preview listed, and a preview
    changes nothing.
-6. Nobody but an admin changes the records, types or staff of a department that isn't theirs.
+6. Nobody but an admin changes the records, addresses, types or staff of a department that isn't theirs.
 7. When one change has several records want a free address, this order decides who gets it and who
    gets each number: the one with fewer records above it, whatever their types and departments, then
    the lowest number from an earlier clash, and then the oldest. In a merge, the remaining
    department's own records all choose first.
+8. Every live record is at the address that its pattern gives, or if that's another's, at the first
+   number that isn't.
+9. Every record is in the department at the top of its tree, and a live one's parent is live. A record
+   keeps its type for good.
 
 ## Other rules
 - A department's webmasters define its own content types. An admin defines those that every

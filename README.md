@@ -8,7 +8,7 @@ that was ever used leading to the right one. A visitor to any path gets one of t
 | A record's current address | 200, with the record as JSON |
 | One that it used to have | 301, straight to the current one |
 | Any address of a removed record | 410, with `removed_at` and the editor's `note` |
-| Anything else | 404 |
+| Anything else | 404, or 400 if it's malformed |
 
 ## Running it
 
@@ -96,23 +96,43 @@ department of 100,000 records took 2 s and merging it 5 s. With 400,000 they too
 
 **Proved, for every route,** given that the library's store works as it says:
 - No address is ever forgotten, and one only changes hands when its owner is merged into the new one.
+- Only an open department is merged, only into another open one, and for good. No record changes its
+  type, becomes a department or stops being one.
 - A live record owns its one current address, so no two share one.
 - Every address belongs to a record that's live or removed.
+- Every live record is at the address that its type's pattern gives for today's fields and parents,
+  or else at the first of `-2`, `-3` and so on that isn't another record's. Which fields and which
+  base address go into the pattern is proved. Reading the pattern, turning a value into words and
+  joining those up are only tested, and the proof supposes that they don't panic.
+- Records form trees with no cycles, each record is in its parent's department, and a live one's
+  parent is live.
 
-**Proved, of the functions that decide:**
-- Looking up any address of a live record gives that record, or one redirect that does. Turning a
-  request's path into an address, and the answer into a reply, is only tested.
-- A record gets the address that it wants unless that's another's, and placing it moves no other
-  record and takes no address from one. Which address it wants, and which number it gets in a clash,
-  are only tested.
+The last four are proved of an empty store, and then from each change to the next. The server doesn't
+read through its saved data to check them when it starts.
+
+**Proved, of the functions that decide,** for data that keeps those rules:
+- A visitor's path gets 200 with its record if it's the current address, 301 to the current one if
+  it's an old address or another spelling, 410 with its notice if the record was removed, and
+  otherwise 404. The address that a redirect names gets 200. This starts from the decoded path, and
+  ends at the status, the link, and the id, address or notice that go into the reply. The library's
+  decoding and sending, which spellings count as the same, and the other headers are only tested.
+- Placing a record moves no other, and takes no address from one.
+- Each move that a preview lists is an address that its change would turn into a redirect, and to
+  where it says. The change goes ahead just when a preview made at that moment would give its token,
+  and then it has that preview's moves. That another list gives another token is only tested, and
+  rests on SHA-256.
 - The test of a role passes for an admin and for someone with that role in the department, and for
   nobody else. That each route asks for the right role is only tested.
 
-**Checked at every change,** before it's saved: only an admin or a department's own staff change its
-records, and only an admin or its webmasters its name, types and staff. A pattern change or a merge
-compares its own moves with the preview's token.
+**Checked at every change,** before it's saved:
+- Only an admin or a department's own staff change its records or give them addresses. Only an admin
+  or its webmasters change its name, types and staff, though a removed person's seats go with them.
+  Only an admin opens, closes or merges one.
+- No type is deleted, every record is in the address book, and only a department has no parent.
+- A list of moves leaves none out. Each preview, confirmation and edit goes over the changed records
+  a second time, and fails if one is missing. That this check is enough is proved.
 
-**Only tested:** that a preview lists every move, that every address follows its pattern after any
-rename, move, merge or pattern change, and that records choose addresses in the stated order.
-Generated histories compare all three with a plain model. Crashes, races and access between
-departments are tested on a simulated server.
+**Only tested:** that records choose addresses in the stated order, that a route makes the edit that
+it was asked for, and that it accepts a valid request. Generated histories compare those, each address
+and each preview with a plain model. Crashes, races and access between departments are tested on a
+simulated server.

@@ -4,9 +4,12 @@
 // What must never happen, and what stops it. NOTES.md has these rules in a user's words.
 // - A link stops working, takes several redirects or leads to an unrelated record. Only
 //   addresses.stet can edit the address book, and `State.rules` has what every route is proved to
-//   keep true of it.
+//   keep true of it, and of which records may merge. visits.stet proves what a visitor gets.
+// - A record is left at an address that its pattern no longer gives, or outside its department's
+//   tree. Every route is proved to keep `State.is_valid`, whose terms are in wishes.stet and
+//   tree.stet.
 // - A pattern change or a merge moves an address that its preview didn't list. previews.stet makes
-//   both with one function, and compares their moves.
+//   both with one function, and compares their moves. package.stet lets no other module make them.
 // - A free address goes to a record that should have chosen later. derive.refresh sets the order,
 //   and model.tests works out every address for itself and compares them.
 // - Someone changes another department's data. Routes ask access.stet, and state_rules.stet refuses
