@@ -16,7 +16,8 @@
    other is higher in the tree.
 5. A pattern change or a merge moves exactly the addresses that its preview listed, and a preview
    changes nothing.
-6. Nobody but an admin changes the records, addresses, types or staff of a department that isn't theirs.
+6. Nobody but an admin changes the records, addresses, types or staff of a department that isn't
+   theirs.
 7. When one change has several records want a free address, this order decides who gets it and who
    gets each number: the one with fewer records above it, whatever their types and departments, then
    the lowest number from an earlier clash, and then the oldest. In a merge, the remaining

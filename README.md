@@ -130,7 +130,7 @@ read through its saved data to check them when it starts.
   Only an admin opens, closes or merges one.
 - No type is deleted, every record is in the address book, and only a department has no parent.
 - A list of moves leaves none out. Each preview, confirmation and edit goes over the changed records
-  a second time, and fails if one is missing. That this check is enough is proved.
+  a second time, and fails if one is missing. For the first two, it's proved that this is enough.
 
 **Only tested:** that records choose addresses in the stated order, that a route makes the edit that
 it was asked for, and that it accepts a valid request. Generated histories compare those, each address
