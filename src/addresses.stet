@@ -82,15 +82,16 @@ pub spec fn Book.keeps_owners_of(self, before: Book) -> Bool {
   }
 }
 
+// The record may have moved since `before`, but hasn't been removed, merged or brought back.
+pub spec fn Book.has_same_fate(self, before: Book, id: Str) -> Bool {
+  if before.has_live(id) { @has_live(id) } else { @standings.row(id) == before.standings.row(id) }
+}
+
 // No record has lost an address, and none has been removed, merged or brought back.
 pub spec fn Book.has_only_moved(self, before: Book) -> Bool {
-  @standings.has_same_origin(before.standings) and @keeps_owners_of(before) and every id: Text {
-    if before.standings.row(id) is some(:live(_)) {
-      @standings.row(id) is some(:live(_))
-    } else {
-      @standings.row(id) == before.standings.row(id)
-    }
-  }
+  @standings.has_same_origin(before.standings)
+    and @keeps_owners_of(before)
+    and every id: Text { @has_same_fate(before, id) }
 }
 
 pub fn Book.new() -> Book {

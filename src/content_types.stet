@@ -36,53 +36,20 @@ pub fn set_pattern(edit state: State, id: Str, text: Str) {
   if not state.types.update(id, row => row.pattern = text) { fail error.not_found() }
   check_pattern(state, id, text)
 
-  // `refresh` goes on to the records below these, which covers the rest of this type.
   of_type = state.records.all_with_key(it => it.content_type, id).keys()
-  tops = of_type.filter(record => not is_below_type(state, record, id))
-  prove if (old state).is_valid() { wishes.all_will_follow(state, tops) } by {
-    prove every top: Id {
-      if tree.is_topmost(state.records, top, id) { tops.has(top) }
-    }
-
+  prove if (old state).is_valid() { wishes.all_will_follow(state, of_type) } by {
     prove every record: Id {
       if state.records.row(record)?.content_type == id {
-        tree.is_within_any(state.records, record, tops)
+        tree.is_within_any(state.records, record, of_type)
       }
     } by {
-      tree.has_topmost(state.records, record, id)
+      tree.is_within_above(state.records, record, 0)
     }
 
-    wishes.edit_is_covered(old state, state, tops)
+    wishes.edit_is_covered(old state, state, of_type)
   }
 
-  derive.refresh(edit state, tops)
-}
-
-fn is_below_type(state: State, record_id: Str, type_id: Str) -> Bool {
-  claim if result { not tree.is_topmost(state.records, record_id, type_id) }
-
-  var above = state.record(record_id).parent
-  while above is some(parent) {
-    invariant every top: Id {
-      if above is some(at) and tree.is_within(state.records, at, top) {
-        tree.is_below(state.records, record_id, top)
-      }
-    }
-
-    prove every top: Id {
-      if top == parent or tree.is_below(state.records, parent, top) {
-        tree.is_within(state.records, parent, top)
-      }
-    } by {
-      tree.step_up(state.records, parent, top)
-    }
-
-    record = state.record(parent)
-    if record.content_type == type_id { return true }
-    above = record.parent
-  }
-
-  false
+  derive.refresh(edit state, of_type)
 }
 
 fn check_definition(state: State, id: Str) {

@@ -27,6 +27,7 @@ pub data Merger { from: Text, into: Text, name: FieldValue? }
 // Gives `into` the addresses, records, types and staff of `from`.
 pub fn merge(edit state: State, merger: Merger) {
   claim if succeeds and (old state).is_valid() { state.is_valid() }
+  claim if succeeds and (old state).book.is_sound() { state.book.is_sound() }
   claim if succeeds {
     state.book.standings.row(merger.from) == :merged(merger.into) and every address: Text {
       if (old state).book.owners.row(address) is some(owner) {
@@ -34,6 +35,21 @@ pub fn merge(edit state: State, merger: Merger) {
       }
     }
   }
+
+  // They were two open departments, and no other record is removed, merged or brought back.
+  claim if succeeds {
+    merger.from != merger.into
+      and is_open(old state, merger.from)
+      and is_open(old state, merger.into)
+  }
+
+  claim if succeeds {
+    every id: Id {
+      id == merger.from or state.book.has_same_fate((old state).book, id)
+    }
+  }
+
+  claim if succeeds { tree.keeps_kinds((old state).records, state.records) }
 
   Merger { from, into, name } = merger
   check_open(state, from)
@@ -62,6 +78,7 @@ pub fn merge(edit state: State, merger: Merger) {
   spec unmoved = state
   spec was = unmoved.records
   for done, id in newcomers {
+    invariant tree.keeps_kinds(was, state.records)
     invariant if tree.is_forest(was) {
       tree.is_forest(state.records) and every other: Id {
         (state.records.row(other) is none) == (was.row(other) is none)
@@ -110,6 +127,10 @@ fn hand_over_staff(edit state: State, from: Str, into: Str) {
     state.seats.remove((from, member))
     if state.seats.get((into, member)) != :webmaster { state.seats.put((into, member), role) }
   }
+}
+
+spec fn is_open(state: State, id: Id) -> Bool {
+  state.records.row(id) is some(record) and record.parent is none and state.book.has_live(id)
 }
 
 // Fails unless `id`, which came from a caller, is a department that's still open.

@@ -22,7 +22,6 @@ pub fn place(edit state: State, id: Str) {
 }
 
 // Gives each of these records, and every live one below it, the address that its pattern now gives.
-// None of them may be below another.
 //
 // It goes down from the departments a level at a time, so a record chooses before any that's lower,
 // and after the parent that its address may be built on. Each of `tops` joins in at its own depth.
@@ -42,7 +41,8 @@ pub fn refresh(edit state: State, tops: [Text]) {
     }
   }
 
-  var tops_by_depth = tops.group_by(id => depth_of(state, id))
+  depths = depths_of(state, tops)
+  var tops_by_depth = tops.group_by(id => depths[id])
   var level = List<Text>(), depth = 0, patterns = Map<Text, Pattern>()
   while not level.is_empty() or not tops_by_depth.is_empty() {
     invariant state.book.has_only_moved((old state).book)
@@ -58,7 +58,8 @@ pub fn refresh(edit state: State, tops: [Text]) {
       }
     }
 
-    if tops_by_depth.swap_remove(depth) is some(joining) { level.append(joining) }
+    // A top that's below another is in the level already.
+    if tops_by_depth.swap_remove(depth) is some(joining) { level = Set.of(level + joining).keys() }
     level = place_level(edit state, level, edit patterns)
     depth += 1
   }
@@ -135,15 +136,25 @@ spec fn are_current(state: State, patterns: Map<Text, Pattern>) -> Bool {
   every type_id, its_pattern in patterns { wishes.pattern_of(state, type_id) == its_pattern }
 }
 
-// The number of records above this one.
-fn depth_of(state: State, id: Str) -> Int {
-  var at: Text = id, depth = 0
-  while state.record(at).parent is some(parent) {
-    at = parent
-    depth += 1
+// How many records are above each of these and of their ancestors. It goes up past a record only
+// once, however many are below it, since nothing limits a tree's depth.
+fn depths_of(state: State, ids: [Text]) -> Map<Text, Int> {
+  var depths = Map<Text, Int>()
+  for id in ids {
+    var unmeasured = List<Text>(), next: Text? = id
+    while next is some(at) and not depths.has(at) {
+      unmeasured.push(at)
+      next = state.record(at).parent
+    }
+
+    var depth = if next is some(measured) { depths[measured] + 1 } else { 0 }
+    while unmeasured.pop() is some(at) {
+      depths[at] = depth
+      depth += 1
+    }
   }
 
-  depth
+  depths
 }
 
 fn place_by(edit state: State, id: Str, record: Record, its_pattern: Pattern) {

@@ -61,6 +61,14 @@ pub spec fn has_live_parents(records: Records, book: Book) -> Bool {
   }
 }
 
+// They have the same records, each of the same type, and the same ones are departments.
+pub spec fn keeps_kinds(was: Records, now: Records) -> Bool {
+  every id: Id {
+    now.row(id)?.content_type == was.row(id)?.content_type
+      and (parent_of(now, id) is none) == (parent_of(was, id) is none)
+  }
+}
+
 pub proof fn is_within_above(records: Records, id: Id, steps: Int) {
   claim if above(records, id, steps) is some(top) { is_within(records, id, top) }
 }
@@ -142,54 +150,6 @@ pub proof fn is_live_above(records: Records, book: Book, id: Id, top: Id) {
 
   prove every steps: Steps {
     if above(records, id, steps.count) is some(at) { book.has_live(at) }
-  }
-}
-
-// The record is of this type, and none above it is.
-pub spec fn is_topmost(records: Records, id: Id, type_id: Id) -> Bool {
-  records.row(id)?.content_type == type_id and every at: Id {
-    if is_below(records, id, at) { records.row(at)?.content_type != type_id }
-  }
-}
-
-// A record of a type is within one that has no other of that type above it.
-pub proof fn has_topmost(records: Records, id: Id, type_id: Id) {
-  require is_forest(records), records.row(id)?.content_type == type_id
-  claim any top: Id {
-    is_within(records, id, top) and is_topmost(records, top, type_id)
-  }
-
-  prove every steps: Steps {
-    if above(records, id, steps.count) == department_of(records, id) {
-      any top: Id {
-        is_within(records, id, top) and is_topmost(records, top, type_id)
-      }
-    }
-  } by {
-    has_topmost_or_none(records, id, type_id, steps.count)
-  }
-}
-
-// The induction for `has_topmost`, on how far the record is from its department.
-proof fn has_topmost_or_none(records: Records, id: Id, type_id: Id, depth: Int) {
-  require above(records, id, depth) is some(root) and parent_of(records, root) is none
-  decreases max(depth, 0)
-  claim (any top: Id {
-    is_within(records, id, top) and is_topmost(records, top, type_id)
-  })
-    or every at: Id {
-      if is_within(records, id, at) { records.row(at)?.content_type != type_id }
-    }
-
-  prove every at: Id {
-    is_within(records, id, at) == (id == at or is_below(records, id, at))
-  } by {
-    step_up(records, id, at)
-  }
-
-  if depth > 0 and parent_of(records, id) is some(parent) {
-    steps_add_up(records, id, 1, depth - 1)
-    has_topmost_or_none(records, parent, type_id, depth - 1)
   }
 }
 
