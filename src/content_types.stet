@@ -32,6 +32,8 @@ pub fn extend(edit state: State, id: Str, fields: [Name], parents: [Text]) {
 
 pub fn set_pattern(edit state: State, id: Str, text: Str) {
   claim if succeeds and (old state).is_valid() { state.is_valid() }
+  claim if succeeds { state.types.row(id)?.pattern == text }
+  claim state.book.has_only_moved((old state).book)
 
   if not state.types.update(id, row => row.pattern = text) { fail error.not_found() }
   check_pattern(state, id, text)

@@ -8,6 +8,8 @@ import ./wishes
 
 pub fn add(edit state: State, id: Str, name: FieldValue) {
   claim if succeeds and (old state).is_valid() { state.is_valid() }
+  claim if succeeds { state.book.has_live(id) }
+  claim state.book.standings.differs_only_at((old state).book.standings, id)
 
   state.records.insert(id, Record { content_type: department_type, parent: none, department: id })
   state.values.insert(id, Map.of_pairs([("name", name)]))

@@ -8,6 +8,7 @@ import ./addresses { Move }
 import ./content_types
 import ./departments { Merger }
 import ./state { State }
+import ./tree { Id }
 
 pub data NewPattern { type_id: Text, pattern: Text }
 
@@ -39,6 +40,23 @@ pub fn confirm(edit state: State, change: Change, token: Str) -> Preview {
 
   claim if succeeds and (old state).book.is_sound() {
     state.book.has_made_just((old state).book, result.moves)
+  }
+
+  // A preview only lists moves, so nothing else may become of a link. No record is taken down or
+  // brought back, and only the department that was named is merged.
+  claim if succeeds {
+    every id: Id {
+      state.book.has_same_fate((old state).book, id)
+        or (change is :merge(merger) and id == merger.from)
+    }
+  }
+
+  // It's the change that was asked for.
+  claim if succeeds {
+    match change {
+      :set_pattern(new) => state.types.row(new.type_id)?.pattern == new.pattern
+      :merge(merger) => state.book.standings.row(merger.from) == :merged(merger.into)
+    }
   }
 
   made = make(edit state, change)

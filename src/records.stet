@@ -10,6 +10,8 @@ import ./wishes
 
 pub fn add(edit state: State, id: Str, type_id: Str, parent: Str, take values: Values) {
   claim if succeeds and (old state).is_valid() { state.is_valid() }
+  claim if succeeds { state.book.has_live(id) }
+  claim state.book.standings.differs_only_at((old state).book.standings, id)
 
   content_type = error.check_field("type", state.types.get(type_id), "isn't a content type")
   check_parent(state, content_type, parent)
@@ -32,6 +34,7 @@ pub fn add(edit state: State, id: Str, type_id: Str, parent: Str, take values: V
 // given a parent. It does both before deriving anything, so no address in between is used up.
 pub fn update(edit state: State, id: Str, changes: Map<Text, FieldValue?>, parent: Text?) {
   claim if succeeds and (old state).is_valid() { state.is_valid() }
+  claim state.book.has_only_moved((old state).book)
 
   check_live(state, id)
   content_type = state.content_type(state.record(id).content_type)
@@ -173,6 +176,8 @@ fn join_department(edit state: State, top: Str, department: Str) {
 
 pub fn remove(edit state: State, id: Str, take notice: Notice) {
   claim if succeeds and (old state).is_valid() { state.is_valid() }
+  claim if succeeds { state.book.standings.row(id) == :removed(old notice) }
+  claim state.book.standings.differs_only_at((old state).book.standings, id)
 
   check_live(state, id)
   if state.children(id).any(child => state.book.is_live(child)) {
@@ -188,6 +193,8 @@ pub fn remove(edit state: State, id: Str, take notice: Notice) {
 // The records above it may have been renamed meanwhile, so its address is derived afresh.
 pub fn restore(edit state: State, id: Str) {
   claim if succeeds and (old state).is_valid() { state.is_valid() }
+  claim if succeeds { state.book.has_live(id) }
+  claim state.book.standings.differs_only_at((old state).book.standings, id)
 
   if state.book.standings.get(id) is not some(:removed(_)) {
     fail error.conflict("the record isn't removed", code: "not_removed")
