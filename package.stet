@@ -9,4 +9,11 @@ limits src/main.stet
 
   // These may move many addresses, so no route can reach them without a preview.
   only src/previews may use src/content_types.set_pattern, src/departments.merge
+
+  // Nor can a route put such a change together from its parts.
+  only src/content_types, src/departments, src/records may use src/derive.stet
+  only src/derive may use src/addresses.Book.place
+  only src/departments may use src/addresses.Book.merge
+  only src/records may use src/addresses.Book.remove
+
   nobody may use saved_state.Tx.skip_proof

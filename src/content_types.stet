@@ -11,6 +11,7 @@ const max_list_size = 100
 
 pub fn add(edit state: State, id: Str, take new: ContentType) {
   claim if succeeds and (old state).is_valid() { state.is_valid() }
+  claim identical(state.book, (old state).book)
 
   if state.types.has(id) {
     fail error.conflict("a type already has that name", code: "taken")
@@ -22,6 +23,7 @@ pub fn add(edit state: State, id: Str, take new: ContentType) {
 
 pub fn extend(edit state: State, id: Str, fields: [Name], parents: [Text]) {
   claim if succeeds and (old state).is_valid() { state.is_valid() }
+  claim identical(state.book, (old state).book)  // so it needs no preview
 
   var content_type = error.found(state.types.get(id))
   for field in fields { content_type.fields.push(Field { name: field }) }
