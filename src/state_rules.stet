@@ -11,6 +11,11 @@ pub fn guard_data(before: State, after: State, edit tx: Tx) {
 
   tx.guard_rule("a record is never deleted, and is in the address book", has_standing)
 
+  has_values = after.records.all_changes(before.records, (id, _, _) => after.values.has(id))
+    and after.values.all_changes(before.values, (_, _, now) => now is not none)
+
+  tx.guard_rule("a record always has its values", has_values)
+
   roots_are_departments = after.records.all_changes(before.records, (_, _, now) => {
     (now?.parent is none) == (now?.content_type == department_type)
   })

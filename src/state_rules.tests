@@ -47,7 +47,18 @@ test "not even an admin deletes a record or a type, or leaves a record out of th
   expect not is_allowed("root", state => state.records.remove("art"))
   expect not is_allowed("root", state => state.types.remove("department"))
   stray = Record { content_type: "department", parent: none, department: "law" }
-  expect not is_allowed("root", state => state.records.insert("law", stray))
+  expect not is_allowed("root", state => {
+    state.records.insert("law", stray)
+    state.values.insert("law", Map())
+  })
+}
+
+test "not even an admin leaves a record without its values" {
+  expect not is_allowed("root", state => state.values.remove(each("optics", "closed", "annex")))
+  expect not is_allowed("root", state => {
+    departments.add(edit state, "law", "Law")
+    state.values.remove("law")
+  })
 }
 
 test "not even an admin merges anything but two open departments" {
@@ -80,6 +91,7 @@ test "a record can't become a department, stop being one, or change its type" {
 
   expect not is_allowed("root", state => {
     state.records.put(id, Record { content_type, parent, department: parent else id })
+    state.values.put(id, Map())
     state.book.place(id, "/elsewhere")
   })
 }
