@@ -69,7 +69,7 @@ fn parse_segment(segment: Str, edit placeholders: List<Placeholder>) -> List<Pie
 
 fn parse_placeholder(inside: Str) -> Placeholder {
   steps = inside.split('.').list()
-  field = steps.last() else fail Invalid.bad_placeholder
+  field = steps.last() else panic("a split has at least one part")
   if is_reserved(field) { fail Invalid.misplaced_address }
   if field.is_empty() { fail Invalid.bad_placeholder }
   route = steps[..steps.size - 1]

@@ -52,3 +52,23 @@ test "no values can make an address that's malformed, or the service's own" (a: 
   expect address.starts_with("/") and not address.contains("//") and not address.has('_')
   expect slug.normal_path(address) == address
 }
+
+// Random text rarely gets past a pattern's start, or puts a mark after a letter that keeps it.
+const syntax: List<Text> = ["/", "-", ".", `{`, `}`, `{a}`, `{parent.a}`, "parent"]
+const letters: List<Text> = ["a", "α", "ΐ", "ᾳ", "İ", "\u{1100}", "\u{1161}", "\u{fdfa}"]
+const marks: List<Text> = ["\u{301}", "\u{316}", "\u{345}", "\u{34f}", "'"]
+const fragments: List<Text> = syntax + letters + marks
+
+fn joined(picks: [u8]) -> Text { picks.map(pick => fragments[pick % fragments.size]).join("") }
+
+// The proofs suppose that none of this panics.
+test "any pattern is refused, or gives an address in its usual spelling" (
+  text: List<u8>,
+  value: List<u8>,
+) {
+  pattern = try_parse("/{joined(text)}") else parse(`/α{a}{a}`)
+  slugs = pattern.placeholders.map(_ => slug.shortened(joined(value)))
+  address = pattern.render("", slugs)
+  expect address.size > 1 and not address.contains("//") and not address.has('.')
+  expect slug.normal_path(address) == address and slug.normal_path("{address}/") == address
+}
