@@ -1,9 +1,23 @@
 # Notes
 
 ## Open questions
+- Should a department be able to take addresses under another's path? Today it can. Art's webmaster
+  can use the pattern `/physics/{title}` to take `/physics/admissions`, and Physics's own page then gets
+  `admissions-2` for good, even if an admin removes Art's. The alternative is to let only an admin set
+  a pattern that starts with `/`.
+- Should one account's use be limited? Today staff are trusted. A rename adds an address for each
+  record below it, for good, so 55 renames above 10,000 of the longest addresses fill 2 GB. A pattern
+  that repeats a long Arabic title can take 1 ms a record, while other writers wait. The alternative
+  is a quota for each department, which could also refuse an honest rename.
+- Does a merge of some 400,000 records have to work while people are editing? Today the store drops
+  a change that keeps another writer waiting for 10 s. The alternatives are to shut editors out
+  meanwhile, or to move records in batches, so that a merge is no longer all or nothing.
+- Should an admin be removable? Today none is. Starting with a new `ADMIN_NAME` adds another, but one
+  who has left keeps their access. The alternative is to let any admin remove another.
 - Should a path with a doubled slash count as a spelling of an address? Today it doesn't. The server
   library answers `/physics//optics` with a 308 to `/physics/optics`, so if that's an old address, the
-  visitor needs a second redirect. The service never gives out such a path.
+  visitor needs a second redirect. The service never gives out such a path. The alternative is to
+  look such paths up before the library's own checks, in an `http.Order`.
 
 ## Rules that must always hold
 1. Every live record has exactly one current address, which no other record has.
@@ -31,9 +45,11 @@
 - A department's webmasters define its own content types. An admin defines those that every
   department shares, and is the only one who creates or merges departments.
 - There's one set of addresses, and a department's pattern may give addresses under another's path.
-- Every live record is public, with all of its fields. There are no drafts.
+- Every live record is public, with all of its fields. There are no drafts. Any member can still
+  read a removed record, whatever its department.
 - A field's value is text. In an address it's in lower case, with hyphens between its words, and is
-  cut to 80 characters. The letters a to z lose their accents, and other scripts are kept.
+  cut to 80 characters, between words if it can be. Only its first 1,000 bytes are read. The letters
+  a to z lose their accents, and other letters, such as ø and ł, and other scripts are kept.
 - A segment with no letters or digits is left out of an address, unless it's the last, which becomes
   `untitled`.
 - A path in capitals or with a final slash gets one redirect to the current address. A redirect keeps

@@ -57,13 +57,14 @@ with its ties and merges, and the finer rules.
 Paths are under `/_api`, and all but `/login` need its token. An admin may do everything, and a
 webmaster whatever their editors may. A refusal is `{"error", "message"}`. A list is
 `{"items", "next"}`, and takes `?limit=` and `?from=` with the last `next`. A write that repeats an
-`Idempotency-Key` header is only done once. `GET /_health` is a readiness check.
+`Idempotency-Key` header within a day is only done once. The repeat gets the first reply, or 409
+`already_done` if that wasn't kept, as when it's over 1 MiB. `GET /_health` is a readiness check.
 
 | Route | Who | Body or query (`?` is optional) |
 |-|-|-|
 | `POST /login`, `POST /logout` | anyone | `name`, `password` to log in |
 | `POST /password` | any member | `old_password`, `new_password` |
-| `POST /people`, `DELETE /people/:name` | admin | `name`, `password` to add one |
+| `POST /people`, `DELETE /people/:name` | admin | `name`, `password` to add one. An admin can't be removed |
 | `POST /departments` | admin | `name` |
 | `GET /departments/:id/staff` | its editors | |
 | `PUT`, `DELETE /departments/:id/staff/:name` | its webmasters | `role`: `editor` or `webmaster` |
@@ -90,7 +91,8 @@ preview, and replies with `{"record", "moves"}`.
 
 A change is saved whole or not at all, and other writers wait for it. On four cores, renaming a
 department of 100,000 records took 2 s and merging it 5 s. With 400,000 they took 7 s and 20 s, and
-1.4 GB. One that computes for over 30 s is refused, and changes nothing.
+1.4 GB. A change gets 503 and changes nothing if it takes over 120 s, or if it computes for over 10 s
+while another writer is waiting. So make one of that size when nobody else is editing.
 
 ## How far it's checked
 
@@ -117,10 +119,13 @@ read through its saved data to check them when it starts.
   ends at the status, the link, and the id, address or notice that go into the reply. The library's
   decoding and sending, which spellings count as the same, and the other headers are only tested.
 - Placing a record moves no other, and takes no address from one.
+- Adding, removing or restoring a record does that to it and to no other. An edit, a move or a pattern
+  change takes no record down and brings none back, and a merge only ends the department that it
+  names. Defining or extending a type changes no address.
 - Each move that a preview lists is an address that its change would turn into a redirect, and to
   where it says. The change goes ahead just when a preview made at that moment would give its token,
   and then it has that preview's moves. That another list gives another token is only tested, and
-  rests on SHA-256.
+  rests on SHA-256. It's also only tested that a route passes on its caller's token.
 - The test of a role passes for an admin and for someone with that role in the department, and for
   nobody else. That each route asks for the right role is only tested.
 
@@ -128,11 +133,13 @@ read through its saved data to check them when it starts.
 - Only an admin or a department's own staff change its records or give them addresses. Only an admin
   or its webmasters change its name, types and staff, though a removed person's seats go with them.
   Only an admin opens, closes or merges one.
-- No type is deleted, every record is in the address book, and only a department has no parent.
+- No type is deleted, every record has its fields and is in the address book, and only a department
+  has no parent.
 - A list of moves leaves none out. Each preview, confirmation and edit goes over the changed records
   a second time, and fails if one is missing. For the first two, it's proved that this is enough.
 
 **Only tested:** that records choose addresses in the stated order, that a route makes the edit that
 it was asked for, and that it accepts a valid request. Generated histories compare those, each address
 and each preview with a plain model. Crashes, races and access between departments are tested on a
-simulated server.
+simulated server. That a change's work stays in proportion to the records is tested on deep and wide
+trees.

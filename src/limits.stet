@@ -3,7 +3,8 @@ import server/http
 import server/saved_state
 
 // One change may move every address that there is. It's saved whole or not at all, so other writers
-// wait for it, though visitors don't.
+// wait for it, though visitors don't. `time_limit` is what ends it, since `cpu` then only limits
+// each stretch of computing. The store also drops it once another writer has waited 10 s.
 pub const for_moving_addresses = http.Options { cpu: 30s, time_limit: 120s, memory: 2 << 30 }
 
 // The store's default would refuse to move a few hundred thousand addresses.

@@ -12,6 +12,7 @@
 //   both with one function, and compares their moves. package.stet lets no other module make them.
 // - A free address goes to a record that should have chosen later. derive.refresh sets the order,
 //   and model.tests works out every address for itself and compares them.
+// - A deep tree makes a change too slow to finish. derive.tests gives each a budget per record.
 // - Someone changes another department's data. Routes ask access.stet, and state_rules.stet refuses
 //   the change if one forgets.
 

@@ -132,6 +132,7 @@ test "only an admin adds and removes people, who can change their own password" 
     renewed = wendy.with_login(wendy.post("/_api/password", change))
     expect wendy.get("/_api/types").status() == 401
     expect renewed.delete("/_api/people/root").status() == 403
+    expect root.delete("/_api/people/root").text_at("error") == "outranked"
     expect root.delete("/_api/people/wendy").status() == 204
     expect renewed.get("/_api/types").status() == 401
     expect root.get("/_api/departments/{physics}/staff").int_at("items.size") == 0
