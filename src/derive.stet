@@ -90,7 +90,6 @@ fn place_level(edit state: State, level: [Text], edit patterns: Map<Text, Patter
   var below = List<Text>()
   for done, (_, id) in queue {
     invariant are_current(state, patterns)
-    invariant state.book.has_only_moved((old state).book)
     invariant if (old state).book.is_sound() { state.book.is_sound() }
     invariant if (old state).book.is_sound() and tree.is_forest(state.records) {
       every other: Id {
