@@ -1,23 +1,7 @@
 # Notes
 
 ## Open questions
-- Should a department be able to take addresses under another's path? Today it can. Art's webmaster
-  can use the pattern `/physics/{title}` to take `/physics/admissions`, and Physics's own page then gets
-  `admissions-2` for good, even if an admin removes Art's. The alternative is to let only an admin set
-  a pattern that starts with `/`.
-- Should one account's use be limited? Today staff are trusted. A rename adds an address for each
-  record below it, for good, so 55 renames above 10,000 of the longest addresses fill 2 GB. A pattern
-  that repeats a long Arabic title can take 1 ms a record, while other writers wait. The alternative
-  is a quota for each department, which could also refuse an honest rename.
-- Does a merge of some 400,000 records have to work while people are editing? Today the store drops
-  a change that keeps another writer waiting for 10 s. The alternatives are to shut editors out
-  meanwhile, or to move records in batches, so that a merge is no longer all or nothing.
-- Should an admin be removable? Today none is. Starting with a new `ADMIN_NAME` adds another, but one
-  who has left keeps their access. The alternative is to let any admin remove another.
-- Should a path with a doubled slash count as a spelling of an address? Today it doesn't. The server
-  library answers `/physics//optics` with a 308 to `/physics/optics`, so if that's an old address, the
-  visitor needs a second redirect. The service never gives out such a path. The alternative is to
-  look such paths up before the library's own checks, in an `http.Order`.
+None.
 
 ## Rules that must always hold
 1. Every live record has exactly one current address, which no other record has.
@@ -40,11 +24,18 @@
    number that isn't.
 9. Every record is in the department at the top of its tree, and a live one's parent is live. A record
    keeps its type for good.
+10. Nobody but an admin gives a type a pattern that starts with `/`.
+11. Removing people never leaves the service without an admin, even when two admins remove each other
+    at the same moment.
 
 ## Other rules
 - A department's webmasters define its own content types. An admin defines those that every
   department shares, and is the only one who creates or merges departments.
-- There's one set of addresses, and a department's pattern may give addresses under another's path.
+- There's one set of addresses, and a pattern that starts with `/` may give addresses under any
+  department's path. A webmaster who defines a type with one, previews one or confirms one gets 403
+  `not_allowed`, even with an admin's token, for their own path, or if the type already has it.
+- A type that has such a pattern keeps it, whoever set it, and its records are edited like any others.
+  Its webmasters may add fields and parents, and change to a pattern that doesn't start with `/`.
 - Every live record is public, with all of its fields. There are no drafts. Any member can still
   read a removed record, whatever its department.
 - A field's value is text. In an address it's in lower case, with hyphens between its words, and is
@@ -55,6 +46,8 @@
 - A path in capitals or with a final slash gets one redirect to the current address. A redirect keeps
   the query. Nothing that a visitor gets may be reused from a cache unchecked, since an address can
   become current again.
+- A path with a doubled slash isn't an address or a spelling of one. It gets a 308 to the path with
+  single slashes, and so may take a second redirect.
 - A department's own record is edited by its webmasters, and removed or restored by an admin.
 - Moving a record takes all that's below it, and needs a seat in both departments. A live record
   can't leave the department that owns its type, and a removed one can't be restored outside it.
@@ -62,10 +55,16 @@
   needs a live parent, and derives its address afresh.
 - A merge can't be undone. The records, types and staff go to the department that remains. Someone
   who was in both keeps their higher role.
+- A merge is all or nothing. One of some 400,000 records is made when nobody else is editing.
 - A type is never deleted, and only gains optional fields and parents. A department's type can't have
   another department's as a parent.
 - Nobody signs up. An admin adds people, whose names can't have an @, and replaces a forgotten
   password by removing the person and adding them again.
+- Any admin may remove another, but gets 403 for their own account. A removed person's sessions end at
+  once, they can't log in, and their seats go. What they made stays.
+- An admin is only added by starting with a new `ADMIN_NAME`. A restart doesn't bring a removed one
+  back, and a person who's later added under that name is an ordinary member.
+- Staff are trusted, and there are no quotas.
 - Sizes: a request's body is at most 256 KiB, a value 64 KiB, a removal's note 1,000 bytes and a
   pattern 300. A type has at most 100 fields and 100 parents. A change that would make an address
   longer than 2,000 bytes, before any number, is refused.
