@@ -42,6 +42,18 @@ pub fn permit_type_change(state: State, by: Actor, id: Str) {
   permit(state, by, error.found(state.types.get(id)).department, :webmaster)
 }
 
+// A pattern that starts with / can take any free address, for good. This is asked after the test of
+// who may change the type.
+pub fn permit_pattern(by: Actor, pattern: Str) {
+  claim succeeds == (by.role >= admin_role or not pattern.starts_with("/"))
+
+  if by.role >= admin_role or not pattern.starts_with("/") { return }
+  fail error.forbidden(
+    `start the pattern with {department}/ or {parent}/, or ask an admin to set one that starts with /`,
+    code: "not_allowed",
+  )
+}
+
 pub fn permit_adding_under(state: State, by: Actor, parent: Str) {
   record = error.check_field("parent", state.records.get(parent), "isn't a record")
   permit(state, by, record.department, :editor)

@@ -2,11 +2,12 @@
 import tasks
 import server/access_test { Customer }
 import server/request_search
-import server/scenarios { anonymous, kill, start }
+import server/scenarios { Reply, anonymous, kill, start }
 import ./scenes {
   preview_merge, merge, preview_pattern, set_pattern, move, set_field, University, add_page,
   post_page, set_up, add_department, add_person, add_staff, admin_settings, expect_at,
-  expect_redirect, log_in, Lab, set_up_lab, expect_pattern_moves,
+  expect_redirect, log_in, Lab, set_up_lab, expect_pattern_moves, ArtSchool, set_up_art, post_type,
+  post_record,
 }
 
 fn with_server(scene: fn()) { scenarios.run(main, settings: admin_settings, scene) }
@@ -146,8 +147,9 @@ test "a webmaster defines their own department's types, and an admin the shared 
     (physics, art) = (add_department(root, "Physics"), add_department(root, "Art"))
     wendy = add_staff(root, physics, "wendy", "webmaster")
     ed = add_staff(root, physics, "ed", "editor")
-    lab = `{"name":"lab","department":"ID","fields":[{"name":"title"}],"pattern":"/{title}"}`
-    shared = `{"name":"page","pattern":"/page"}`
+    lab =
+      `{"name":"lab","department":"ID","fields":[{"name":"title"}],"pattern":"{parent}/{title}"}`
+    shared = `{"name":"page","pattern":"{parent}/page"}`
     expect ed.post("/_api/types", lab.replace("ID", physics)).status() == 403
     expect wendy.post("/_api/types", lab.replace("ID", art)).status() == 403
     expect wendy.post("/_api/types", shared).status() == 403
@@ -296,6 +298,91 @@ test "a pattern only changes by a preview that's still true" with scenarios {
   })
 }
 
+fn expect_pattern_refused(reply: Reply) {
+  expect reply.status() == 403 and reply.text_at("error") == "not_allowed"
+  for advice in [`{department}/`, `{parent}/`, "ask an admin"] {
+    expect reply.text_at("message").contains(advice)
+  }
+}
+
+test "a webmaster can't define a type whose pattern starts with a slash" with scenarios {
+  with_server(() => {
+    ArtSchool { artweb, art, .. } = set_up_art()
+    types = artweb.get("/_api/types").body
+    for pattern in [`/physics/{title}`, `/{title}`, `/art/{title}`] {
+      expect_pattern_refused(post_type(artweb, art, pattern))
+    }
+
+    // Nor is there another way to spell one.
+    for pattern in ["", ` /{title}`, `{title}`, `{department}/../{title}`, `{parent}//{title}`] {
+      expect post_type(artweb, art, pattern).status() == 400
+    }
+
+    expect artweb.get("/_api/types").body == types
+    defined = post_type(artweb, art, `{department}/notes/{title}`)
+    expect defined.status() == 201
+    added = post_record(artweb, defined.text_at("id"), art, "Admissions")
+    expect_at("/art/notes/admissions", added.text_at("id"))
+    expect anonymous().get("/physics/admissions").status() == 404
+  })
+}
+
+test "a webmaster can't preview or confirm such a pattern, even with an admin's token"
+    with scenarios {
+  with_server(() => {
+    ArtSchool { root, artweb, art, .. } = set_up_art()
+    id = post_type(artweb, art, `{department}/{title}`).text_at("id")
+    open_day = post_record(artweb, id, art, "Open Day").text_at("id")
+    pattern = `/events/{title}`
+    expect_pattern_refused(preview_pattern(artweb, id, pattern))
+
+    listed = preview_pattern(root, id, pattern)
+    expect listed.int_at("moves.size") == 1
+    expect listed.text_at("moves.0.from") == "/art/open-day"
+    expect listed.text_at("moves.0.to") == "/events/open-day"
+    expect_pattern_refused(set_pattern(artweb, id, pattern, listed.text_at("token")))
+    expect_at("/art/open-day", open_day)
+
+    expect set_pattern(root, id, pattern, listed.text_at("token")).status() == 200
+    expect_redirect("/art/open-day", "/events/open-day")
+  })
+}
+
+test "a type that has such a pattern keeps it, until its webmaster gives it up" with scenarios {
+  with_server(() => {
+    ArtSchool { root, artweb, art, .. } = set_up_art()
+    id = post_type(root, art, `/events/{title}`).text_at("id")
+    event = post_record(artweb, id, art, "Open Day").text_at("id")
+    expect_at("/events/open-day", event)
+    expect set_field(artweb, event, "title", "Open Evening").status() == 200
+    expect artweb.patch("/_api/types/{id}", `{"add_fields":["room"]}`).status() == 200
+    expect artweb.patch("/_api/types/{id}", `{"add_parents":["self"]}`).status() == 200
+    expect move(artweb, event, post_record(artweb, id, art, "Fair").text_at("id")).status() == 200
+    expect artweb.delete("/_api/records/{event}").status() == 204
+    expect artweb.post("/_api/records/{event}/restore", "").status() == 200
+    expect_at("/events/open-evening", event)
+
+    for pattern in [`/events/{room}/{title}`, `/events/{title}`] {
+      expect_pattern_refused(preview_pattern(artweb, id, pattern))
+    }
+
+    own = `{department}/events/{title}`
+    token = preview_pattern(artweb, id, own).text_at("token")
+    expect set_pattern(artweb, id, own, token).status() == 200
+    expect_redirect("/events/open-day", "/art/events/open-evening")
+    expect_redirect("/events/open-evening", "/art/events/open-evening")
+    expect_at("/art/events/open-evening", event)
+  })
+}
+
+test "a webmaster renames their department, though its pattern starts with a slash" with scenarios {
+  with_server(() => {
+    ArtSchool { artweb, art, .. } = set_up_art()
+    expect set_field(artweb, art, "name", "Fine Art").status() == 200
+    expect_redirect("/art", "/fine-art")
+  })
+}
+
 test "a pattern change gives the plain address to the higher page" with scenarios {
   with_server(() => {
     Lab { root, physics, lab } = set_up_lab()
@@ -435,10 +522,11 @@ fn set_up_department(name: Str) -> Customer {
   editor = add_staff(root, department, "{name}-editor", "editor")
   leaver = add_staff(root, department, "{name}-leaver", "webmaster")
 
+  // An admin gives it a pattern that starts with /, so that departments' addresses can clash.
   own = `{"name":"NAME","department":"ID","fields":[{"name":"title"},{"name":"room"}],`
     + `"pattern":"/{title}"}`
   type_id =
-    webmaster.post("/_api/types", own.replace("NAME", name).replace("ID", department)).text_at("id")
+    root.post("/_api/types", own.replace("NAME", name).replace("ID", department)).text_at("id")
   record =
     `{"type":"TYPE","parent":"ID","fields":{"title":"NAME","room":"1"}}`.replace("TYPE", type_id)
   id = editor.post("/_api/records", record.replace("NAME", name).replace("ID", department))
@@ -455,8 +543,9 @@ fn set_up_department(name: Str) -> Customer {
   _ = merge(root, annex, department, preview_merge(root, annex, department).text_at("token"))
 
   // This only works once, so it comes last, for the others to try first.
+  nested = own.replace(`/{title}`, `{department}/{title}`)
   spare =
-    webmaster.post("/_api/types", own.replace("NAME", "{name}_spare").replace("ID", department))
+    webmaster.post("/_api/types", nested.replace("NAME", "{name}_spare").replace("ID", department))
   more = `{"add_fields":["code"],"add_parents":["self","ID"]}`.replace("ID", spare.text_at("id"))
   expect webmaster.patch("/_api/types/{type_id}", more).int_at("parents.size") == 3
 

@@ -44,7 +44,7 @@ pub fn define_page(admin: TestClient) {
   expect admin.post("/_api/types", page).status() == 201
 }
 
-fn post_record(by: TestClient, type_id: Str, parent: Str, title: Str) -> Reply {
+pub fn post_record(by: TestClient, type_id: Str, parent: Str, title: Str) -> Reply {
   fields = json.object().put("title", title)
   by.post(
     "/_api/records",
@@ -84,6 +84,21 @@ pub fn set_up_lab() -> Lab {
   }
 
   Lab { lab: post_record(root, "site", physics, "Laser Lab").text_at("id"), root, physics }
+}
+
+// An admin, Physics, and Art with its webmaster.
+pub data ArtSchool { root: TestClient, artweb: TestClient, physics: Text, art: Text }
+
+pub fn set_up_art() -> ArtSchool {
+  root = log_in("root")
+  (physics, art) = (add_department(root, "Physics"), add_department(root, "Art"))
+  ArtSchool { artweb: add_staff(root, art, "artweb", "webmaster"), root, physics, art }
+}
+
+// Defines a department's own type, which has the field "title".
+pub fn post_type(by: TestClient, department: Str, pattern: Str) -> Reply {
+  body = `{"name":"note","department":"ID","fields":[{"name":"title"}],"pattern":PATTERN}`
+  by.post("/_api/types", body.replace("ID", department).replace("PATTERN", json.quote(pattern)))
 }
 
 pub fn set_field(by: TestClient, id: Str, field: Str, value: Str) -> Reply {

@@ -66,6 +66,7 @@ fn create(caller: SignedIn<Text>, request: Request, new: NewType) -> Response {
   error.check(name != own_type, "a type can't be called self")
   database.write(request, caller, (state, tx) => {
     access.permit(state, access.actor(tx), department, :webmaster)
+    access.permit_pattern(access.actor(tx), pattern)
     if department is some(owner) { departments.check_open(state, owner) }
     id: Text = if department is none { name } else { tx.new_id() }
     parents = parent_ids(new.parents, id)
@@ -95,6 +96,7 @@ fn preview_pattern(
   by = access.reader(caller)
   database.read(request, state => {
     access.permit_type_change(state, by, id)
+    access.permit_pattern(by, new.pattern)
     previews.preview(state, :set_pattern(NewPattern { type_id: id, pattern: new.pattern }))
   })
 }
@@ -109,6 +111,7 @@ fn set_pattern(
 ) -> Response {
   database.write(request, caller, (state, tx) => {
     access.permit_type_change(state, access.actor(tx), id)
+    access.permit_pattern(access.actor(tx), new.pattern)
     change: previews.Change = :set_pattern(NewPattern { type_id: id, pattern: new.pattern })
     http.json_of(200, previews.confirm(edit state, change, new.token))
   })
