@@ -15,6 +15,8 @@
 // - A deep tree makes a change too slow to finish. derive.tests gives each a budget per record.
 // - Someone changes another department's data. Routes ask access.stet, and state_rules.stet refuses
 //   the change if one forgets.
+// - Someone who isn't an admin gives a type a pattern that starts with /. Routes ask
+//   access.permit_pattern, and each is proved to keep that rule in `State.rules`.
 
 import cores
 import settings

@@ -33,6 +33,9 @@ pub table Invalid   | message: Literal {
 pub fn is_reserved(word: Str) -> Bool { word is "parent" | "department" }
 
 pub fn parse(text: Str) -> Pattern {
+  // Only an admin may give a pattern that starts with /, so there's no other way to write the root.
+  claim if succeeds { (result.base is :root) == text.starts_with("/") }
+
   (start, rest) = text.cut('/')
   base: Base = match start {
     "" => :root

@@ -167,6 +167,13 @@ pub State is saved_state.Stored {
     kept_kinds =
       tx.keeps_rule("a record keeps its type, and is a department for good or never", keeps_kind)
     proved require kept_kinds
+
+    kept_patterns = tx.keeps_rule(
+      "only an admin gives a type a pattern that starts with /",
+      tx.role >= admin_role or state_rules.gives_no_root_pattern(before, after),
+    )
+
+    proved require kept_patterns
     if not tx.skips_proof {
       proved require if before.book.is_sound() { book.is_sound() }
 

@@ -55,6 +55,18 @@ fn is_open_department(state: State, id: Str) -> Bool {
     and state.book.standings.get(id) is some(:live(_))
 }
 
+// A type may keep a pattern that starts with /, whoever set it. The built-in type is added with one
+// when the server first starts, for nobody.
+pub fn gives_no_root_pattern(before: State, after: State) -> Bool {
+  after.types.all_changes(before.types, (id, was, now) => match now {
+    some(new) if new.pattern.starts_with("/") => {
+      was?.pattern == new.pattern
+        or (id == department_type and was is none and new.pattern == `/{name}`)
+    }
+    else => true
+  })
+}
+
 pub fn guard_access(before: State, after: State, edit tx: Tx) {
   if tx.role >= admin_role { return }
   user = tx.user_id

@@ -2,10 +2,11 @@
 // rule were weakened or removed.
 import server/saved_state
 import ./campus { titled }
+import ./content_types
 import ./departments
 import ./state { ContentType, Record }
 
-fn put_type(edit state: State, name: Str, department: Text?, pattern: Str = "/lab") {
+fn put_type(edit state: State, name: Str, department: Text?, pattern: Str = `{parent}/lab`) {
   state.types.put(name, ContentType {
     name: "lab",
     department,
@@ -15,7 +16,7 @@ fn put_type(edit state: State, name: Str, department: Text?, pattern: Str = "/la
   })
 }
 
-// Physics has two pages, a type, a webmaster and an editor, and an annex was merged into it.
+// Physics has two pages, two types, a webmaster and an editor, and an annex was merged into it.
 // Ann is the webmaster of Art, of Design and of a department that has been closed.
 fn staffed() -> State {
   var state = campus.new()
@@ -25,6 +26,7 @@ fn staffed() -> State {
   state.book.remove("closed", campus.notice)
   state.book.merge("annex", "physics")
   put_type(edit state, "lab", "physics")
+  put_type(edit state, "event", "physics", "/event")
   state.seats.put(("physics", "wendy"), :webmaster)
   state.seats.put(("physics", "ed"), :editor)
   for department in ["art", "design", "closed"] { state.seats.put((department, "ann"), :webmaster) }
@@ -114,11 +116,23 @@ test "a removed member loses their seats, and nobody else does" {
 }
 
 test "only a department's webmasters define its types, and only an admin the shared ones" {
-  expect is_allowed("wendy", state => put_type(edit state, each("lab", "new"), "physics", "/x"))
-  expect not is_allowed(each("ed", "ann"), state => put_type(edit state, "lab", "physics", "/x"))
+  pattern = `{parent}/x`
+  expect is_allowed("wendy", state => put_type(edit state, each("lab", "new"), "physics", pattern))
+  expect not is_allowed(each("ed", "ann"), state => put_type(edit state, "lab", "physics", pattern))
   expect not is_allowed("ann", state => put_type(edit state, "lab", "art"))
   expect not is_allowed("wendy", state => put_type(edit state, each("new", "department"), none))
   expect is_allowed("root", state => put_type(edit state, "new", none))
+}
+
+test "only an admin gives a type a pattern that starts with a slash" {
+  (user, id) = (each("root", "wendy", ""), each("new", "lab", "event"))
+  pattern = each("/x", "/physics/x", `/{name}`)
+  expect is_allowed(user, state => put_type(edit state, id, "physics", pattern)) == (user == "root")
+}
+
+test "a webmaster can extend a type that has such a pattern, or give it another kind" {
+  expect is_allowed("wendy", state => content_types.extend(edit state, "event", ["room"], ["lab"]))
+  expect is_allowed("wendy", state => put_type(edit state, "event", "physics", `{parent}/event`))
 }
 
 type Edit = add | retitle | readdress
