@@ -16,4 +16,8 @@ limits src/main.stet
   only src/departments may use src/addresses.Book.merge
   only src/records may use src/addresses.Book.remove
 
+  // Each of these could remove the last admin, so access.stet first tests that one remains.
+  only src/access may use members.allowed_by_app
+  nobody may use members.as_self, members.delete_account
+
   nobody may use saved_state.Tx.skip_proof

@@ -1,6 +1,7 @@
 // Who may change what. Handlers ask here, and don't test the caller themselves.
 import error
 import server/http
+import server/members
 import server/saved_state { Tx }
 import ./state { admin_role, Role, State }
 
@@ -69,4 +70,21 @@ pub fn permit_record_change(state: State, by: Actor, id: Str) {
 pub fn permit_removal(state: State, by: Actor, id: Str) {
   record = error.found(state.records.get(id))
   permit(state, by, if record.parent is none { none } else { record.department }, :editor)
+}
+
+// An admin may remove anyone else, so one always remains. This looks the caller up in the change
+// itself, since another admin may have removed them after their request began.
+pub fn permit_removing_person(tx: Tx, id: Str) -> members.Permission {
+  claim succeeds == (is_admin(tx, tx.user_id) and id != tx.user_id)
+  claim if succeeds {
+    any other: Text { other != id and is_admin(tx, other) }
+  }
+
+  is_still_admin = tx.members.get(tx.user_id) is some(caller) and caller.role >= admin_role
+  if not is_still_admin or id == tx.user_id { fail error.forbidden(code: "outranked") }
+  members.allowed_by_app()  // `as_staff` wouldn't cover another admin
+}
+
+spec fn is_admin(tx: Tx, id: Str) -> Bool {
+  tx.members.get(id) is some(member) and member.role >= admin_role
 }

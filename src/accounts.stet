@@ -6,6 +6,7 @@ import server/http { Anyone, NoLimit, Request, Response, SignedIn, Staff }
 import server/members
 import server/verbs { Verbs }
 import ./state { database, State }
+import ./access
 
 pub fn add_routes(edit router: http.Router<Text>) {
   router.write("POST /_api/logout", log_out)
@@ -57,7 +58,8 @@ fn add_person(admin: Staff<Text>, request: Request) -> Response {
 fn remove_person(admin: Staff<Text>, request: Request, name: Str) -> Response {
   database.write(request, admin, (_, tx) => {
     member = error.found(tx.members.by_name(name))
-    members.remove_account(edit tx, member.id, members.as_staff(admin), database)
+    permission = access.permit_removing_person(tx, member.id)
+    members.remove_account(edit tx, member.id, permission, database)
     http.empty(204)
   })
 }

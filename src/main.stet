@@ -17,6 +17,8 @@
 //   the change if one forgets.
 // - Someone who isn't an admin gives a type a pattern that starts with /. Routes ask
 //   access.permit_pattern, and each is proved to keep that rule in `State.rules`.
+// - The last admin is removed. access.permit_removing_person only lets someone who is still an
+//   admin remove someone else, and package.stet closes off the library's other ways.
 
 import cores
 import settings

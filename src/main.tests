@@ -2,12 +2,14 @@
 import tasks
 import server/access_test { Customer }
 import server/request_search
-import server/scenarios { Reply, anonymous, kill, start }
+import server/scenarios {
+  Reply, TestClient, anonymous, becomes_true, kill, set_disk_fault, start, stored_rows,
+}
 import ./scenes {
   preview_merge, merge, preview_pattern, set_pattern, move, set_field, University, add_page,
   post_page, set_up, add_department, add_person, add_staff, admin_settings, expect_at,
   expect_redirect, log_in, Lab, set_up_lab, expect_pattern_moves, ArtSchool, set_up_art, post_type,
-  post_record,
+  post_record, post_login, restart_with_admin, post_department,
 }
 
 fn with_server(scene: fn()) { scenarios.run(main, settings: admin_settings, scene) }
@@ -137,6 +139,58 @@ test "only an admin adds and removes people, who can change their own password" 
     expect root.delete("/_api/people/wendy").status() == 204
     expect renewed.get("/_api/types").status() == 401
     expect root.get("/_api/departments/{physics}/staff").int_at("items.size") == 0
+  })
+}
+
+test "an admin removes another, whom no restart brings back" with scenarios {
+  with_server(() => {
+    ArtSchool { root, artweb, physics, .. } = set_up_art()
+    restart_with_admin("second")
+    second = log_in("second")
+    expect artweb.delete("/_api/people/root").status() == 403
+    expect second.delete("/_api/people/root").status() == 204
+    expect root.get("/_api/types").status() == 401 and post_login("root").status() == 401
+    expect_at("/physics", physics)
+    for name in ["second", "SECOND"] { expect second.delete("/_api/people/{name}").status() == 403 }
+    expect post_department(second, "Law").status() == 201
+
+    for name in ["ROOT", "root"] {
+      restart_with_admin(name)
+      expect post_login(name).status() == 401
+    }
+
+    namesake = add_person(second, "root")
+    expect post_department(namesake, "Music").status() == 403
+    expect root.get("/_api/types").status() == 401
+    restart_with_admin("root")
+    expect post_department(log_in("root"), "Music").status() == 403
+
+    // Nor does removing the namesake make the name new again.
+    expect second.delete("/_api/people/root").status() == 204
+    restart_with_admin("root")
+    expect post_login("root").status() == 401
+  })
+}
+
+test "a removed admin loses their sessions and seats, and what they made stays" with scenarios {
+  name = each("second", "second@example.edu")
+  with_server(() => {
+    ArtSchool { root, art, .. } = set_up_art()
+    restart_with_admin(name)
+    (desk, phone) = (log_in(name), log_in(name))
+    staff = "/_api/departments/{art}/staff"
+    expect desk.put("{staff}/{name}", `{"role":"webmaster"}`).status() == 204
+    id = post_type(desk, art, `/events/{title}`).text_at("id")
+    event = post_record(desk, id, art, "Open Day").text_at("id")
+    ed = add_staff(desk, art, "ed", "editor")
+
+    expect desk.delete("/_api/people/{name}").status() == 403  // though another admin would remain
+    expect root.delete("/_api/people/{name}").status() == 204
+    for session in [desk, phone] { expect session.get("/_api/types").status() == 401 }
+    expect root.get(staff).int_at("items.size") == 2
+    expect becomes_true(10s, () => stored_rows("seats").size == 2)
+    expect_at("/events/open-day", event)
+    expect set_field(ed, event, "title", "Fair").text_at("record.address") == "/events/fair"
   })
 }
 
@@ -477,6 +531,39 @@ test "editors who want one address at the same time each get their own" with sce
   })
 }
 
+// Sends both requests at the same time, and returns their statuses.
+fn remove_each_other(root: TestClient, second: TestClient) -> List<Int> {
+  replies = tasks.map_index(2, i => {
+    if i == 0 { root.delete("/_api/people/second") } else { second.delete("/_api/people/root") }
+  })
+
+  replies.map(reply => reply.status())
+}
+
+test "of two admins who remove each other at the same time, one remains" with scenarios {
+  with_server(() => {
+    restart_with_admin("second")
+    (root, second) = (log_in("root"), log_in("second"))
+    statuses = simulate(only: [], () => remove_each_other(root, second))
+    expect statuses.sorted() is [204, 401 | 403]
+    for i, admin in [root, second] {
+      expect post_department(admin, "Law").status() == if statuses[i] == 204 { 201 } else { 401 }
+    }
+  })
+}
+
+test "even if both requests are let in before either removal is saved" with scenarios {
+  with_server(() => {
+    restart_with_admin("second")
+    (root, second) = (log_in("root"), log_in("second"))
+    set_disk_fault(:slow(1s))
+    statuses = remove_each_other(root, second)
+    set_disk_fault(:ok)
+    expect statuses.sorted() == [204, 401]
+    expect post_department(if statuses[0] == 204 { root } else { second }, "Law").status() == 201
+  })
+}
+
 test "a merge that races with a new record never moves an address that it didn't list"
     with scenarios {
   with_server(() => {
@@ -511,6 +598,20 @@ test "whatever fails, a merge is saved whole or not at all, and can be sent agai
     start([])
     expect_redirect("/physics/optics", "/art/optics")
     expect_at("/physics-2", add_department(root, "Physics"))
+  })
+}
+
+test "whatever fails, an admin is removed wholly or not at all, and stays so" with scenarios {
+  with_server(() => {
+    root = log_in("root")
+    restart_with_admin("second")
+    second = log_in("second")
+    reply = simulate(() => root.delete("/_api/people/second"))
+
+    restart_with_admin("second")
+    ways_in = [second.get("/_api/types").status(), post_login("second").status()]
+    expect ways_in == [401, 401] or (ways_in == [200, 200] and reply.end is not :status(204))
+    expect post_department(root, "Law").status() == 201
   })
 }
 

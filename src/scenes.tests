@@ -1,17 +1,27 @@
 // Helpers for the tests that run the real server on a simulated network, disk and clock.
 import json
-import server/scenarios { Reply, TestClient, anonymous, as_user }
+import server/scenarios { Reply, TestClient, anonymous, as_user, kill, start }
 
 pub const admin_settings: List<Text> = ["ADMIN_NAME=root", "ADMIN_PASSWORD=root password"]
 
-pub fn log_in(name: Str) -> TestClient {
-  reply = anonymous().post("/_api/login", "name={name}&password={name}+password", :form)
-  as_user(name).with_login(reply)
+pub fn post_login(name: Str) -> Reply {
+  anonymous().post("/_api/login", "name={name}&password={name}+password", :form)
+}
+
+pub fn log_in(name: Str) -> TestClient { as_user(name).with_login(post_login(name)) }
+
+pub fn restart_with_admin(name: Str) {
+  kill()
+  start(["ADMIN_NAME={name}", "ADMIN_PASSWORD={name} password"])
+}
+
+pub fn post_department(by: TestClient, name: Str) -> Reply {
+  by.post("/_api/departments", json.object().put("name", name).finish())
 }
 
 // Returns the new department's id.
 pub fn add_department(admin: TestClient, name: Str) -> Text {
-  admin.post("/_api/departments", json.object().put("name", name).finish()).text_at("id")
+  post_department(admin, name).text_at("id")
 }
 
 pub fn expect_at(address: Str, id: Str) {
