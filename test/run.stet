@@ -2,36 +2,14 @@
 // values, and changes that move a whole large department.
 import exec
 import json { Json }
-import settings
 import tasks
 import web
+import ./built { Record, log_in, start }
 
 const page_count = 20_000
 
-data Token is Json { token: Text }
-data Record is Json { id: Text, address: Text }
 data Move is Json { from: Text, to: Text }
 data Moved is Json { moves: List<Move>, token: Text = "" }
-
-// Starts the server, and waits until it says that it's ready.
-fn start() -> exec.Child {
-  program = settings.program("PROGRAM") else panic("PROGRAM isn't set")
-  admin = [
-    exec.EnvVar { name: "ADMIN_NAME", value: "root" },
-    exec.EnvVar { name: "ADMIN_PASSWORD", value: "a long password" },
-  ]
-
-  options = exec.Start {
-    output: :pipe,
-    error: :discard,
-    settings: admin,
-    overrides: exec.any_environment(),
-  }
-
-  :started(server) = exec.start(program, options) else panic("the server didn't start")
-  if Exec.stream(server, :output)?.next() is none { panic("the server didn't start") }
-  server
-}
 
 fn add_page(api: web.Client, parent: Str, title: Str) -> Record {
   page = json.object().put("type", "page").put("parent", parent)
@@ -52,10 +30,8 @@ fn check_redirect(api: web.Client, from: Str, to: Str) {
 }
 
 fn main() {
-  url = settings.url("URL") else panic("URL isn't set")
-  var api = web.Client { site: web.site(url), timeout: 120s }, server = start()
-  login = api.post_json<Token>("/_api/login", `{"name":"root","password":"a long password"}`)
-  api.auth = web.bearer_from_secret(copy login.token, url)
+  var server = start()
+  api = log_in("root")
   physics = api.post_json<Record>("/_api/departments", `{"name":"Physics"}`).id
   art = api.post_json<Record>("/_api/departments", `{"name":"Art"}`).id
   page_type = `{"name":"page","fields":[{"name":"title"}],"parents":["department","self"],"pattern":"{parent}/{title}"}`
