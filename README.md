@@ -37,6 +37,17 @@ call POST types/course/pattern '{"pattern": "{department}/{title}", "token": "'$
 curl -i 127.0.0.1:8080/physics/courses/optics    # 301, to /physics-astronomy/optics
 ```
 
+## Handing over to a new admin
+
+1. Restart with a new `ADMIN_NAME` and its `ADMIN_PASSWORD`, which is the only way to add an admin.
+   It has to be a name that no member has, and that no admin ever had.
+2. The new admin logs in, and chooses a password of their own by `POST /_api/password`.
+3. They send `DELETE /_api/people/NAME` for the one who has left.
+
+That ends the old admin's sessions at once, and their seats go. What they made stays. No restart
+brings them back, even if `ADMIN_NAME` still names them, and a person who's later added under that
+name is an ordinary member. No admin can remove their own account, so there's always one left.
+
 ## Records and patterns
 
 Every record is under a parent, up to a department. A department is itself a record, of the built-in
@@ -46,6 +57,12 @@ you define, with pages as another type under it.
 A pattern starts with `/`, `{parent}/` or `{department}/`. The last two stand for that record's
 address. After that it has lower-case words and fields: `{title}`, `{parent.title}`,
 `{parent.parent.title}` and so on, or `{department.name}`.
+
+Only an admin may give a type a pattern that starts with `/`, whether it's shared or a department's.
+**The type's editors can then take any free address that the pattern gives, and nobody can undo that.**
+With `/{title}`, a record called Chemistry takes `/chemistry`, and a later Chemistry department gets
+`/chemistry-2`, even if the record has been removed. A type keeps such a pattern, whoever set it, so
+look through `GET /_api/types` for any that webmasters set while they still could.
 
 If the address that a record wants is or ever was another's, it gets the first of `-2`, `-3` and so on
 that isn't. It can always go back to an address of its own. If one change has several records want a
@@ -64,7 +81,7 @@ webmaster whatever their editors may. A refusal is `{"error", "message"}`. A lis
 |-|-|-|
 | `POST /login`, `POST /logout` | anyone | `name`, `password` to log in |
 | `POST /password` | any member | `old_password`, `new_password` |
-| `POST /people`, `DELETE /people/:name` | admin | `name`, `password` to add one. An admin can't be removed |
+| `POST /people`, `DELETE /people/:name` | admin | `name`, `password` to add one. Nobody can remove themselves |
 | `POST /departments` | admin | `name` |
 | `GET /departments/:id/staff` | its editors | |
 | `PUT`, `DELETE /departments/:id/staff/:name` | its webmasters | `role`: `editor` or `webmaster` |
@@ -83,7 +100,8 @@ webmaster whatever their editors may. A refusal is `{"error", "message"}`. A lis
 
 A type with no `department` is shared by all of them, is an admin's to change, and has its name as
 its id. `parents` lists the ids of the types that its records may be under, with `self` for its own,
-and is `["department"]` by default.
+and is `["department"]` by default. A webmaster who defines, previews or confirms a `pattern` that
+starts with `/` gets 403 `not_allowed`.
 
 A preview is `{"moves": [{"record", "from", "to"}], "token"}`. If the list is no longer exact when
 its token is sent, the change gets 409 `stale_preview` and nothing moves. A record's `PATCH` needs no
@@ -100,6 +118,8 @@ while another writer is waiting. So make one of that size when nobody else is ed
 - No address is ever forgotten, and one only changes hands when its owner is merged into the new one.
 - Only an open department is merged, only into another open one, and for good. No record changes its
   type, becomes a department or stops being one.
+- Nobody but an admin saves a pattern that starts with `/` for a type that didn't already have that
+  pattern. The one exception is the built-in `department`, which is added with `/{name}`.
 - A live record owns its one current address, so no two share one.
 - Every address belongs to a record that's live or removed.
 - Every live record is at the address that its type's pattern gives for today's fields and parents,
@@ -128,6 +148,11 @@ read through its saved data to check them when it starts.
   rests on SHA-256. It's also only tested that a route passes on its caller's token.
 - The test of a role passes for an admin and for someone with that role in the department, and for
   nobody else. That each route asks for the right role is only tested.
+- Just the patterns that start with `/` are read as starting from the root, and the test of a pattern
+  refuses just those, to all but an admin. That a preview makes that test is only tested.
+- The test for removing a person passes just when the caller is someone else, and is still an admin in
+  that change, so there's an admin to remain. That the route makes that test and removes just that
+  person, that their sessions end and that no restart brings them back are only tested.
 
 **Checked at every change,** before it's saved:
 - Only an admin or a department's own staff change its records or give them addresses. Only an admin
@@ -142,4 +167,5 @@ read through its saved data to check them when it starts.
 it was asked for, and that it accepts a valid request. Generated histories compare those, each address
 and each preview with a plain model. Crashes, races and access between departments are tested on a
 simulated server. That a change's work stays in proportion to the records is tested on deep and wide
-trees.
+trees. The built server is tested on data that was saved when a webmaster could still start a pattern
+with `/`.
