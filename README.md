@@ -40,7 +40,7 @@ curl -i 127.0.0.1:8080/physics/courses/optics    # 301, to /physics-astronomy/op
 ## Handing over to a new admin
 
 1. Restart with a new `ADMIN_NAME` and its `ADMIN_PASSWORD`, which is the only way to add an admin.
-   It has to be a name that no member has, and that no admin ever had.
+   It has to be a name that no member has, and that has never been `ADMIN_NAME` before.
 2. The new admin logs in, and chooses a password of their own by `POST /_api/password`.
 3. They send `DELETE /_api/people/NAME` for the one who has left.
 
