@@ -27,6 +27,10 @@ None.
 10. Nobody but an admin gives a type a pattern that starts with `/`.
 11. Removing people never leaves the service without an admin, even when two admins remove each other
     at the same moment.
+12. An import adds exactly the links that its preview called `new`, each for the record listed, or adds
+    nothing.
+13. An import moves no record, and never changes where an existing address leads.
+14. Nobody but an admin brings in a link outside their own department's paths.
 
 ## Other rules
 - A department's webmasters define its own content types. An admin defines those that every
@@ -48,6 +52,19 @@ None.
   become current again.
 - A path with a doubled slash isn't an address or a spelling of one. It gets a 308 to the path with
   single slashes, and so may take a second redirect.
+- A link that's brought in is an old address like any other, though its record never lived there.
+  Another record that wants it gets a number. It covers that one path, and nothing below it.
+- A link is kept in the spelling that a visitor's path is looked up by. So its lower case is Unicode's
+  case folding, in which `/Straße` is `/strasse`. Its accents and punctuation stay, and `+` isn't a space.
+- A path gets a visitor 400, and so is malformed in an import, if it has a bad escape, `%2F`, an ASCII
+  control character, bytes that aren't UTF-8, a plain `\`, a plain `;` before a later slash, or `.` or
+  `..` as a whole part, where a part ends at `/`, `\` or `;`.
+- A webmaster brings in a link for a record of their department if the longest department's address
+  that it lies below is that department's. Only a department's own record's addresses count, and not
+  its pages'. A closed department's still do, and its webmasters may still bring in its links.
+- Someone who may not import gets 403 even if their list would get 400.
+- An import's token stands for its rows as they were written, and their results. It works for anyone
+  whose own preview would give the same. An import with no `new` row succeeds, and adds nothing.
 - A department's own record is edited by its webmasters, and removed or restored by an admin.
 - Moving a record takes all that's below it, and needs a seat in both departments. A live record
   can't leave the department that owns its type, and a removed one can't be restored outside it.
@@ -67,4 +84,5 @@ None.
 - Staff are trusted, and there are no quotas.
 - Sizes: a request's body is at most 256 KiB, a value 64 KiB, a removal's note 1,000 bytes and a
   pattern 300. A type has at most 100 fields and 100 parents. A change that would make an address
-  longer than 2,000 bytes, before any number, is refused.
+  longer than 2,000 bytes, before any number, is refused. An import has 1 to 2,000 rows, and a link is
+  at most 2,000 bytes as it's kept.
