@@ -5,6 +5,7 @@ import server/request_search
 import server/scenarios {
   Reply, TestClient, anonymous, becomes_true, kill, set_disk_fault, start, stored_rows,
 }
+import ./link_path
 import ./scenes {
   preview_merge, merge, preview_pattern, set_pattern, move, set_field, University, add_page,
   post_page, set_up, add_department, add_person, add_staff, admin_settings, expect_at,
@@ -101,6 +102,21 @@ test "a path that only looks like an address is never shown its record" with sce
     doubled = anonymous().get("/physics//optics")
     expect doubled.status() == 308 and doubled.header("location") == "/physics/optics"
     expect doubled.header("cache-control") == "no-store"
+  })
+}
+
+test "a link's path is refused just if a visitor to it gets 400" with scenarios {
+  pieces = ["a", "/a", "/.", ".", "%2E", ";", "%3B", "\\", "%5C", "%2F", "%", "%1F", "%C3%A9"]
+  with_server(() => {
+    for first in pieces {
+      for second in pieces {
+        for end in ["", "/", ".", "/b"] {
+          path = "/x{first}{second}{end}"
+          expect anonymous().get(path).status()
+            == if link_path.parse(path) is none { 400 } else { 404 }
+        }
+      }
+    }
   })
 }
 
