@@ -72,6 +72,33 @@ pub fn permit_removal(state: State, by: Actor, id: Str) {
   permit(state, by, if record.parent is none { none } else { record.department }, :editor)
 }
 
+// Fails unless the actor is an admin or some department's webmaster. `may_add_link` then decides
+// each row.
+pub fn permit_importing(state: State, by: Actor) {
+  roles = state.seats.all_with_key(it => it.member, by.id).values()
+  if by.role >= admin_role or roles.has(:webmaster) { return }
+  fail error.forbidden("only an admin or a webmaster brings in links", code: "not_allowed")
+}
+
+pub fn may_add_link(state: State, by: Actor, path: Str, id: Str) -> Bool {
+  if by.role >= admin_role { return true }
+  department = state.record(id).department
+  state.seats.get((department, by.id)) == :webmaster and department_over(state, path) == department
+}
+
+// Of the departments' own addresses that the path lies below, returns whose the longest is.
+fn department_over(state: State, path: Str) -> Text? {
+  for end in reverse 0..path.size {
+    if path[end] == '/'
+        and state.book.owners.get(path[..end]) is some(id)
+        and state.record(id).parent is none {
+      return id
+    }
+  }
+
+  none
+}
+
 // An admin may remove anyone else, so one always remains. This looks the caller up in the change
 // itself, since another admin may have removed them after their request began.
 pub fn permit_removing_person(tx: Tx, id: Str) -> members.Permission {

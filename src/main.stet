@@ -32,6 +32,7 @@ import server/saved_state
 import ./accounts
 import ./department_routes
 import ./limits
+import ./link_routes
 import ./record_routes
 import ./state { admin_role, database }
 import ./type_routes
@@ -41,6 +42,7 @@ import ./visits
 fn add_routes(edit router: http.Router<Text>) {
   accounts.add_routes(edit router)
   department_routes.add_routes(edit router)
+  link_routes.add_routes(edit router)
   record_routes.add_routes(edit router)
   type_routes.add_routes(edit router)
   visits.add_routes(edit router)

@@ -10,7 +10,8 @@ import ./scenes {
   preview_merge, merge, preview_pattern, set_pattern, move, set_field, University, add_page,
   post_page, set_up, add_department, add_person, add_staff, admin_settings, expect_at,
   expect_redirect, log_in, Lab, set_up_lab, expect_pattern_moves, ArtSchool, set_up_art, post_type,
-  post_record, post_login, restart_with_admin, post_department,
+  post_record, post_login, restart_with_admin, post_department, Faculty, set_up_faculty, link,
+  preview_links, statuses_in,
 }
 
 fn with_server(scene: fn()) { scenarios.run(main, settings: admin_settings, scene) }
@@ -536,6 +537,44 @@ test "an admin merges departments by a preview, and their editors carry on" with
   })
 }
 
+test "a preview of links has every field of each result, even if it's null" with scenarios {
+  with_server(() => {
+    Faculty { root, optics, staff, .. } = set_up_faculty()
+    expect root.delete("/_api/records/{staff}").status() == 204
+    listed = preview_links(root, [
+      link("/a\u{0}", "/physics"),
+      link("/B", "/nowhere"),
+      link("/c", "/physics/staff"),
+      link("/d", "/physics/optics"),
+    ])
+
+    for at, expected in [
+      `{"status":"malformed","from":null,"record":null,"address":null}`,
+      `{"status":"no_target","from":"/b","record":null,"address":null}`,
+      `{"status":"new","from":"/c","record":"STAFF","address":null}`,
+      `{"status":"new","from":"/d","record":"OPTICS","address":"/physics/optics"}`,
+    ] {
+      expect listed.json_at("links.{at}")
+        == expected.replace("STAFF", staff).replace("OPTICS", optics)
+    }
+  })
+}
+
+test "a list has 1 to 2,000 links, and only an admin or a webmaster sends one" with scenarios {
+  with_server(() => {
+    Faculty { root, physweb, physed, .. } = set_up_faculty()
+    ann = add_person(root, "ann")
+    for (count, status) in [(0, 400), (1, 200), (2_000, 200), (2_001, 400)] {
+      rows = List.filled(count, link("/a", "/art"))
+      for by in [root, physweb] { expect preview_links(by, rows).status() == status }
+      for by in [physed, ann] {
+        refused = preview_links(by, rows)
+        expect refused.status() == 403 and refused.text_at("error") == "not_allowed"
+      }
+    }
+  })
+}
+
 // With `only: []` there are no faults, and just the order of the server's tasks changes.
 test "editors who want one address at the same time each get their own" with scenarios {
   with_server(() => {
@@ -656,6 +695,7 @@ fn set_up_department(name: Str) -> Customer {
   token = preview_pattern(webmaster, type_id, `{parent}/{title}`).text_at("token")
   _ = set_pattern(webmaster, type_id, `{parent}/{title}`, token)
   _ = editor.get("/{name}")
+  _ = preview_links(webmaster, [link("/{name}/old.html", "/{name}")])
   annex = add_department(root, "{name} annex")
   _ = merge(root, annex, department, preview_merge(root, annex, department).text_at("token"))
 
@@ -670,7 +710,7 @@ fn set_up_department(name: Str) -> Customer {
     people: [webmaster, editor],
     staff: [root],
     staff_only: ["POST /_api/departments", "/_api/departments/:id/merge/*", "/_api/people/*"],
-    refused: [(editor, "POST PATCH /_api/types/*")],
+    refused: [(editor, "POST PATCH /_api/types/*"), (editor, "/_api/links/*")],
     leavers: [(leaver, root.new_request("DELETE", "/_api/people/{name}-leaver", ""))],
   }
 }
@@ -685,6 +725,8 @@ test "no route lets one department change another's data" with scenarios {
     :shared_table("book.next_numbers"),
     // One person may work for several departments.
     :shared_input("PUT /_api/departments/:id/staff/:name", "name"),
+    // A row may name any published address, and its result says which record that leads to.
+    :shared_input("POST /_api/links/*", "to"),
   ])
 }
 

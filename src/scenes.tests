@@ -1,6 +1,7 @@
 // Helpers for the tests that run the real server on a simulated network, disk and clock.
 import json
 import server/scenarios { Reply, TestClient, anonymous, as_user, kill, start }
+import ./links { Outcome, Preview, Row, Status }
 
 pub const admin_settings: List<Text> = ["ADMIN_NAME=root", "ADMIN_PASSWORD=root password"]
 
@@ -154,4 +155,40 @@ pub fn merge(by: TestClient, from: Str, into: Str, token: Str) -> Reply {
     "/_api/departments/{from}/merge",
     json.object().put("into", into).put("token", token).finish(),
   )
+}
+
+// An admin, Art, and Physics with its webmaster, its editor and the pages Optics and Staff.
+pub data Faculty {
+  root: TestClient,
+  physweb: TestClient,
+  physed: TestClient,
+  physics: Text,
+  art: Text,
+  optics: Text,
+  staff: Text,
+}
+
+pub fn set_up_faculty() -> Faculty {
+  root = log_in("root")
+  (physics, art) = (add_department(root, "Physics"), add_department(root, "Art"))
+  define_page(root)
+  physweb = add_staff(root, physics, "physweb", "webmaster")
+  physed = add_staff(root, physics, "physed", "editor")
+  (optics, staff) = (add_page(root, physics, "Optics"), add_page(root, physics, "Staff"))
+  Faculty { root, physweb, physed, physics, art, optics, staff }
+}
+
+pub fn link(from: Str, to: Str) -> Row { Row { from, to } }
+
+pub fn preview_links(by: TestClient, rows: [Row]) -> Reply {
+  by.post("/_api/links/preview", json.object().put("links", rows).finish())
+}
+
+pub fn outcomes_in(reply: Reply) -> List<Outcome> {
+  expect reply.status() == 200
+  json.decode<Preview>(reply.body).links
+}
+
+pub fn statuses_in(reply: Reply) -> List<Status> {
+  outcomes_in(reply).map(outcome => outcome.status)
 }

@@ -1,0 +1,24 @@
+// The routes that bring in links from before the service. They read the body late, so that someone
+// who may not import gets 403 whatever they send.
+import json { Json }
+import server/http { Later, Request, SignedIn }
+import server/verbs { Verbs }
+import ./access
+import ./links { Preview, Row }
+import ./state { database }
+
+pub fn add_routes(edit router: http.Router<Text>) {
+  router.read("POST /_api/links/preview", preview)
+}
+
+type Rows = List<Row> where 1 <= it.size <= 2_000
+
+data ProposedLinks is Json { links: Rows }
+
+fn preview(caller: SignedIn<Text>, request: Request, body: Later<ProposedLinks>) -> Preview {
+  by = access.reader(caller)
+  database.read(request, state => {
+    access.permit_importing(state, by)
+    links.preview(state, by, body.read().links)
+  })
+}

@@ -1,0 +1,101 @@
+// Brings in a table of links from before the service. Each becomes an old address of its record.
+import codec
+import json { Json }
+import sha256
+import ./access { Actor }
+import ./addresses { Book }
+import ./link_path
+import ./state { State }
+
+const max_link_bytes = 2_000
+
+// A row of the table, as its sender wrote it.
+pub data Row is Json { from: Text, to: Text }
+
+// A row has the first of these that applies.
+pub type Status = malformed | no_target | known | taken | not_allowed | new
+
+// What becomes of a row. `from` is as it would be kept, and `address` is the record's current one.
+pub data Outcome { status: Status, from: Text? = none, record: Text? = none, address: Text? = none }
+
+pub Outcome is Json { writes_null = true }
+
+// `token` stands for these rows with exactly these outcomes.
+pub data Preview is Json { links: List<Outcome>, token: Text }
+
+pub fn preview(state: State, by: Actor, rows: [Row]) -> Preview {
+  links = rows.map(row => Link { from: parse_from(row.from), to: link_path.parse(row.to) })
+  var chains = Chains(links), outcomes = List<Outcome>()
+  var given = Map<Text, Text>()  // the record that each new link so far is for
+  for link in links {
+    from = link.from else {
+      outcomes.push(Outcome { status: :malformed })
+      continue
+    }
+
+    record = chains.follow(state.book, link.to) else {
+      outcomes.push(Outcome { status: :no_target, from })
+      continue
+    }
+
+    status: Status = match state.book.owners.get(from) else given.get(from) {
+      some(owner) => if owner == record { :known } else { :taken }
+      none => if access.may_add_link(state, by, from, record) { :new } else { :not_allowed }
+    }
+
+    if status is :new { given[from] = record }
+    outcomes.push(Outcome { status, from, record, address: state.book.address_of(record) })
+  }
+
+  Preview { token: token_for(rows, outcomes), links: outcomes }
+}
+
+// A row's paths as addresses would spell them. Each is none if it's malformed.
+data Link { from: Text?, to: Text? }
+
+fn parse_from(written: Str) -> Text? {
+  path = try link_path.parse(written)
+  if path.size <= max_link_bytes { path } else { none }
+}
+
+// Finds where rows lead by way of each other. It follows each row only once, however many lead to
+// it.
+type Chains {
+  unfollowed: Map<Text, Text?> = Map(),  // the `to` of the first row with each `from`
+  targets: Map<Text, Text> = Map(),      // the record, for each followed row that led to one
+}
+
+fn Chains.new(links: [Link]) -> Chains {
+  var chains = Chains {}
+  for link in links {
+    if link.from is some(from) and not chains.unfollowed.has(from) {
+      chains.unfollowed[from] = link.to
+    }
+  }
+
+  chains
+}
+
+// Returns the id of the record that `to` leads to.
+fn Chains.follow(edit self, book: Book, to: Text?) -> Text? {
+  var path = try to, passed = List<Text>()
+  loop {
+    if (book.owners.get(path) else @targets.get(path)) is some(record) {
+      for from in passed { @targets[from] = record }
+      return record
+    }
+
+    // A row that was already followed, and has no target, led nowhere or is part of a loop.
+    next = try @unfollowed.swap_remove(path)
+    passed.push(path)
+    path = try next
+  }
+}
+
+// It needn't be secret, since it only shows that the caller has been sent the outcomes.
+fn token_for(rows: [Row], outcomes: [Outcome]) -> Text {
+  var hash = sha256.Sha256.new()
+  for row in rows { hash.add(json.encode(row)) }
+  for outcome in outcomes { hash.add(json.encode(outcome)) }
+  codec.hex(hash.digest())
+}
