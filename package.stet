@@ -15,6 +15,7 @@ limits src/main.stet
   only src/derive may use src/addresses.Book.place
   only src/departments may use src/addresses.Book.merge
   only src/records may use src/addresses.Book.remove
+  only src/links may use src/addresses.Book.add_link
 
   // Each of these could remove the last admin, so access.stet first tests that one remains.
   only src/access may use members.allowed_by_app

@@ -21,7 +21,7 @@ pub OwnerIndexes is store.Indexes<Text, Text> {
 }
 
 pub type Book {
-  // Every address that was ever used, with its record's id.
+  // Every address that was ever used or brought in, with its record's id.
   pub readonly owners: store.Table<Text, Text, store.InMemory, OwnerIndexes> = store.Table(),
   pub readonly standings: store.Table<Text, Standing> = store.Table(),  // by record
 
@@ -201,6 +201,9 @@ fn Book.numbered_holding(self, id: Str, wanted: Str) -> Holding {
     number += 1
   }
 }
+
+// Gives a record an address that's free, as if it had once been there.
+pub fn Book.add_link(edit self, id: Str, address: Str) { @owners.insert(address, id) }
 
 // The record keeps its addresses, which all lead to the notice until it's placed again.
 pub fn Book.remove(edit self, id: Str, take notice: Notice) {

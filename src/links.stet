@@ -1,5 +1,6 @@
 // Brings in a table of links from before the service. Each becomes an old address of its record.
 import codec
+import error
 import json { Json }
 import sha256
 import ./access { Actor }
@@ -48,6 +49,22 @@ pub fn preview(state: State, by: Actor, rows: [Row]) -> Preview {
   }
 
   Preview { token: token_for(rows, outcomes), links: outcomes }
+}
+
+// Adds the links that a preview made now calls new, or fails unless that preview has this token.
+pub fn confirm(edit state: State, by: Actor, rows: [Row], token: Str) -> Preview {
+  listed = preview(state, by, rows)
+  if listed.token != token {
+    fail error.conflict("that isn't this list's current preview", code: "stale_preview")
+  }
+
+  for outcome in listed.links {
+    if outcome is Outcome { status: :new, from: some(from), record: some(record), .. } {
+      state.book.add_link(record, from)
+    }
+  }
+
+  listed
 }
 
 // A row's paths as addresses would spell them. Each is none if it's malformed.

@@ -93,3 +93,20 @@ test "a webmaster of two departments keeps their paths apart, even if one is clo
     ("/art/a", "/art", :new),
   ])
 }
+
+test "a token is refused if a row, its record or that record's address isn't as it was listed" {
+  var state = staffed()
+  rows = [link("/a", "/physics/news"), link("/physics/news", "/physics/optics")]
+  token = preview(state, root, rows).token
+  expect confirm(
+    edit state,
+    root,
+    [link("/b", "/physics/news"), rows[1]],
+    token,
+  ) fails error.Error { status: 409, .. }
+
+  (id, title) = each(("optics", "light"), ("staff", "news"))
+  campus.set_field(edit state, id, "title", title)
+  expect confirm(edit state, root, rows, token) fails error.Error { status: 409, .. }
+  expect state.book.resolve("/a") == :unknown
+}

@@ -6,12 +6,13 @@ import server/scenarios {
   Reply, TestClient, anonymous, becomes_true, kill, set_disk_fault, start, stored_rows,
 }
 import ./link_path
+import ./links { Outcome, Row, Status }
 import ./scenes {
   preview_merge, merge, preview_pattern, set_pattern, move, set_field, University, add_page,
   post_page, set_up, add_department, add_person, add_staff, admin_settings, expect_at,
   expect_redirect, log_in, Lab, set_up_lab, expect_pattern_moves, ArtSchool, set_up_art, post_type,
   post_record, post_login, restart_with_admin, post_department, Faculty, set_up_faculty, link,
-  preview_links, statuses_in,
+  preview_links, statuses_in, outcomes_in, confirm_links, bring_in,
 }
 
 fn with_server(scene: fn()) { scenarios.run(main, settings: admin_settings, scene) }
@@ -566,12 +567,175 @@ test "a list has 1 to 2,000 links, and only an admin or a webmaster sends one" w
     ann = add_person(root, "ann")
     for (count, status) in [(0, 400), (1, 200), (2_000, 200), (2_001, 400)] {
       rows = List.filled(count, link("/a", "/art"))
-      for by in [root, physweb] { expect preview_links(by, rows).status() == status }
+      for by in [root, physweb] {
+        expect preview_links(by, rows).status() == status
+        expect confirm_links(by, rows, "wrong").status() == if status == 200 { 409 } else { 400 }
+      }
+
       for by in [physed, ann] {
-        refused = preview_links(by, rows)
-        expect refused.status() == 403 and refused.text_at("error") == "not_allowed"
+        for refused in [preview_links(by, rows), confirm_links(by, rows, "wrong")] {
+          expect refused.status() == 403 and refused.text_at("error") == "not_allowed"
+        }
       }
     }
+  })
+}
+
+test "a link that's brought in is an old address, and covers nothing below it" with scenarios {
+  with_server(() => {
+    Faculty { root, optics, .. } = set_up_faculty()
+    rows = [
+      link("/Dept/Phys/", "/physics"),
+      link("/dept/phys/Optics%20Notes.HTML", "/Physics/Optics/"),
+      link("/~smith", "/physics/staff"),
+    ]
+
+    listed = preview_links(root, rows)
+    expect outcomes_in(listed).map(it => (it.status, it.from, it.address)) == [
+      (:new, "/dept/phys", "/physics"),
+      (:new, "/dept/phys/optics notes.html", "/physics/optics"),
+      (:new, "/~smith", "/physics/staff"),
+    ]
+
+    expect anonymous().get("/~smith").status() == 404
+    expect confirm_links(root, rows, listed.text_at("token")).body == listed.body
+    kill()
+    start([])
+    expect_redirect("/dept/phys/Optics%20Notes.HTML?week=2", "/physics/optics?week=2")
+    expect anonymous().get("/dept/phys/staff").status() == 404
+    expect root.get("/_api/records/{optics}/addresses").json_at("items")
+      == `["/dept/phys/optics notes.html","/physics/optics"]`
+    expect statuses_in(bring_in(root, rows)) == [:known, :known, :known]
+  })
+}
+
+test "an import follows chains of rows, and skips all but the new ones" with scenarios {
+  with_server(() => {
+    made = bring_in(set_up_faculty().root, [
+      link("/a", "/b"),
+      link("/b", "/physics/optics"),
+      link("/c", "/d"),
+      link("/d", "/c"),
+      link("/e", "/nowhere"),
+      link("/A", "/physics/staff"),
+      link("/b/", "/physics/optics"),
+      link("/physics/staff", "/physics/optics"),
+      link("/f", "/physics/staff"),
+    ])
+
+    expect statuses_in(made)
+      == [:new, :new, :no_target, :no_target, :no_target, :taken, :known, :taken, :new]
+    for from in ["/a", "/b"] { expect_redirect(from, "/physics/optics") }
+    expect_redirect("/f", "/physics/staff")
+    expect anonymous().get("/physics/staff").status() == 200
+    expect anonymous().get("/c").status() == 404
+  })
+}
+
+fn to_optics(paths: [Str]) -> List<Row> { paths.map(from => link(from, "/physics/optics")) }
+
+test "malformed rows don't hold back the rest of their list" with scenarios {
+  with_server(() => {
+    (longest, too_long) = ("/{"a".repeat(1_999)}", "/{"a".repeat(2_000)}")
+    malformed = to_optics([
+      "old.html",
+      "/",
+      "/a//b",
+      "/a/../b",
+      "/page.php?id=3",
+      "/a#top",
+      "/_api/x",
+      "/%5Fhealth",
+      "/a%2Fb",
+      "/100%",
+      too_long,
+    ])
+
+    made = bring_in(set_up_faculty().root, malformed + to_optics([longest, "/100%25"]))
+    expect statuses_in(made) == List.filled(11, Status.malformed) + [:new, :new]
+    expect made.text_at("links.12.from") == "/100%"
+    expect_redirect("/100%25", "/physics/optics")
+    expect_redirect(longest, "/physics/optics")
+  })
+}
+
+fn expect_stale(reply: Reply) {
+  expect reply.status() == 409 and reply.text_at("error") == "stale_preview"
+}
+
+test "a webmaster only brings in links below their department's addresses" with scenarios {
+  with_server(() => {
+    Faculty { root, physweb, .. } = set_up_faculty()
+    outside = to_optics(["/optics", "/physics-old/a", "/art/optics", "/dept/phys/a.html"])
+      + [link("/physics/gallery", "/art")]
+    expect statuses_in(bring_in(physweb, outside)) == List.filled(5, Status.not_allowed)
+    expect statuses_in(bring_in(physweb, to_optics(["/physics/old.html"]))) == [:new]
+
+    _ = bring_in(root, [link("/dept/phys", "/physics"), link("/dept/phys/studio", "/art")])
+    below = to_optics(["/dept/phys/a.html", "/dept/phys/studio/a.html"])
+    expect statuses_in(bring_in(physweb, below)) == [:new, :not_allowed]
+    expect_redirect("/dept/phys/a.html", "/physics/optics")
+
+    top = to_optics(["/optics"])
+    expect_stale(confirm_links(physweb, top, preview_links(root, top).text_at("token")))
+    expect anonymous().get("/optics").status() == 404
+  })
+}
+
+test "a link is kept from other records, and follows its own through removal" with scenarios {
+  with_server(() => {
+    Faculty { root, physics, optics, .. } = set_up_faculty()
+    _ = bring_in(root, to_optics(["/physics/lasers"]))
+    expect_at("/physics/lasers-2", add_page(root, physics, "Lasers"))
+    _ = set_field(root, optics, "title", "Lasers")
+    expect_at("/physics/lasers", optics)
+
+    expect root.delete("/_api/records/{optics}?note=Ended").status() == 204
+    expect outcomes_in(bring_in(root, to_optics(["/old/optics"])))
+      == [Outcome { status: :new, from: "/old/optics", record: optics, address: none }]
+    gone = anonymous().get("/old/optics")
+    expect gone.status() == 410 and gone.text_at("note") == "Ended"
+
+    expect root.post("/_api/records/{optics}/restore", "").status() == 200
+    expect_redirect("/old/optics", "/physics/lasers")
+  })
+}
+
+test "only an edit that changes a list's results spoils its token" with scenarios {
+  with_server(() => {
+    Faculty { root, physed, physics, .. } = set_up_faculty()
+    rows = [link("/physics/news", "/physics/optics"), link("/x", "/physics/staff")]
+    early = preview_links(root, rows)
+    expect statuses_in(early) == [:new, :new]
+    news = add_page(physed, physics, "News")
+    expect_stale(confirm_links(root, rows, early.text_at("token")))
+    expect anonymous().get("/x").status() == 404
+
+    listed = preview_links(root, rows)
+    expect statuses_in(listed) == [:taken, :new]
+    _ = add_page(physed, physics, "Events")
+    expect confirm_links(root, rows, listed.text_at("token")).status() == 200
+    expect_redirect("/x", "/physics/staff")
+    expect_at("/physics/news", news)
+  })
+}
+
+test "a merge hands over a department's links, and the paths below them" with scenarios {
+  with_server(() => {
+    Faculty { root, physweb, physics, art, .. } = set_up_faculty()
+    _ = bring_in(root, [link("/dept/art", "/art")])
+    _ = merge(root, art, physics, preview_merge(root, art, physics).text_at("token"))
+    expect_redirect("/dept/art", "/physics")
+    below = to_optics(["/dept/art/a.html", "/art/a.html"])
+    expect statuses_in(bring_in(physweb, below)) == [:new, :new]
+  })
+}
+
+test "the longest chain of rows becomes single redirects" with scenarios {
+  with_server(() => {
+    rows = List.filled_by(1_999, i => link("/p{i + 1}", "/p{i + 2}")) + to_optics(["/p2000"])
+    expect statuses_in(bring_in(set_up_faculty().root, rows)) == List<Status>.filled(2_000, :new)
+    expect_redirect("/p1", "/physics/optics")
   })
 }
 
@@ -695,7 +859,7 @@ fn set_up_department(name: Str) -> Customer {
   token = preview_pattern(webmaster, type_id, `{parent}/{title}`).text_at("token")
   _ = set_pattern(webmaster, type_id, `{parent}/{title}`, token)
   _ = editor.get("/{name}")
-  _ = preview_links(webmaster, [link("/{name}/old.html", "/{name}")])
+  _ = bring_in(webmaster, [link("/{name}/old.html", "/{name}")])
   annex = add_department(root, "{name} annex")
   _ = merge(root, annex, department, preview_merge(root, annex, department).text_at("token"))
 

@@ -184,6 +184,18 @@ pub fn preview_links(by: TestClient, rows: [Row]) -> Reply {
   by.post("/_api/links/preview", json.object().put("links", rows).finish())
 }
 
+pub fn confirm_links(by: TestClient, rows: [Row], token: Str) -> Reply {
+  by.post("/_api/links", json.object().put("links", rows).put("token", token).finish())
+}
+
+// Previews and confirms the rows. Both have to reply alike.
+pub fn bring_in(by: TestClient, rows: [Row]) -> Reply {
+  listed = preview_links(by, rows)
+  made = confirm_links(by, rows, listed.text_at("token"))
+  expect made.status() == 200 and made.body == listed.body
+  made
+}
+
 pub fn outcomes_in(reply: Reply) -> List<Outcome> {
   expect reply.status() == 200
   json.decode<Preview>(reply.body).links
