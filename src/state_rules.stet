@@ -101,14 +101,17 @@ pub fn guard_access(before: State, after: State, edit tx: Tx) {
   tx.guard_rule("only a department's staff change its records", own_records)
 
   // A new address that's now current has changed its record's standing, which was checked above.
-  // But a record can also gain one, and end up where it was.
+  // Any other is a link that's being brought in, since a change places a record only once.
   own_addresses = after.book.owners.all_changes(before.book.owners, (address, was, now) => {
     was is none
       and now is some(id)
-      and (is_current(after, id, address) or may_edit(before, after, user, id))
+      and (is_current(after, id, address) or may_link(before, user, id, address))
   })
 
-  tx.guard_rule("only a department's staff give its records addresses", own_addresses)
+  tx.guard_rule(
+    "only a department's webmasters bring in links, below its own addresses",
+    own_addresses,
+  )
 
   departments_stay_open = after.book.standings.all_changes(
     before.book.standings,
@@ -122,6 +125,21 @@ pub fn guard_access(before: State, after: State, edit tx: Tx) {
 
 fn is_current(state: State, id: Str, address: Str) -> Bool {
   state.book.standings.get(id) is some(:live(holding)) and holding.address == address
+}
+
+// The last department that the address passes on its way down has to be the record's.
+fn may_link(state: State, user: Str, id: Str, address: Str) -> Bool {
+  department = state.records.get(id)?.department else return false
+  var is_inside = false
+  for at, c in address.bytes {
+    if c == '/'
+        and state.book.owners.get(address[..at]) is some(owner)
+        and state.records.get(owner)?.parent is none {
+      is_inside = owner == department
+    }
+  }
+
+  is_inside and state.seats.get((department, user)) == :webmaster
 }
 
 // A department's own record needs its webmaster, and one that moves between departments needs a

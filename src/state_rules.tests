@@ -25,6 +25,7 @@ fn staffed() -> State {
   for name in ["design", "closed", "annex"] { departments.add(edit state, name, name) }
   state.book.remove("closed", campus.notice)
   state.book.merge("annex", "physics")
+  state.book.add_link("art", "/physics/studio")
   put_type(edit state, "lab", "physics")
   put_type(edit state, "event", "physics", "/event")
   state.seats.put(("physics", "wendy"), :webmaster)
@@ -163,14 +164,32 @@ test "an editor can't rename their department" {
   expect not is_allowed("ed", state => state.book.place("physics", "/science"))
 }
 
-test "only a department's staff give its records addresses, even ones that aren't current" {
+test "an address that a record only passes through counts as a link" {
   user = each("root", "wendy", "ed", "ann", "")
   is_given = is_allowed(user, state => {
     state.book.place("optics", "/art/optics")
     state.book.place("optics", "/physics/optics")
   })
 
-  expect is_given == (user is "root" | "wendy" | "ed")
+  expect is_given == (user == "root")
+}
+
+test "only an admin brings in a link, or a webmaster below their record's department" {
+  user = each("root", "wendy", "ed", "ann", "")
+  (id, path, webmaster) = each<(Str, Str, Str?)>(
+    ("optics", "/physics/menu/old", "wendy"),
+    ("physics", "/annex/old", "wendy"),
+    ("art", "/physics/studio/old", "ann"),
+    ("closed", "/closed/old", "ann"),
+    ("optics", "/old", none),
+    ("optics", "/physics-old/a", none),
+    ("optics", "/physics/studio/old", none),
+    ("art", "/physics/old", none),
+    ("art", "/design/old", none),
+  )
+
+  expect is_allowed(user, state => state.book.add_link(id, path))
+    == (user == "root" or user == webmaster)
 }
 
 test "only an admin opens, closes or merges a department, even for its webmaster" {
