@@ -2,12 +2,14 @@
 // spec. The model calls none of the code. It works out every address for itself, and remembers
 // whose each one was.
 import random
+import ./access { Actor }
 import ./addresses { Move, Resolution }
 import ./campus
 import ./departments { Merger }
+import ./links { Outcome, Row, Status }
 import ./previews { NewPattern }
 import ./records
-import ./state { ContentType, Field, State }
+import ./state { admin_role, ContentType, Field, State }
 
 // There are few titles, so that records clash, and one looks like a clash's number.
 table Title | words: Str | slug: Str {
@@ -23,6 +25,21 @@ table Shape     | pattern: Str {
   by_names      | `/{department.name}/{parent.name}-{name}`
 }
 
+// The paths in a table of links. Records have or may come to want most of them.
+table Spot | written: Str | kept: Str? {
+  a        | "/A/"        | "/a"
+  b        | "/%62"       | "/b"
+  a_3      | "/a-3"       | "/a-3"
+  a_a      | "/a/a"       | "/a/a"
+  a_a_3    | "/a/a-3"     | "/a/a-3"
+  a_b      | "/a/b"       | "/a/b"
+  a_b_a    | "/a/b/a"     | "/a/b/a"
+  a_2_a    | "/a-2/a"     | "/a-2/a"
+  a_2_b    | "/a-2/b"     | "/a-2/b"
+  b_b      | "/b/b"       | "/b/b"
+  query    | "/a?b"       | none
+}
+
 type Kind = site | page
 type Pick = Int where 0 <= it < 12
 
@@ -35,6 +52,7 @@ type Step =
   | restore(Pick)
   | reshape(Kind, Shape)
   | merge(Pick, Pick, Title?)
+  | bring_in(Pick?, List<(Spot, Spot)>)  // by a webmaster of that record's department, or an admin
 
 type Fate = live | removed | merged
 
@@ -52,6 +70,7 @@ type Model {
   entries: List<Entry> = [],
   shapes: [Shape; 2] = [:nested, :nested],  // by kind
   owners: Map<Text, Int> = Map(),
+  outcomes: List<Outcome> = [],  // of the latest import
 }
 
 fn id_of(at: Int) -> Text { at.zero_pad(4) }
@@ -118,10 +137,53 @@ fn Model.take_step(edit self, step: Step) -> Bool {
         if @owners[address] == from { @owners[address] = into }
       }
     }
+    :bring_in(by, rows) => @bring_in(by, rows)
   }
 
   @give_addresses(newcomers)
   true
+}
+
+fn Model.bring_in(edit self, by: Pick?, rows: [(Spot, Spot)]) {
+  before = copy self
+  @outcomes = []
+  for (from, to) in rows {
+    (some(path), some(at)) = (from.kept, before.target(rows, to)) else {
+      status: Status = if from.kept is none { :malformed } else { :no_target }
+      @outcomes.push(Outcome { status, from: from.kept })
+      continue
+    }
+
+    status: Status = if @owners.get(path) == at {
+      :known
+    } else if @owners.has(path) {
+      :taken
+    } else if by is some(seat) and not before.may_add(@department(seat), path, at) {
+      :not_allowed
+    } else {
+      :new
+    }
+
+    if status is :new { @owners[path] = at }
+    address: Text? = if @is_live(at) { @entries[at].address } else { none }
+    @outcomes.push(Outcome { status, from: path, record: id_of(at), address })
+  }
+}
+
+fn Model.target(self, rows: [(Spot, Spot)], to: Spot) -> Int? {
+  var spot = to
+  for _ in 0..=rows.size {
+    if @owners.get(try spot.kept) is some(at) { return at }
+    spot = (try rows.first_where(row => row.0 == spot)).1
+  }
+
+  none
+}
+
+fn Model.may_add(self, department: Int, path: Str, at: Int) -> Bool {
+  over = @owners.keys().filter(it => @is_department(@owners[it]) and path.starts_with("{it}/"))
+  longest = over.max_by(address => address.size) else return false
+  @department(at) == department and @owners[longest] == department
 }
 
 // Every live record chooses again, whatever the step was, and takes the first address that no other
@@ -161,7 +223,7 @@ fn Model.compare(self, state: State) {
     expect state.record(id_of(at)).department == id_of(@department(at))
   }
 
-  // No address is used up without having been current.
+  // No address is used up without having been current or brought in.
   expect state.book.owners.size() == @owners.size
   for address, at in @owners {
     expected: Resolution = if not @is_live(at) {
@@ -176,8 +238,9 @@ fn Model.compare(self, state: State) {
   }
 }
 
-// Makes the real change. Returns the moves that its preview listed, if it needs one.
-fn perform(edit state: State, step: Step) -> List<Move>? {
+// Makes the real change. Returns the moves that its preview listed, if it needs one. An import has
+// to list these outcomes.
+fn perform(edit state: State, step: Step, outcomes: [Outcome]) -> List<Move>? {
   new_id = id_of(state.records.size())
   match step {
     :add_department(title) => departments.add(edit state, new_id, title.words)
@@ -206,6 +269,19 @@ fn perform(edit state: State, step: Step) -> List<Move>? {
         into: id_of(into),
         name: title?.words,
       }))
+    }
+    :bring_in(seat, spots) => {
+      var by = Actor { id: "root", role: admin_role }
+      if seat is some(at) {
+        // It's someone new each time, since a merge may have moved an earlier one's seat.
+        by = Actor { id: "webmaster {state.seats.size()}", role: 0 }
+        state.seats.put((state.record(id_of(at)).department, by.id), :webmaster)
+      }
+
+      rows = spots.map(((from, to)) => Row { from: from.written, to: to.written })
+      token = links.preview(state, by, rows).token
+      expect links.confirm(edit state, by, rows, token).links == outcomes
+      return some([])
     }
   }
 
@@ -263,7 +339,7 @@ fn run(steps: [Step]) {
 
     // As in the store, a change that fails is discarded.
     var after = copy state
-    listed = perform(edit after, step) catch _ {
+    listed = perform(edit after, step, model.outcomes) catch _ {
       expect not is_allowed
       continue
     }
@@ -280,16 +356,23 @@ test "the service agrees with the model" (steps: List<Step>) { run(steps) }
 // Generated lists are short, and rarely merge two departments that are both still open.
 test "and does so over a long history with merges" (seed: u32) {
   var rng = random.new(seed), steps = List<Step>()
-  for _ in 0..60 {
+  for _ in 0..75 {
     (at, other) = (Pick(rng.below(12)), Pick(rng.below(12)))
     (kind, title) = (Kind.all[rng.below(2)], Title.all[rng.below(3)])
-    steps.push(match rng.below(16) {
+    steps.push(match rng.below(20) {
       0..=2 => :add(kind, at, title)
       3..=6 => :rename(at, title)
       7..=8 => :move(at, other)
       9..=10 => :remove(at)
       11..=12 => :restore(at)
       13..=14 => :reshape(kind, Shape.all[rng.below(4)])
+      15..=18 => {
+        rows = List.filled_by(
+          6,
+          _ => (Spot.all[rng.below(Spot.all.size)], Spot.all[rng.below(Spot.all.size)]),
+        )
+        :bring_in(if rng.below(4) == 0 { none } else { at }, rows)
+      }
       else => :merge(at % 3, other % 3, if rng.below(2) == 0 { none } else { title })
     })
   }
