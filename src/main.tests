@@ -798,6 +798,35 @@ test "a merge that races with a new record never moves an address that it didn't
   })
 }
 
+test "of two imports and a new record that want one path at the same time, one gets it"
+    with scenarios {
+  with_server(() => {
+    Faculty { root, physweb, physed, physics, .. } = set_up_faculty()
+    (senders, targets) = ([root, physweb], ["/physics/optics", "/physics/staff"])
+    lists = targets.map(to => [link("{to}.html", to), link("/physics/news", to)])
+    tokens = [0, 1].map(i => preview_links(senders[i], lists[i]).text_at("token"))
+    replies = simulate(only: [], () => tasks.map_index(3, i => {
+      if i < 2 {
+        confirm_links(senders[i], lists[i], tokens[i])
+      } else {
+        post_page(physed, physics, "News")
+      }
+    }))
+
+    result = (replies[0].status(), replies[1].status(), replies[2].text_at("address"))
+    expect result is (200, 409, "/physics/news-2")
+      | (409, 200, "/physics/news-2")
+      | (409, 409, "/physics/news")
+    for i, rows in lists {
+      if replies[i].status() == 200 {
+        for row in rows { expect_redirect(row.from, row.to) }
+      } else {
+        expect anonymous().get(rows[0].from).status() == 404
+      }
+    }
+  })
+}
+
 // This runs many times, each with a different fault inside `simulate`: a crash, a power loss, a
 // full disk or a failed sync, at each write and sync in turn.
 test "whatever fails, a merge is saved whole or not at all, and can be sent again" with scenarios {
@@ -817,6 +846,25 @@ test "whatever fails, a merge is saved whole or not at all, and can be sent agai
     start([])
     expect_redirect("/physics/optics", "/art/optics")
     expect_at("/physics-2", add_department(root, "Physics"))
+  })
+}
+
+test "whatever fails, an import is saved whole or not at all, and can be sent again"
+    with scenarios {
+  with_server(() => {
+    Faculty { root, .. } = set_up_faculty()
+    rows = to_optics(["/a", "/b", "/c"])
+    listed = preview_links(root, rows)
+    keyed = root.with_header("idempotency-key", "import")
+    reply = simulate(() => confirm_links(keyed, rows, listed.text_at("token")))
+
+    found = rows.map(row => anonymous().get(row.from).status())
+    expect found == [301, 301, 301] or (found == [404, 404, 404] and reply.end is not :status(200))
+
+    expect confirm_links(keyed, rows, listed.text_at("token")).body == listed.body
+    kill()
+    start([])
+    for row in rows { expect_redirect(row.from, row.to) }
   })
 }
 
