@@ -7,5 +7,8 @@ import server/saved_state
 // each stretch of computing. The store also drops it once another writer has waited 10 s.
 pub const for_moving_addresses = http.Options { cpu: 30s, time_limit: 120s, memory: 2 << 30 }
 
+// A body full of the deepest paths takes 0.1 s, which on a slow machine is near the default limit.
+pub const for_importing = http.Options { cpu: 1s }
+
 // The store's default would refuse to move a few hundred thousand addresses.
 pub const store_options = saved_state.Options { max_change_bytes: 1 << 30 }

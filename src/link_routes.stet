@@ -4,12 +4,15 @@ import json { Json }
 import server/http { Later, Request, Response, SignedIn }
 import server/verbs { Verbs }
 import ./access
+import ./limits
 import ./links { Preview, Row }
 import ./state { database }
 
 pub fn add_routes(edit router: http.Router<Text>) {
-  router.read("POST /_api/links/preview", preview)
-  router.write("POST /_api/links", confirm)
+  router.with(limits.for_importing, group => {
+    group.read("POST /_api/links/preview", preview)
+    group.write("POST /_api/links", confirm)
+  })
 }
 
 type Rows = List<Row> where 1 <= it.size <= 2_000

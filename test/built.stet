@@ -37,3 +37,11 @@ pub fn log_in(name: Str) -> web.Client {
   api.auth = web.bearer_from_secret(copy login.token, url)
   api
 }
+
+pub fn add_webmaster(admin: web.Client, department: Str, name: Str) -> web.Client {
+  login = json.object().put("name", name).put("password", password).finish()
+  _ = admin.post("/_api/people", :json(login))
+  seat = web.Request { method: "PUT", body: :json(`{"role":"webmaster"}`) }
+  _ = admin.request("/_api/departments/{department}/staff/{name}", seat)
+  log_in(name)
+}

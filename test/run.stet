@@ -1,15 +1,19 @@
 // Checks the built server, for what a simulation can't show: real sockets and files, the largest
-// values, and changes that move a whole large department.
+// values and imports, and changes that move a whole large department.
 import exec
 import json { Json }
 import tasks
 import web
-import ./built { Record, log_in, start }
+import ./built { Record, add_webmaster, log_in, start }
 
 const page_count = 20_000
 
 data Move is Json { from: Text, to: Text }
 data Moved is Json { moves: List<Move>, token: Text = "" }
+
+data Row is Json { from: Text, to: Text }
+data Outcome is Json { status: Text, address: Text }
+data Imported is Json { links: List<Outcome>, token: Text }
 
 fn add_page(api: web.Client, parent: Str, title: Str) -> Record {
   page = json.object().put("type", "page").put("parent", parent)
@@ -27,6 +31,16 @@ fn path_of(address: Str) -> Url {
 fn check_redirect(api: web.Client, from: Str, to: Str) {
   :response(reply) = api.send(path_of(from), web.Request {}) else panic("there was no reply")
   if reply.status != 301 or reply.header("location") != to { panic("a redirect is wrong") }
+}
+
+// Brings in rows that should all be new, and lead to this address.
+fn check_import(api: web.Client, rows: [Row], address: Str) {
+  body = json.object().put("links", rows)
+  listed = api.post_json<Imported>("/_api/links/preview", (copy body).finish())
+  made = api.post_json<Imported>("/_api/links", body.put("token", listed.token).finish())
+  if made != listed or made.links != List.filled(rows.size, Outcome { status: "new", address }) {
+    panic("an import's results are wrong")
+  }
 }
 
 fn main() {
@@ -47,6 +61,15 @@ fn main() {
     panic("the longest address is lost")
   }
 
+  // A webmaster fills a body with the longest chain, and another with the deepest paths.
+  artweb = add_webmaster(api, art, "artweb")
+  folder = "/art/{"x".repeat(45)}"
+  var chain = List.filled_by(2_000, i => Row { from: "{folder}/{i}", to: "{folder}/{i + 1}" })
+  chain[1_999].to = deepest.address
+  check_import(artweb, chain, deepest.address)
+  deep = "/art{"/a".repeat(996)}"
+  check_import(artweb, List.filled_by(129, i => Row { from: "{deep}/{i}", to: "/art" }), "/art")
+
   merge = json.object().put("into", art)
   listed = api.post_json<Moved>("/_api/departments/{physics}/merge/preview", (copy merge).finish())
   merged = api.post_json<Moved>(
@@ -65,6 +88,7 @@ fn main() {
   _ = exec.stop(server, :kill, 0s)
   server = start()
   check_redirect(api, "/physics", "/art")
+  check_redirect(api, "{deep}/128", "/art")
   check_redirect(api, "/physics/news-{page_count}", "/pages/news-{page_count}")
   if exec.stop(server, :term, 10s) is not :exited(0) { panic("the server didn't stop cleanly") }
 }
