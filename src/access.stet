@@ -4,6 +4,7 @@ import server/http
 import server/members
 import server/saved_state { Tx }
 import ./state { admin_role, Role, State }
+import ./tree { Id }
 
 // `role` is the one that server/members keeps, and not one in a department.
 pub data Actor { id: Text, role: Int }
@@ -75,19 +76,48 @@ pub fn permit_removal(state: State, by: Actor, id: Str) {
 // Fails unless the actor is an admin or some department's webmaster. `may_add_link` then decides
 // each row.
 pub fn permit_importing(state: State, by: Actor) {
+  claim succeeds
+    == (by.role >= admin_role or any id: Text { state.seats.row((id, by.id)) == :webmaster })
+
   roles = state.seats.all_with_key(it => it.member, by.id).values()
   if by.role >= admin_role or roles.has(:webmaster) { return }
   fail error.forbidden("only an admin or a webmaster brings in links", code: "not_allowed")
 }
 
 pub fn may_add_link(state: State, by: Actor, path: Str, id: Str) -> Bool {
+  claim result == (by.role >= admin_role or is_own_link(state, by.id, path, id))
+
   if by.role >= admin_role { return true }
   department = state.record(id).department
   state.seats.get((department, by.id)) == :webmaster and department_over(state, path) == department
 }
 
+// The member is a webmaster of the record's department, and the path is one of that department's.
+pub spec fn is_own_link(state: State, member: Id, path: Id, id: Id) -> Bool {
+  state.records.row(id) is some(record)
+    and state.seats.row((record.department, member)) == :webmaster
+    and is_path_of(state, path, record.department)
+}
+
+// The path lies below one of the department's own addresses, and below no longer one of another's.
+spec fn is_path_of(state: State, path: Id, department: Id) -> Bool {
+  any end in 0..path.size {
+    department_at(state, path, end) == department
+      and every later in end + 1..path.size { department_at(state, path, later) is none }
+  }
+}
+
+// The department whose own address is the path up to `end`, if a segment ends there.
+spec fn department_at(state: State, path: Id, end: Int) -> Id? {
+  if path.get(end) != '/' { return none }
+  id = try state.book.owners.row(path[..end])
+  if (try state.records.row(id)).parent is none { id } else { none }
+}
+
 // Of the departments' own addresses that the path lies below, returns whose the longest is.
 fn department_over(state: State, path: Str) -> Text? {
+  claim every id: Id { (result == id) == is_path_of(state, path, id) }
+
   for end in reverse 0..path.size {
     if path[end] == '/'
         and state.book.owners.get(path[..end]) is some(id)

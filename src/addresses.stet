@@ -46,6 +46,10 @@ pub spec fn Book.is_sound(self) -> Bool {
 
 pub spec fn Book.has_live(self, id: Str) -> Bool { @standings.row(id) is some(:live(_)) }
 
+pub spec fn Book.can_own(self, id: Str) -> Bool {
+  @standings.row(id) is some(:live(_) | :removed(_))
+}
+
 // Every number below a remembered one is taken.
 spec fn Book.skips_no_free_number(self) -> Bool {
   every wanted: Text {
@@ -203,7 +207,13 @@ fn Book.numbered_holding(self, id: Str, wanted: Str) -> Holding {
 }
 
 // Gives a record an address that's free, as if it had once been there.
-pub fn Book.add_link(edit self, id: Str, address: Str) { @owners.insert(address, id) }
+pub fn Book.add_link(edit self, id: Str, address: Str) {
+  claim @owners.row(address) == id and @owners.differs_only_at((old self).owners, address)
+  claim @keeps_owners_of(old self)
+  claim if (old self).is_sound() and @can_own(id) { @is_sound() }
+
+  @owners.insert(address, id)
+}
 
 // The record keeps its addresses, which all lead to the notice until it's placed again.
 pub fn Book.remove(edit self, id: Str, take notice: Notice) {

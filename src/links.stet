@@ -6,7 +6,9 @@ import sha256
 import ./access { Actor }
 import ./addresses { Book }
 import ./link_path
-import ./state { State }
+import ./state { admin_role, State }
+import ./tree { Id }
+import ./wishes
 
 const max_link_bytes = 2_000
 
@@ -24,11 +26,32 @@ pub Outcome is Json { writes_null = true }
 // `token` stands for these rows with exactly these outcomes.
 pub data Preview is Json { links: List<Outcome>, token: Text }
 
+spec fn Outcome.adds(self, path: Id, id: Id) -> Bool {
+  @status is :new and @from == path and @record == id
+}
+
+// A new link is for a path that's free and a record that can have it, and its caller may add it.
+spec fn Outcome.is_safe(self, state: State, by: Actor) -> Bool {
+  if @status is :new {
+    @from is some(path)
+      and @record is some(id)
+      and state.book.owners.row(path) is none
+      and (if state.book.is_sound() { state.book.can_own(id) })
+      and (by.role >= admin_role or access.is_own_link(state, by.id, path, id))
+  }
+}
+
 pub fn preview(state: State, by: Actor, rows: [Row]) -> Preview {
+  claim result.links.size == rows.size
+  claim every outcome in result.links { outcome.is_safe(state, by) }
+
   links = rows.map(row => Link { from: parse_from(row.from), to: link_path.parse(row.to) })
   var chains = Chains(links), outcomes = List<Outcome>()
   var given = Map<Text, Text>()  // the record that each new link so far is for
   for link in links {
+    invariant if state.book.is_sound() { chains.has_real_targets(state.book) }
+    invariant every outcome in outcomes { outcome.is_safe(state, by) }
+
     from = link.from else {
       outcomes.push(Outcome { status: :malformed })
       continue
@@ -53,18 +76,58 @@ pub fn preview(state: State, by: Actor, rows: [Row]) -> Preview {
 
 // Adds the links that a preview made now calls new, or fails unless that preview has this token.
 pub fn confirm(edit state: State, by: Actor, rows: [Row], token: Str) -> Preview {
+  // It goes ahead just when a preview made now would give this token, and lists the same.
+  claim if preview(old state, by, rows) returns shown {
+    succeeds == (shown.token == token) and (fails or result == shown)
+  }
+
+  // It adds just the links that it calls new, each for the record that it lists, or does nothing.
+  claim if fails { identical(state, old state) }
+  claim if succeeds { has_added_just(state.book, (old state).book, result.links) }
+
+  // It moves no record, and each address that there was leads where it did.
+  claim identical(state.book.standings, (old state).book.standings)
+  claim state.book.keeps_owners_of((old state).book)
+
+  // Nobody but an admin brings in a link outside their own department's paths.
+  claim every path: Id {
+    if (old state).book.owners.row(path) is none and state.book.owners.row(path) is some(id) {
+      by.role >= admin_role or access.is_own_link(old state, by.id, path, id)
+    }
+  }
+
+  claim if (old state).book.is_sound() { state.book.is_sound() }
+  claim if (old state).is_valid() { state.is_valid() }
+
   listed = preview(state, by, rows)
   if listed.token != token {
     fail error.conflict("that isn't this list's current preview", code: "stale_preview")
   }
 
-  for outcome in listed.links {
+  for done, outcome in listed.links {
+    invariant state.book.keeps_owners_of((old state).book)
+    invariant has_added_just(state.book, (old state).book, listed.links[..done])
+    invariant if (old state).book.is_sound() { state.book.is_sound() }
+
     if outcome is Outcome { status: :new, from: some(from), record: some(record), .. } {
       state.book.add_link(record, from)
     }
   }
 
+  prove if (old state).is_valid() { wishes.all_follow_patterns(state) } by {
+    wishes.others_keep_following(old state, state, [])
+  }
+
   listed
+}
+
+spec fn has_added_just(book: Book, before: Book, outcomes: [Outcome]) -> Bool {
+  every path: Id {
+    every id: Id {
+      (before.owners.row(path) is none and book.owners.row(path) == id)
+        == any outcome in outcomes { outcome.adds(path, id) }
+    }
+  }
 }
 
 // A row's paths as addresses would spell them. Each is none if it's malformed.
@@ -82,6 +145,10 @@ type Chains {
   targets: Map<Text, Text> = Map(),      // the record, for each followed row that led to one
 }
 
+spec fn Chains.has_real_targets(self, book: Book) -> Bool {
+  every _, id in @targets { book.can_own(id) }
+}
+
 fn Chains.new(links: [Link]) -> Chains {
   var chains = Chains {}
   for link in links {
@@ -95,6 +162,10 @@ fn Chains.new(links: [Link]) -> Chains {
 
 // Returns the id of the record that `to` leads to.
 fn Chains.follow(edit self, book: Book, to: Text?) -> Text? {
+  claim if book.is_sound() and (old self).has_real_targets(book) {
+    @has_real_targets(book) and (if result is some(id) { book.can_own(id) })
+  }
+
   var path = try to, passed = List<Text>()
   loop {
     if (book.owners.get(path) else @targets.get(path)) is some(record) {
