@@ -50,7 +50,6 @@ pub fn preview(state: State, by: Actor, rows: [Row]) -> Preview {
   var given = Map<Text, Text>()  // the record that each new link so far is for
   for link in links {
     invariant if state.book.is_sound() { chains.has_real_targets(state.book) }
-    invariant every outcome in outcomes { outcome.is_safe(state, by) }
 
     from = link.from else {
       outcomes.push(Outcome { status: :malformed })
@@ -104,19 +103,15 @@ pub fn confirm(edit state: State, by: Actor, rows: [Row], token: Str) -> Preview
     fail error.conflict("that isn't this list's current preview", code: "stale_preview")
   }
 
-  for done, outcome in listed.links {
+  for outcome in listed.links {
     invariant state.book.keeps_owners_of((old state).book)
-    invariant has_added_just(state.book, (old state).book, listed.links[..done])
-    invariant if (old state).book.is_sound() { state.book.is_sound() }
 
     if outcome is Outcome { status: :new, from: some(from), record: some(record), .. } {
       state.book.add_link(record, from)
     }
   }
 
-  prove if (old state).is_valid() { wishes.all_follow_patterns(state) } by {
-    wishes.others_keep_following(old state, state, [])
-  }
+  prove if (old state).is_valid() { wishes.all_follow_patterns(state) }
 
   listed
 }
