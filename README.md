@@ -6,7 +6,7 @@ that was ever used leading to the right one. A visitor to any path gets one of t
 | The path is | Reply |
 |-|-|
 | A record's current address | 200, with the record as JSON |
-| One that it used to have | 301, straight to the current one |
+| One that it used to have, or a link that was brought in for it | 301, straight to the current one |
 | Any address of a removed record | 410, with `removed_at` and the editor's `note` |
 | Anything else | 404, or 400 if it's malformed |
 
@@ -36,6 +36,50 @@ call POST types/course/pattern '{"pattern": "{department}/{title}", "token": "'$
 
 curl -i 127.0.0.1:8080/physics/courses/optics    # 301, to /physics-astronomy/optics
 ```
+
+## Bringing in links from before the service
+
+An import makes each path in an old redirect table an old address of its record. **A link is for
+good,** so it's previewed first. Carrying on from above:
+
+```sh
+links='"links": [{"from": "/dept/phys/", "to": "/physics"},
+                 {"from": "/dept/phys/Optics%20Notes.HTML", "to": "/physics/courses/optics"}]'
+call POST links/preview "{$links}"               # both are new
+token=$(call POST links/preview "{$links}" | get token)
+call POST links "{$links, \"token\": \"$token\"}"
+
+curl -i 127.0.0.1:8080/dept/phys/Optics%20Notes.HTML    # 301, to /physics-astronomy/optics
+```
+
+A list has 1 to 2,000 rows, in at most 256 KiB. Both paths are read as a visitor's are: escapes are
+decoded once, and capitals and a final slash make no difference. Spaces and letters beyond ASCII may
+be written plainly. `to` is any address of a record, live or removed. If it isn't one, the first row
+with that `from` is followed, and so on.
+
+**Links that differ only in their query can't be told apart,** so `/page.php?id=3` and
+`/page.php?id=4` are both malformed. You can bring in `/page.php`, which sends both to one record.
+
+Both routes reply with `{"links": [{"status", "from", "record", "address"}], "token"}`, which has a
+result for each row. `from` is as it's kept, and `address` is the record's current one, or null if it's
+removed. The status is the first of these that applies, and only the `new` rows are added:
+
+| Status | Means |
+|-|-|
+| `malformed` | `from` doesn't start with `/`, is `/` alone, has `?`, `#` or `//`, or would get a visitor 400. Or as it's kept, it starts with `/_` or is over 2,000 bytes. The other fields are null |
+| `no_target` | `to` has one of those faults other than size, or leads nowhere or into a loop. `record` and `address` are null |
+| `known` | `from` is already that record's, or an earlier `new` row gives it to that record |
+| `taken` | It's another record's, or an earlier `new` row gives it to another |
+| `not_allowed` | You may not add it |
+| `new` | It will be added |
+
+An admin may add any link. A webmaster may add one for a record of their department, if it lies below
+one of the department's own addresses, whether that's current, old or brought in. Below several
+departments' addresses, only the longest counts. So once an admin has given Physics `/dept/phys`, its
+webmasters can do the rest.
+
+If the results have changed when their token is sent, the import gets 409 `stale_preview` and adds
+nothing. With 100,000 records, a full list took 0.02 s, and one of the deepest paths 0.1 s.
 
 ## Handing over to a new admin
 
@@ -97,6 +141,8 @@ webmaster whatever their editors may. A refusal is `{"error", "message"}`. A lis
 | `POST /records` | its editors | `type`, `parent`, `fields`? |
 | `PATCH /records/:id` | its editors | `fields`? (null clears one), `parent`? |
 | `DELETE /records/:id`, `POST /records/:id/restore` | its editors | a public `?note=` to remove |
+| `POST /links/preview` | any webmaster | `links`: a list of `from` and `to` |
+| `POST /links` | any webmaster | the same, and the preview's `token` |
 
 A type with no `department` is shared by all of them, is an admin's to change, and has its name as
 its id. `parents` lists the ids of the types that its records may be under, with `self` for its own,
@@ -146,6 +192,14 @@ read through its saved data to check them when it starts.
   where it says. The change goes ahead just when a preview made at that moment would give its token,
   and then it has that preview's moves. That another list gives another token is only tested, and
   rests on SHA-256. It's also only tested that a route passes on its caller's token.
+- An import goes ahead just when its caller's preview at that moment would give its token. It then adds
+  exactly the links that the preview calls `new`, each for the record listed, and otherwise it changes
+  nothing. It moves no record, and every address that there was keeps its record. Unless the caller is
+  an admin, each link is for a record of a department whose webmaster they are, and the longest
+  department's address that it lies below is that one's. The test of who may import passes for just
+  admins and webmasters. Reading the paths, following a chain, which status a row gets, that no link is
+  another spelling of an address, and that other results give another token are only tested. So is that
+  the routes make that test, and pass on their caller and token.
 - The test of a role passes for an admin and for someone with that role in the department, and for
   nobody else. That each route asks for the right role is only tested.
 - Just the patterns that start with `/` are read as starting from the root, and the test of a pattern
@@ -158,6 +212,8 @@ read through its saved data to check them when it starts.
 - Only an admin or a department's own staff change its records or give them addresses. Only an admin
   or its webmasters change its name, types and staff, though a removed person's seats go with them.
   Only an admin opens, closes or merges one.
+- Only an admin or a department's webmasters bring in links for its records, and a webmaster only
+  within its own paths.
 - No type is deleted, every record has its fields and is in the address book, and only a department
   has no parent.
 - A list of moves leaves none out. Each preview, confirmation and edit goes over the changed records
@@ -165,7 +221,7 @@ read through its saved data to check them when it starts.
 
 **Only tested:** that records choose addresses in the stated order, that a route makes the edit that
 it was asked for, and that it accepts a valid request. Generated histories compare those, each address
-and each preview with a plain model. Crashes, races and access between departments are tested on a
-simulated server. That a change's work stays in proportion to the records is tested on deep and wide
-trees. The built server is tested on data that was saved when a webmaster could still start a pattern
-with `/`.
+and each preview with a plain model, with imports among the other changes. Crashes, races and access
+between departments are tested on a simulated server. That a change's work stays in proportion to the
+records is tested on deep and wide trees. The built server is tested on the largest imports, and on data
+that was saved when a webmaster could still start a pattern with `/`.

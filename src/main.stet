@@ -10,6 +10,10 @@
 //   tree.stet.
 // - A pattern change or a merge moves an address that its preview didn't list. previews.stet makes
 //   both with one function, and compares their moves. package.stet lets no other module make them.
+// - An import adds a link that its preview didn't call new, moves a record or takes an address.
+//   links.confirm is proved not to, and package.stet lets no other module add a link.
+// - Someone who isn't an admin brings in a link outside their department's paths. links.confirm is
+//   proved not to, and state_rules.stet refuses the change whichever route makes it.
 // - A free address goes to a record that should have chosen later. derive.refresh sets the order,
 //   and model.tests works out every address for itself and compares them.
 // - A deep tree makes a change too slow to finish. derive.tests gives each a budget per record.
