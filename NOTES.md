@@ -1,7 +1,9 @@
 # Notes
 
 ## Open questions
-None.
+- Should an import be able to give `/physics/index.html` to Optics, when that path already leads
+  visitors to Physics? The ticket on index names changes no import's results, but this one would break
+  rule 2. So the row is `taken`.
 
 ## Rules that must always hold
 1. Every live record has exactly one current address, which no other record has.
@@ -31,6 +33,8 @@ None.
     nothing.
 13. An import moves no record, and never changes where an existing address leads.
 14. Nobody but an admin brings in a link outside their own department's paths.
+15. A visitor who adds an index name to an address is redirected once at most.
+16. A visit changes nothing.
 
 ## Other rules
 - A department's webmasters define its own content types. An admin defines those that every
@@ -51,9 +55,14 @@ None.
   the query. Nothing that a visitor gets may be reused from a cache unchecked, since an address can
   become current again.
 - A path with a doubled slash isn't an address or a spelling of one. It gets a 308 to the path with
-  single slashes, and so may take a second redirect.
+  single slashes, and so may take a second redirect, even if it ends in an index name.
 - A link that's brought in is an old address like any other, though its record never lived there.
-  Another record that wants it gets a number. It covers that one path, and nothing below it.
+  Another record that wants it gets a number. It covers that one path, and nothing below it but the
+  index names.
+- A link that ends in an index name leads to its own record, whoever has the path before the name, or
+  gets it later or in the same import. A visitor may add an index name to that link too.
+- A row that would be `new` is `taken` if its `from` already leads visitors to another record by an
+  index name. If it leads them to the row's own record, it's still `new`.
 - A link is kept in the spelling that a visitor's path is looked up by. So its lower case is Unicode's
   case folding, in which `/Straße` is `/strasse`. Its accents and punctuation stay, and `+` isn't a space.
 - A path gets a visitor 400, and so is malformed in an import, if it has a bad escape, `%2F`, an ASCII
