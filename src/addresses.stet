@@ -4,6 +4,7 @@
 // An address leads to a record and never to another address, so redirects can't form a chain.
 import json { Json }
 import server/store
+import ./index_names
 
 // `number` is 1 if the record has the address that it wanted, and else the number that was added.
 pub data Holding { address: Text, number: Int }
@@ -246,6 +247,12 @@ pub fn Book.merge(edit self, from: Str, into: Str) {
   }
 
   @standings.put(from, :merged(into))
+}
+
+// Drops an index name from a path in its usual spelling, unless the whole path is an address, as a
+// link that was brought in may be.
+pub fn Book.address_meant_by(self, path: Str) -> Text {
+  if index_names.strip(path) is some(shorter) and not @owners.has(path) { shorter } else { path }
 }
 
 // `here` has the record's id, and `moved` its current address.

@@ -63,10 +63,11 @@ fn expect_links_survive(first: Str, second: Str) {
   now = link_to(set_field(root, id, "title", "new {second}").text_at("record.address"))
   expect_at(now, id)
   expect_redirect("{was}/?a=%20b", "{now}?a=%20b")
+  expect_redirect("{was}/index.html", now)
   if was != now { expect_redirect(was, now) }
 
   expect root.delete("/_api/records/{id}").status() == 204
-  for link in [was, now] {
+  for link in [was, now, "{was}/index.php"] {
     gone = anonymous().get(link)
     expect gone.status() == 410 and gone.header("cache-control").contains("no-cache")
   }
@@ -736,6 +737,120 @@ test "the longest chain of rows becomes single redirects" with scenarios {
     rows = List.filled_by(1_999, i => link("/p{i + 1}", "/p{i + 2}")) + to_optics(["/p2000"])
     expect statuses_in(bring_in(set_up_faculty().root, rows)) == List<Status>.filled(2_000, :new)
     expect_redirect("/p1", "/physics/optics")
+  })
+}
+
+test "an index name after an address redirects to it, and saves nothing" with scenarios {
+  with_server(() => {
+    Faculty { root, optics, .. } = set_up_faculty()
+    saved = stored_rows()
+    for path in [
+      "/physics/optics/index.html", "/physics/optics/index.htm", "/physics/optics/index.php",
+      "/Physics/Optics/INDEX.HTML/", "/physics/optics/index%2Ehtml",
+    ] {
+      expect_redirect(path, "/physics/optics")
+      expect anonymous().get(path).header("cache-control") == "no-cache"
+    }
+
+    expect_redirect("/physics/index.php?week=2", "/physics?week=2")
+    expect stored_rows() == saved
+    expect root.get("/_api/records/{optics}/addresses").json_at("items") == `["/physics/optics"]`
+  })
+}
+
+test "an index name only counts as the whole last segment, straight after an address"
+    with scenarios {
+  with_server(() => {
+    _ = set_up_faculty()
+    for path in [
+      "/index.html", "/physics/nowhere/index.html", "/physics/index.html/index.html",
+      "/physics/index.html/optics", "/physics/opticsindex.html", "/physics/optics.html",
+      "/physics/index.asp", "/physics/index", "/physics/index.php/index.html",
+      "/physics/index%252Ehtml", "/_health/index.html",
+    ] {
+      expect anonymous().get(path).status() == 404
+    }
+
+    doubled = anonymous().get("/physics//index.html")
+    expect doubled.status() == 308 and doubled.header("location") == "/physics/index.html"
+  })
+}
+
+test "an index name after an old address is one redirect from its record" with scenarios {
+  with_server(() => {
+    University { root, physics, .. } = set_up()
+    optics = add_page(root, physics, "Optics")
+    _ = set_field(root, optics, "title", "Lasers")
+    expect set_field(root, physics, "name", "Science").int_at("moves.size") == 2
+    expect_redirect("/physics/optics/index.html", "/science/lasers")
+    expect_redirect("/physics/lasers/index.html", "/science/lasers")
+    expect_at("/science/lasers", optics)
+  })
+}
+
+test "an index name gives a removed record's notice, until it's restored" with scenarios {
+  with_server(() => {
+    Faculty { root, optics, .. } = set_up_faculty()
+    expect root.delete("/_api/records/{optics}?note=Ended").status() == 204
+    gone = anonymous().get("/physics/optics/index.html")
+    expect gone.status() == 410 and gone.text_at("note") == "Ended"
+    expect gone.header("cache-control") == "no-cache"
+
+    expect root.post("/_api/records/{optics}/restore", "").status() == 200
+    expect_redirect("/physics/optics/index.html", "/physics/optics")
+  })
+}
+
+test "an index name works after a link, and follows it through a merge" with scenarios {
+  with_server(() => {
+    Faculty { root, physics, art, .. } = set_up_faculty()
+    _ = bring_in(root, [link("/dept/art/", "/art")])
+    expect_redirect("/dept/art/index.html", "/art")
+
+    _ = merge(root, art, physics, preview_merge(root, art, physics).text_at("token"))
+    kill()
+    start([])
+    expect_redirect("/dept/art/index.html", "/physics")
+  })
+}
+
+test "a page that's called Index is an ordinary page" with scenarios {
+  with_server(() => {
+    Faculty { root, physics, .. } = set_up_faculty()
+    expect_at("/physics/index", add_page(root, physics, "Index"))
+    expect_at("/physics/index-html", add_page(root, physics, "index.html"))
+    expect_redirect("/physics/index.html", "/physics")
+    expect_redirect("/physics/index/index.html", "/physics/index")
+  })
+}
+
+test "an import drops no index name from either path" with scenarios {
+  with_server(() => {
+    made = bring_in(set_up_faculty().root, [
+      link("/x", "/physics/optics/index.html"),
+      link("/old/index.html", "/physics/optics"),
+      link("/physics/staff/index.html", "/physics/staff"),
+    ])
+
+    expect outcomes_in(made).map(it => (it.status, it.from))
+      == [(:no_target, "/x"), (:new, "/old/index.html"), (:new, "/physics/staff/index.html")]
+    for path in ["/old", "/old/index.php"] { expect anonymous().get(path).status() == 404 }
+  })
+}
+
+test "a link that ends in an index name keeps its record, whoever gets the path before it"
+    with scenarios {
+  with_server(() => {
+    Faculty { root, physics, optics, .. } = set_up_faculty()
+    _ = bring_in(root, to_optics(["/physics/news/index.html"]))
+    expect_at("/physics/news", add_page(root, physics, "News"))
+    for end in ["index.html", "INDEX.HTML/", "index.html/index.php"] {
+      expect_redirect("/physics/news/{end}", "/physics/optics")
+    }
+
+    expect_redirect("/physics/news/index.htm", "/physics/news")
+    expect root.delete("/_api/records/{optics}").status() == 204
+    expect anonymous().get("/physics/news/index.html").status() == 410
   })
 }
 

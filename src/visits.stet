@@ -17,9 +17,15 @@ fn visit(_: Anyone, request: Request, rest: http.Rest) -> Response {
   reply(database.state(), request, "/{rest.text}")
 }
 
-// Like `Book.resolve`, but another spelling of a current address is redirected to it too.
+// Like `Book.resolve`, but the address may be in another spelling or have an index name added. Then
+// even a current one is a redirect.
 fn look_up(book: Book, path: Str) -> Resolution {
-  address = if book.owners.has(path) { copy path } else { slug.normal_path(path) }
+  address = if book.owners.has(path) {
+    copy path
+  } else {
+    book.address_meant_by(slug.normal_path(path))
+  }
+
   match book.resolve(address) {
     :here(_) if address != path => :moved(address)
     other => other
