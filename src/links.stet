@@ -15,7 +15,8 @@ const max_link_bytes = 2_000
 // A row of the table, as its sender wrote it.
 pub data Row is Json { from: Text, to: Text }
 
-// A row has the first of these that applies.
+// A row has the first of these that applies. One that would be new is taken if it would divert
+// another record's visitors.
 pub type Status = malformed | no_target | known | taken | not_allowed | new
 
 // What becomes of a row. `from` is as it would be kept, and `address` is the record's current one.
@@ -63,7 +64,8 @@ pub fn preview(state: State, by: Actor, rows: [Row]) -> Preview {
 
     status: Status = match state.book.owners.get(from) else given.get(from) {
       some(owner) => if owner == record { :known } else { :taken }
-      none => if access.may_add_link(state, by, from, record) { :new } else { :not_allowed }
+      none if not access.may_add_link(state, by, from, record) => :not_allowed
+      none => if would_divert(state.book, from, record) { :taken } else { :new }
     }
 
     if status is :new { given[from] = record }
@@ -71,6 +73,11 @@ pub fn preview(state: State, by: Actor, rows: [Row]) -> Preview {
   }
 
   Preview { token: token_for(rows, outcomes), links: outcomes }
+}
+
+// A path that's nobody's address may still lead visitors to another record, by an index name.
+fn would_divert(book: Book, path: Str, id: Str) -> Bool {
+  book.owners.get(book.address_meant_by(path)) is some(owner) and owner != id
 }
 
 // Adds the links that a preview made now calls new, or fails unless that preview has this token.

@@ -56,6 +56,25 @@ test "only a new row holds its path against later ones, and an owner counts befo
   ])
 }
 
+test "a path that leads to another record by an index name is taken" {
+  var state = staffed()
+  campus.set_field(edit state, "staff", "title", "people")
+  if each(false, true) { records.remove(edit state, "staff", campus.notice) }
+  expect_statuses(state, wendy, [
+    ("/Physics/INDEX%2Ehtml/", "/physics/optics", :taken),
+    ("/physics/people/index.htm", "/physics/optics", :taken),
+    ("/physics/staff/index.php", "/physics/optics", :taken),
+    ("/physics/staff/index.php", "/physics/people", :new),
+    ("/physics/index.html/index.html", "/physics/optics", :new),
+    ("/art/index.html", "/physics/optics", :not_allowed),
+  ])
+}
+
+test "one list may give a free path to one record, and its index name to another" {
+  (first, second) = each(("/old", "/old/index.html"), ("/old/index.html", "/old"))
+  expect_statuses(staffed(), root, [(first, "/physics", :new), (second, "/art", :new)])
+}
+
 test "the limit on size is for `from` as it's kept, and not for `to`" {
   var state = staffed()
   longest = "/{"a".repeat(1_999)}"

@@ -854,6 +854,20 @@ test "a link that ends in an index name keeps its record, whoever gets the path 
   })
 }
 
+test "an import can't divert an index name, even one that began to work after its preview"
+    with scenarios {
+  with_server(() => {
+    Faculty { root, physics, .. } = set_up_faculty()
+    rows = to_optics(["/physics/news/index.html"])
+    early = preview_links(root, rows)
+    expect statuses_in(early) == [:new]
+    _ = add_page(root, physics, "News")
+    expect_stale(confirm_links(root, rows, early.text_at("token")))
+    expect statuses_in(bring_in(root, rows)) == [:taken]
+    expect_redirect("/physics/news/index.html", "/physics/news")
+  })
+}
+
 // With `only: []` there are no faults, and just the order of the server's tasks changes.
 test "editors who want one address at the same time each get their own" with scenarios {
   with_server(() => {
