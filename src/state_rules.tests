@@ -192,6 +192,19 @@ test "only an admin brings in a link, or a webmaster below their record's depart
     == (user == "root" or user == webmaster)
 }
 
+test "not even an admin gives a record a path that leads to another by an index name" {
+  (id, path, is_free) = each(
+    ("optics", "/physics/index.html", false),
+    ("art", "/closed/index.htm", false),
+    ("physics", "/physics/studio/index.php", false),
+    ("physics", "/annex/index.html", true),
+    ("optics", "/physics/old/index.html", true),
+  )
+
+  expect is_allowed("root", state => state.book.add_link(id, path)) == is_free
+  expect is_allowed("root", state => state.book.place(id, path)) == is_free
+}
+
 test "only an admin opens, closes or merges a department, even for its webmaster" {
   user = each("root", "ann")
   is_admin = user == "root"
