@@ -956,6 +956,26 @@ test "of two imports and a new record that want one path at the same time, one g
   })
 }
 
+test "a visitor who races with an import and a new record is never sent to two records"
+    with scenarios {
+  with_server(() => {
+    Faculty { physweb, physed, physics, .. } = set_up_faculty()
+    path = "/physics/news/index.html"
+    rows = to_optics([path])
+    token = preview_links(physweb, rows).text_at("token")
+    replies = simulate(only: [], () => tasks.map_index(3, i => match i {
+      0 => confirm_links(physweb, rows, token)
+      1 => post_page(physed, physics, "News")
+      else => anonymous().get(path)
+    }))
+
+    to = anonymous().get(path).header("location")
+    expect (replies[0].status(), to) is (200, "/physics/optics") | (409, "/physics/news")
+    expect replies[1].text_at("address") == "/physics/news"
+    expect replies[2].status() == 404 or replies[2].header("location") == to
+  })
+}
+
 // This runs many times, each with a different fault inside `simulate`: a crash, a power loss, a
 // full disk or a failed sync, at each write and sync in turn.
 test "whatever fails, a merge is saved whole or not at all, and can be sent again" with scenarios {

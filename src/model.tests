@@ -10,6 +10,7 @@ import ./links { Outcome, Row, Status }
 import ./previews { NewPattern }
 import ./records
 import ./state { admin_role, ContentType, Field, State }
+import ./visits
 
 // There are few titles, so that records clash, and one looks like a clash's number.
 table Title | words: Str | slug: Str {
@@ -26,18 +27,21 @@ table Shape     | pattern: Str {
 }
 
 // The paths in a table of links. Records have or may come to want most of them.
-table Spot | written: Str | kept: Str? {
-  a        | "/A/"        | "/a"
-  b        | "/%62"       | "/b"
-  a_3      | "/a-3"       | "/a-3"
-  a_a      | "/a/a"       | "/a/a"
-  a_a_3    | "/a/a-3"     | "/a/a-3"
-  a_b      | "/a/b"       | "/a/b"
-  a_b_a    | "/a/b/a"     | "/a/b/a"
-  a_2_a    | "/a-2/a"     | "/a-2/a"
-  a_2_b    | "/a-2/b"     | "/a-2/b"
-  b_b      | "/b/b"       | "/b/b"
-  query    | "/a?b"       | none
+table Spot      | written: Str              | kept: Str? {
+  a             | "/A/"                     | "/a"
+  b             | "/%62"                    | "/b"
+  a_3           | "/a-3"                    | "/a-3"
+  a_a           | "/a/a"                    | "/a/a"
+  a_a_3         | "/a/a-3"                  | "/a/a-3"
+  a_b           | "/a/b"                    | "/a/b"
+  a_b_a         | "/a/b/a"                  | "/a/b/a"
+  a_2_a         | "/a-2/a"                  | "/a-2/a"
+  a_2_b         | "/a-2/b"                  | "/a-2/b"
+  b_b           | "/b/b"                    | "/b/b"
+  a_index       | "/a/Index.html"           | "/a/index.html"
+  a_index_twice | "/a/index.html/index.htm" | "/a/index.html/index.htm"
+  a_b_index     | "/a/b/index.php/"         | "/a/b/index.php"
+  query         | "/a?b"                    | none
 }
 
 type Kind = site | page
@@ -160,6 +164,8 @@ fn Model.bring_in(edit self, by: Pick?, rows: [(Spot, Spot)]) {
       :taken
     } else if by is some(seat) and not before.may_add(@department(seat), path, at) {
       :not_allowed
+    } else if (before.reached_by(path) else at) != at {
+      :taken
     } else {
       :new
     }
@@ -178,6 +184,15 @@ fn Model.target(self, rows: [(Spot, Spot)], to: Spot) -> Int? {
   }
 
   none
+}
+
+const index_names: List<Text> = ["index.html", "index.htm", "index.php"]
+
+// The entry that a visitor to this path gets.
+fn Model.reached_by(self, path: Str) -> Int? {
+  if @owners.has(path) { return @owners[path] }
+  (folder, name) = path.cut_last('/')
+  if index_names.has(try name) { @owners.get(folder) } else { none }
 }
 
 fn Model.may_add(self, department: Int, path: Str, at: Int) -> Bool {
@@ -225,17 +240,19 @@ fn Model.compare(self, state: State) {
 
   // No address is used up without having been current or brought in.
   expect state.book.owners.size() == @owners.size
-  for address, at in @owners {
-    expected: Resolution = if not @is_live(at) {
-      :removed(campus.notice)
-    } else if address == @entries[at].address {
-      :here(id_of(at))
-    } else {
-      :moved(@entries[at].address)
+  for address, _ in @owners {
+    expect state.book.resolve(address) == @visit(address)
+    for name in index_names {
+      path = "{address}/{name}"
+      expect visits.look_up(state.book, path) == @visit(path)
     }
-
-    expect state.book.resolve(address) == expected
   }
+}
+
+fn Model.visit(self, path: Str) -> Resolution {
+  at = @reached_by(path) else return :unknown
+  if not @is_live(at) { return :removed(campus.notice) }
+  if path == @entries[at].address { :here(id_of(at)) } else { :moved(@entries[at].address) }
 }
 
 // Makes the real change. Returns the moves that its preview listed, if it needs one. An import has

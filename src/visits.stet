@@ -19,7 +19,7 @@ fn visit(_: Anyone, request: Request, rest: http.Rest) -> Response {
 
 // Like `Book.resolve`, but the address may be in another spelling or have an index name added. Then
 // even a current one is a redirect.
-fn look_up(book: Book, path: Str) -> Resolution {
+pub fn look_up(book: Book, path: Str) -> Resolution {
   address = if book.owners.has(path) {
     copy path
   } else {
