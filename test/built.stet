@@ -45,3 +45,13 @@ pub fn add_webmaster(admin: web.Client, department: Str, name: Str) -> web.Clien
   _ = admin.request("/_api/departments/{department}/staff/{name}", seat)
   log_in(name)
 }
+
+pub fn path_of(address: Str) -> Url {
+  Url.inside("/", address.split('/').map(part => part.percent_encode()).join("/"))
+    else panic("an address is malformed")
+}
+
+pub fn check_redirect(api: web.Client, from: Str, to: Str) {
+  :response(reply) = api.send(path_of(from), web.Request {}) else panic("there was no reply")
+  if reply.status != 301 or reply.header("location") != to { panic("a redirect is wrong") }
+}

@@ -4,7 +4,7 @@ import exec
 import json { Json }
 import tasks
 import web
-import ./built { Record, add_webmaster, log_in, start }
+import ./built { Record, add_webmaster, check_redirect, log_in, path_of, start }
 
 const page_count = 20_000
 
@@ -21,16 +21,6 @@ fn add_page(api: web.Client, parent: Str, title: Str) -> Record {
     "/_api/records",
     page.object("fields", json.object().put("title", title)).finish(),
   )
-}
-
-fn path_of(address: Str) -> Url {
-  Url.inside("/", address.split('/').map(part => part.percent_encode()).join("/"))
-    else panic("an address is malformed")
-}
-
-fn check_redirect(api: web.Client, from: Str, to: Str) {
-  :response(reply) = api.send(path_of(from), web.Request {}) else panic("there was no reply")
-  if reply.status != 301 or reply.header("location") != to { panic("a redirect is wrong") }
 }
 
 // Brings in rows that should all be new, and lead to this address.
@@ -89,6 +79,9 @@ fn main() {
   server = start()
   check_redirect(api, "/physics", "/art")
   check_redirect(api, "{deep}/128", "/art")
+  check_redirect(api, "{deep}/128/index.html", "/art")
+  moved_to = api.get_json<Record>("/_api/records/{deepest.id}").address
+  check_redirect(api, "{deepest.address}/index.html", Str(path_of(moved_to)))
   check_redirect(api, "/physics/news-{page_count}", "/pages/news-{page_count}")
   if exec.stop(server, :term, 10s) is not :exited(0) { panic("the server didn't stop cleanly") }
 }

@@ -5,7 +5,7 @@ import exec
 import io
 import json { Json }
 import web
-import ./built { Record, log_in, start }
+import ./built { Record, check_redirect, log_in, start }
 
 const old_data = embed "old_data/"
 
@@ -24,6 +24,8 @@ fn main() {
   if artweb.get_json<Record>("/physics/admissions").id != admissions {
     panic("an old address leads to another record")
   }
+
+  check_redirect(artweb, "/physics/admissions/index.html", "/physics/admissions")
 
   new = json.object().put("type", type_id).put("parent", art)
   tours = artweb.post_json<Record>(
