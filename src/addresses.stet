@@ -249,6 +249,11 @@ pub fn Book.merge(edit self, from: Str, into: Str) {
   @standings.put(from, :merged(into))
 }
 
+// The record that a path in its usual spelling leads visitors to.
+pub spec fn Book.reached_by(self, path: Str) -> Text? {
+  @owners.row(path) else @owners.row(try index_names.strip(path))
+}
+
 // Drops an index name from a path in its usual spelling, unless the whole path is an address, as a
 // link that was brought in may be.
 pub fn Book.address_meant_by(self, path: Str) -> Text {

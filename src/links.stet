@@ -37,6 +37,7 @@ spec fn Outcome.is_safe(self, state: State, by: Actor) -> Bool {
     @from is some(path)
       and @record is some(id)
       and state.book.owners.row(path) is none
+      and (state.book.reached_by(path) else id) == id
       and (if state.book.is_sound() { state.book.can_own(id) })
       and (by.role >= admin_role or access.is_own_link(state, by.id, path, id))
   }
@@ -94,6 +95,11 @@ pub fn confirm(edit state: State, by: Actor, rows: [Row], token: Str) -> Preview
   // It moves no record, and each address that there was leads where it did.
   claim identical(state.book.standings, (old state).book.standings)
   claim state.book.keeps_owners_of((old state).book)
+
+  // Nor does it divert a path that only works by an index name.
+  claim every path: Id {
+    if (old state).book.reached_by(path) is some(id) { state.book.reached_by(path) == id }
+  }
 
   // Nobody but an admin brings in a link outside their own department's paths.
   claim every path: Id {

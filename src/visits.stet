@@ -42,9 +42,9 @@ pub proof fn one_redirect_is_enough(book: Book, path: Str) {
 }
 
 fn reply(state: State, request: Request, path: Str) -> Response {
-  // A path leads to the record that has had it, or else has had its usual spelling.
+  // A path leads to the record that has had it, or else to where its usual spelling leads.
   spec book = state.book
-  spec owner = book.owners.row(path) else book.owners.row(slug.normal_path(path))
+  spec owner = book.owners.row(path) else book.reached_by(slug.normal_path(path))
   spec standing = if owner is some(id) { book.standings.row(id) } else { none }
 
   claim if book.is_sound() {
