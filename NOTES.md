@@ -67,7 +67,8 @@
   case folding, in which `/Straße` is `/strasse`. Its accents and punctuation stay, and `+` isn't a space.
 - A path gets a visitor 400, and so is malformed in an import, if it has a bad escape, `%2F`, an ASCII
   control character, bytes that aren't UTF-8, a plain `\`, a plain `;` before a later slash, or `.` or
-  `..` as a whole part, where a part ends at `/`, `\` or `;`.
+  `..` as a whole part, where a part ends at `/`, `\` or `;`. So before an index name, a link's `;` has
+  to be written `%3B`.
 - A webmaster brings in a link for a record of their department if the longest department's address
   that it lies below is that department's. Only a department's own record's addresses count, and not
   its pages'. A closed department's still do, and its webmasters may still bring in its links.

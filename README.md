@@ -10,6 +10,11 @@ that was ever used leading to the right one. A visitor to any path gets one of t
 | Any address of a removed record | 410, with `removed_at` and the editor's `note` |
 | Anything else | 404, or 400 if it's malformed |
 
+A visitor may add a slash and one **index name**, which is `index.html`, `index.htm` or `index.php`,
+to any address, whether it's current, old or brought in. So `/physics/index.html` gets 301 to Physics's
+current address, or its 410 if it's removed. These paths aren't saved, or listed among a record's
+addresses. If the whole path was brought in as a link, it leads to that link's record.
+
 ## Running it
 
     stet build
@@ -56,6 +61,10 @@ A list has 1 to 2,000 rows, in at most 256 KiB. Both paths are read as a visitor
 decoded once, and capitals and a final slash make no difference. Spaces and letters beyond ASCII may
 be written plainly. `to` is any address of a record, live or removed. If it isn't one, the first row
 with that `from` is followed, and so on.
+
+No index name is dropped from either path. A list that has `/dept/phys/` only needs a row for
+`/dept/phys/index.html` if that's another record's. **Then bring it in first, or in the same list.** Once
+it leads visitors to one record, a row that would give it to another is `taken` instead of `new`.
 
 **Links that differ only in their query can't be told apart,** so `/page.php?id=3` and
 `/page.php?id=4` are both malformed. You can bring in `/page.php`, which sends both to one record.
@@ -180,8 +189,9 @@ read through its saved data to check them when it starts.
 
 **Proved, of the functions that decide,** for data that keeps those rules:
 - A visitor's path gets 200 with its record if it's the current address, 301 to the current one if
-  it's an old address or another spelling, 410 with its notice if the record was removed, and
-  otherwise 404. The address that a redirect names gets 200. This starts from the decoded path, and
+  it's an old address, another spelling or has an index name added, 410 with its notice if the record
+  was removed, and otherwise 404. An index name is only dropped if the whole path is no address.
+  The address that a redirect names gets 200. This starts from the decoded path, and
   ends at the status, the link, and the id, address or notice that go into the reply. The library's
   decoding and sending, which spellings count as the same, and the other headers are only tested.
 - Placing a record moves no other, and takes no address from one.
@@ -194,12 +204,13 @@ read through its saved data to check them when it starts.
   rests on SHA-256. It's also only tested that a route passes on its caller's token.
 - An import goes ahead just when its caller's preview at that moment would give its token. It then adds
   exactly the links that the preview calls `new`, each for the record listed, and otherwise it changes
-  nothing. It moves no record, and every address that there was keeps its record. Unless the caller is
-  an admin, each link is for a record of a department whose webmaster they are, and the longest
-  department's address that it lies below is that one's. The test of who may import passes for just
-  admins and webmasters. Reading the paths, following a chain, which status a row gets, that no link is
-  another spelling of an address, and that other results give another token are only tested. So is that
-  the routes make that test, and pass on their caller and token.
+  nothing. It moves no record, and every address that there was keeps its record, as does every path
+  that worked by an index name. Unless the caller is an admin, each link is for a record of a
+  department whose webmaster they are, and the longest department's address that it lies below is that
+  one's. The test of who may import passes for just admins and webmasters. Reading the paths, following
+  a chain, which status a row gets, that no link is another spelling of an address, and that other
+  results give another token are only tested. So is that the routes make that test, and pass on their
+  caller and token.
 - The test of a role passes for an admin and for someone with that role in the department, and for
   nobody else. That each route asks for the right role is only tested.
 - Just the patterns that start with `/` are read as starting from the root, and the test of a pattern
@@ -214,14 +225,18 @@ read through its saved data to check them when it starts.
   Only an admin opens, closes or merges one.
 - Only an admin or a department's webmasters bring in links for its records, and a webmaster only
   within its own paths.
+- No record gets a new address that led to another by an index name.
 - No type is deleted, every record has its fields and is in the address book, and only a department
   has no parent.
 - A list of moves leaves none out. Each preview, confirmation and edit goes over the changed records
   a second time, and fails if one is missing. For the first two, it's proved that this is enough.
 
-**Only tested:** that records choose addresses in the stated order, that a route makes the edit that
-it was asked for, and that it accepts a valid request. Generated histories compare those, each address
-and each preview with a plain model, with imports among the other changes. Crashes, races and access
-between departments are tested on a simulated server. That a change's work stays in proportion to the
-records is tested on deep and wide trees. The built server is tested on the largest imports, and on data
-that was saved when a webmaster could still start a pattern with `/`.
+The compiler checks that a visit saves nothing.
+
+**Only tested:** that records choose addresses in the stated order, that a route makes the edit that it
+was asked for, and that it accepts a valid request. Generated histories compare those, each address
+with and without each index name, and each preview with a plain model, with imports among the other
+changes. Crashes, races and access between departments are tested on a simulated server. That a
+change's work stays in proportion to the records is tested on deep and wide trees. The built server is
+tested on the largest imports, and on data that was saved when a webmaster could still start a pattern
+with `/`.

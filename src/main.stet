@@ -12,6 +12,9 @@
 //   both with one function, and compares their moves. package.stet lets no other module make them.
 // - An import adds a link that its preview didn't call new, moves a record or takes an address.
 //   links.confirm is proved not to, and package.stet lets no other module add a link.
+// - A path that worked by an index name is given to another record. links.confirm is proved not to
+//   do that, and state_rules.stet refuses the change whichever route makes it.
+// - A visit changes something. Its route is a `read`, which the compiler doesn't let save.
 // - Someone who isn't an admin brings in a link outside their department's paths. links.confirm is
 //   proved not to, and state_rules.stet refuses the change whichever route makes it.
 // - A free address goes to a record that should have chosen later. derive.refresh sets the order,
