@@ -2,7 +2,6 @@
 // themselves, so these are for the day that one has a bug, and they call none of the routes'
 // helpers.
 import server/saved_state { Tx }
-import ./index_names
 import ./state { admin_role, department_type, State }
 
 pub fn guard_data(before: State, after: State, edit tx: Tx) {
@@ -37,8 +36,12 @@ pub fn guard_data(before: State, after: State, edit tx: Tx) {
   tx.guard_rule("a live record owns its address, and a merged one has none", owns_its_address)
 
   diverts_nobody = owners.all_changes(before.book.owners, (address, was, now) => {
-    (none, some(shorter)) = (was, index_names.strip(address)) else return true
-    not before.book.owners.has(shorter) or owners.get(shorter) == now
+    (folder, name) = address.cut_last('/')
+    led_to_folder = was is none
+      and name is some("index.html" | "index.htm" | "index.php")
+      and before.book.owners.has(folder)
+
+    not led_to_folder or owners.get(folder) == now
   })
 
   tx.guard_rule("a new address doesn't take an index name from another record", diverts_nobody)
