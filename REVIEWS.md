@@ -1,0 +1,42 @@
+# Reviews
+
+## 2027-01-08, of 4b0a5df
+
+**No bug found.** Everything below was tried on the built server.
+
+- 40 random histories of 250 steps by an admin, a webmaster and an editor, with clashing titles, moves,
+  removals, pattern changes, 224 merges, imports and a `kill -9` in each. Every list of moves, and every
+  address with and without `index.html`, agreed with a model that was written for this review.
+- Odd paths, queries, links, notes and people's names. Some 18,000 characters in titles, each address
+  then visited in capitals, decomposed, with a final slash and with an index name.
+- A stranger, another department's webmaster, a write repeated 32 times, 300 records that race for one
+  address, and two admins who remove each other.
+- A kill during writes, which lost none that had been answered. Data reached through a link opens. A
+  second server on the same data, or a log that's cut short, altered or missing, is refused at the start.
+- Records of 6 MB. Renames, pattern changes and a merge of 100,000 records, half of one title, in 1 to
+  5 s. A merge of 400,000 took 20 s alone, and got 503 with another writer waiting, as README.md says.
+
+### For the owner to decide
+None of these breaks a rule as NOTES.md words it. The worst is first.
+
+1. **Should a webmaster be able to take others' paths by renaming their department?** It does the
+   lasting harm for which patterns that start with `/` were kept to admins, with no admin or preview.
+   Art's webmaster did each of these, and could then go back to the name Art:
+   - Renamed it Chemistry. A later Chemistry department got `/chemistry-2`.
+   - Renamed it News, while a shared type had `/news/{title}`, and brought in `/news/open-day` for Art.
+     Physics's news item Open day then got `/news/open-day-2`.
+   - Renamed it Dept, after an admin had given Physics `/dept/phys`. A link from `/dept/chem` went from
+     `not_allowed` to `new`. One from `/dept/phys/staff` was still `not_allowed`, but a page with the
+     pattern `{department}/phys/{title}` got that very address. Physics's own link from it is now
+     `taken`, even for an admin.
+2. **Should an import be able to claim a path that only works by an index name?** This is the open
+   question in NOTES.md. `/physics/index.html` → `/physics/optics` is `taken`, and its visitors go to
+   Physics. The ticket left imports as they were, so it would have been `new`. A department's address
+   exists before any import, so README.md's advice to bring such a link in first can't be followed here.
+3. **Should links in Latin-1 be brought in?** `/caf%E9`, as an old server may have written `/café`, is
+   `malformed` and gets a visitor 400, so that link can't be saved.
+4. **Should a link with a `;` take an index name or a final slash?** `/a;v2` is brought in and gets 301,
+   but `/a;v2/index.html` and `/a;v2/` get 400. The ticket says "any address". `/a%3Bv2/index.html` works.
+5. **Should these two letters be treated better?** The page Yazılım is at `/physics/yazılım`, but in
+   capitals, `/physics/YAZILIM` gets 404, since case folding keeps `ı` and `i` apart. The page 二〇二五年
+   (the year 2025) loses its zero, and is at `/physics/二-二五年`.
