@@ -169,55 +169,68 @@ while another writer is waiting. So make one of that size when nobody else is ed
 
 ## How far it's checked
 
-**Proved, for every route,** given that the library's store works as it says:
+The proofs suppose that the library's store works as it says, which includes discarding a change that
+fails. They don't rule out a request ending in an internal error, or at a time or memory limit.
+
+**Proved, for every route:**
 - No address is ever forgotten, and one only changes hands when its owner is merged into the new one.
 - Only an open department is merged, only into another open one, and for good. No record changes its
   type, becomes a department or stops being one.
-- Nobody but an admin saves a pattern that starts with `/` for a type that didn't already have that
-  pattern. The one exception is the built-in `department`, which is added with `/{name}`.
+- Nobody but an admin gives a type a new pattern that starts with `/`. The one exception is the
+  built-in `department`, which is added with `/{name}`.
 - A live record owns its one current address, so no two share one.
 - Every address belongs to a record that's live or removed.
 - Every live record is at the address that its type's pattern gives for today's fields and parents,
-  or else at the first of `-2`, `-3` and so on that isn't another record's. Which fields and which
-  base address go into the pattern is proved. Reading the pattern, turning a value into words and
-  joining those up are only tested, and the proof supposes that they don't panic.
+  or else at the first of `-2`, `-3` and so on that isn't another record's. Reading the pattern,
+  turning a value into words and joining those up are only tested.
 - Records form trees with no cycles, each record is in its parent's department, and a live one's
   parent is live.
 
-The last four are proved of an empty store, and then from each change to the next. The server doesn't
-read through its saved data to check them when it starts.
+The last four hold of an empty store, and each change keeps them true. The server doesn't read through
+its saved data to check them when it starts.
 
-**Proved, of the functions that decide,** for data that keeps those rules:
-- A visitor's path gets 200 with its record if it's the current address, 301 to the current one if
-  it's an old address, another spelling or has an index name added, 410 with its notice if the record
-  was removed, and otherwise 404. An index name is only dropped if the whole path is no address.
-  The address that a redirect names gets 200. This starts from the decoded path, and
-  ends at the status, the link, and the id, address or notice that go into the reply. The library's
-  decoding and sending, which spellings count as the same, and the other headers are only tested.
-- Placing a record moves no other, and takes no address from one.
-- Adding, removing or restoring a record does that to it and to no other. An edit, a move or a pattern
-  change takes no record down and brings none back, and a merge only ends the department that it
-  names. Defining or extending a type changes no address.
-- Each move that a preview lists is an address that its change would turn into a redirect, and to
-  where it says. The change goes ahead just when a preview made at that moment would give its token,
-  and then it has that preview's moves. That another list gives another token is only tested, and
-  rests on SHA-256. It's also only tested that a route passes on its caller's token.
-- An import goes ahead just when its caller's preview at that moment would give its token. It then adds
-  exactly the links that the preview calls `new`, each for the record listed, and otherwise it changes
-  nothing. It moves no record, and every address that there was keeps its record, as does every path
-  that worked by an index name. Unless the caller is an admin, each link is for a record of a
-  department whose webmaster they are, and the longest department's address that it lies below is that
-  one's. The test of who may import passes for just admins and webmasters. Reading the paths, following
-  a chain, which status a row gets, that no link is another spelling of an address, and that other
-  results give another token are only tested. So is that the routes make that test, and pass on their
-  caller and token.
-- The test of a role passes for an admin and for someone with that role in the department, and for
-  nobody else. That each route asks for the right role is only tested.
-- Just the patterns that start with `/` are read as starting from the root, and the test of a pattern
-  refuses just those, to all but an admin. That a preview makes that test is only tested.
-- The test for removing a person passes just when the caller is someone else, and is still an admin in
-  that change, so there's an admin to remain. That the route makes that test and removes just that
-  person, that their sessions end and that no restart brings them back are only tested.
+**Proved, of the code that the routes call,** for data that keeps those rules. It's only tested that each
+route makes the right call, with the caller, role and token that it should.
+
+*Visits*
+- A record's current address gets 200 with that record. An old address, another spelling or an added
+  index name gets 301 to the current one, which gets 200. For a removed record, these all get 410 with
+  its notice. Every other path gets 404.
+- An index name is only dropped if the whole path is no address.
+- Only tested: decoding the path, which spellings count as the same, the fields that a 200 shows,
+  keeping the query, the cache header, and sending the reply.
+
+*Edits*
+- Giving a record its address takes none from another record.
+- Adding, removing or restoring a record does that to it and to no other.
+- An edit, a move or a pattern change removes no record and restores none. A merge only ends the
+  department that it names.
+- Defining or extending a type changes no address.
+
+*Pattern changes, merges and imports*
+- Each goes ahead just when a preview made at that moment would give its token, and then it has that
+  preview's list. That a different list gives a different token is only tested, and rests on SHA-256.
+- Each move in a preview is an address that the change turns into a redirect, to where the move says.
+- An import adds exactly the links that its preview calls `new`, each for the record listed. If it's
+  refused, it changes nothing.
+- An import moves no record. Every address keeps its record, as does every path that worked by an
+  index name.
+- Only tested: reading a row's paths, finding the record that its `to` leads to, which status it gets,
+  and that no link is another spelling of an address.
+
+*Who may do what*
+- Just admins and a department's webmasters count as its webmasters. Just they and its editors count as
+  its editors.
+- Just admins and webmasters may import. A webmaster's link is for a record of their department, and
+  lies below one of its addresses, and below no longer one of another department's.
+- Just the patterns that start with `/` are read as starting from the root, and just those are kept to
+  admins.
+- Just someone who is still an admin may remove a person, and never themselves, so an admin remains.
+  That only that person goes, that their sessions end and that no restart brings them back are only
+  tested.
+
+These rules don't keep a webmaster to the paths that they were given. By renaming their department they
+can take any free address that its pattern gives, such as `/news`, and then the free paths below it.
 
 **Checked at every change,** before it's saved:
 - Only an admin or a department's own staff change its records or give them addresses. Only an admin
@@ -228,10 +241,11 @@ read through its saved data to check them when it starts.
 - No record gets a new address that led to another by an index name.
 - No type is deleted, every record has its fields and is in the address book, and only a department
   has no parent.
-- A list of moves leaves none out. Each preview, confirmation and edit goes over the changed records
-  a second time, and fails if one is missing. For the first two, it's proved that this is enough.
+- A list of moves leaves none out. The changed records are gone over a second time, and the request
+  fails if one is missing. It's proved that this check is enough for a pattern change or a merge, but
+  not for a record's `PATCH`.
 
-The compiler checks that a visit saves nothing.
+The compiler checks that a visit or a preview saves nothing.
 
 **Only tested:** that records choose addresses in the stated order, that a route makes the edit that it
 was asked for, and that it accepts a valid request. Generated histories compare those, each address
