@@ -12,7 +12,7 @@ import ./scenes {
   post_page, set_up, add_department, add_person, add_staff, admin_settings, expect_at,
   expect_redirect, log_in, Lab, set_up_lab, expect_pattern_moves, ArtSchool, set_up_art, post_type,
   post_record, post_login, restart_with_admin, post_department, Faculty, set_up_faculty, link,
-  preview_links, statuses_in, outcomes_in, confirm_links, bring_in,
+  preview_links, statuses_in, outcomes_in, confirm_links, bring_in, College, set_up_college,
 }
 
 fn with_server(scene: fn()) { scenarios.run(main, settings: admin_settings, scene) }
@@ -453,6 +453,51 @@ test "a webmaster renames their department, though its pattern starts with a sla
     ArtSchool { artweb, art, .. } = set_up_art()
     expect set_field(artweb, art, "name", "Fine Art").status() == 200
     expect_redirect("/art", "/fine-art")
+  })
+}
+
+fn expect_move_refused(reply: Reply) {
+  expect reply.status() == 403 and reply.text_at("error") == "not_allowed"
+  expect reply.text_at("message").contains("ask an admin")
+}
+
+test "a webmaster can't take a new address by renaming their department" with scenarios {
+  with_server(() => {
+    College { root, artweb, art, gallery, .. } = set_up_college()
+    _ = bring_in(root, [link("/dept/phys", "/physics")])
+    for name in ["Chemistry", "Physics", "Dept"] {
+      expect_move_refused(set_field(artweb, art, "name", name))
+    }
+
+    expect anonymous().get("/art").text_at("fields.name") == "Art"
+    expect_at("/art/gallery", gallery)
+    for path in ["/chemistry", "/physics-2", "/dept"] {
+      expect anonymous().get(path).status() == 404
+    }
+
+    expect_at("/chemistry", add_department(root, "Chemistry"))
+
+    respelled = set_field(artweb, art, "name", "ART!")
+    expect respelled.status() == 200 and respelled.int_at("moves.size") == 0
+  })
+}
+
+test "a webmaster moves their department to an address that's old, brought in or from a merge"
+    with scenarios {
+  with_server(() => {
+    College { root, artweb, physics, art, gallery, .. } = set_up_college()
+    _ = set_field(root, art, "name", "Fine Art")
+    expect set_field(artweb, art, "name", "Art").int_at("moves.size") == 2
+    expect_redirect("/fine-art/gallery", "/art/gallery")
+
+    expect statuses_in(bring_in(artweb, [link("/art/old", "/art")])) == [:new]
+    _ = bring_in(root, [link("/design", "/art")])
+    expect set_field(artweb, art, "name", "Design").status() == 200
+    expect_at("/design/gallery", gallery)
+
+    _ = merge(root, physics, art, preview_merge(root, physics, art).text_at("token"))
+    expect set_field(artweb, art, "name", "Physics").status() == 200
+    expect_at("/physics/gallery", gallery)
   })
 }
 

@@ -106,6 +106,25 @@ pub fn set_up_art() -> ArtSchool {
   ArtSchool { artweb: add_staff(root, art, "artweb", "webmaster"), root, physics, art }
 }
 
+// An admin, Physics with its editor and the page Optics, and Art with its webmaster and Gallery.
+pub data College {
+  root: TestClient,
+  artweb: TestClient,
+  physed: TestClient,
+  physics: Text,
+  art: Text,
+  optics: Text,
+  gallery: Text,
+}
+
+pub fn set_up_college() -> College {
+  ArtSchool { root, artweb, physics, art } = set_up_art()
+  define_page(root)
+  physed = add_staff(root, physics, "physed", "editor")
+  (optics, gallery) = (add_page(root, physics, "Optics"), add_page(root, art, "Gallery"))
+  College { root, artweb, physed, physics, art, optics, gallery }
+}
+
 // Defines a department's own type, which has the field "title".
 pub fn post_type(by: TestClient, department: Str, pattern: Str) -> Reply {
   body = `{"name":"note","department":"ID","fields":[{"name":"title"}],"pattern":PATTERN}`
