@@ -132,6 +132,19 @@ pub fn guard_access(before: State, after: State, edit tx: Tx) {
   )
 
   tx.guard_rule("only an admin opens, closes or merges a department", departments_stay_open)
+
+  // A department keeps an address for good, and its staff can then take the paths below it.
+  stays_at_home = after.book.standings.all_changes(
+    before.book.standings,
+    (id, _, now) => match now {
+      some(:live(holding)) if after.records.get(id)?.parent is none => {
+        before.book.owners.get(holding.address) == id
+      }
+      else => true
+    },
+  )
+
+  tx.guard_rule("only an admin moves a department to an address that isn't its own", stays_at_home)
 }
 
 fn is_current(state: State, id: Str, address: Str) -> Bool {

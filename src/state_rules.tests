@@ -160,8 +160,24 @@ test "neither side alone moves a record between departments" {
 }
 
 test "an editor can't rename their department" {
-  expect is_allowed("wendy", state => state.book.place("physics", "/science"))
-  expect not is_allowed("ed", state => state.book.place("physics", "/science"))
+  expect is_allowed("wendy", state => state.book.place("physics", "/annex"))
+  expect not is_allowed("ed", state => state.book.place("physics", each("/annex", "/science")))
+}
+
+test "only an admin moves a department to an address that isn't already its own" {
+  user = each("root", "wendy", "ed", "ann", "")
+  (id, wanted, webmaster) = each<(Str, Str, Str?)>(
+    ("physics", "/annex", "wendy"),
+    ("art", "/physics/studio", "ann"),
+    ("physics", "/science", none),
+    ("physics", "/physics/new", none),
+    ("physics", "/physics/optics", none),
+    ("art", "/physics", none),
+    ("art", "/design", none),
+  )
+
+  expect is_allowed(user, state => state.book.place(id, wanted))
+    == (user == "root" or user == webmaster)
 }
 
 test "an address that a record only passes through counts as a link" {
