@@ -35,6 +35,7 @@
 14. Nobody but an admin brings in a link outside their own department's paths.
 15. A visitor who adds an index name to an address is redirected once at most.
 16. A visit changes nothing.
+17. Nobody but an admin moves a department to an address that wasn't already its own.
 
 ## Other rules
 - A department's webmasters define its own content types. An admin defines those that every

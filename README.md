@@ -107,6 +107,10 @@ Every record is under a parent, up to a department. A department is itself a rec
 type `department`, so it's read, renamed and closed by the routes for records. A site is a type that
 you define, with pages as another type under it.
 
+Only an admin may move a department to an address that isn't already its own. A webmaster's edit that
+would gets 403 `not_allowed`, and changes nothing. They may edit its fields if it stays where it is, or
+goes to an address of its own, whether that's old, brought in or gained by a merge.
+
 A pattern starts with `/`, `{parent}/` or `{department}/`. The last two stand for that record's
 address. After that it has lower-case words and fields: `{title}`, `{parent.title}`,
 `{parent.parent.title}` and so on, or `{department.name}`.
@@ -229,13 +233,14 @@ route makes the right call, with the caller, role and token that it should.
   That only that person goes, that their sessions end and that no restart brings them back are only
   tested.
 
-These rules don't keep a webmaster to the paths that they were given. By renaming their department they
-can take any free address that its pattern gives, such as `/news`, and then the free paths below it.
+These rules don't keep a department's records out of another's paths that lie below its own. If Art has
+`/dept` and Physics `/dept/phys`, a page of Art's can get `/dept/phys/staff`. A department also keeps any
+address that its webmasters took while they still could, and `GET /_api/records/:id/addresses` lists it.
 
 **Checked at every change,** before it's saved:
 - Only an admin or a department's own staff change its records or give them addresses. Only an admin
   or its webmasters change its name, types and staff, though a removed person's seats go with them.
-  Only an admin opens, closes or merges one.
+  Only an admin opens, closes or merges one, or moves it to an address that wasn't already its own.
 - Only an admin or a department's webmasters bring in links for its records, and a webmaster only
   within its own paths.
 - No record gets a new address that led to another by an index name.

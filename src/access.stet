@@ -3,7 +3,8 @@ import error
 import server/http
 import server/members
 import server/saved_state { Tx }
-import ./state { admin_role, Role, State }
+import ./records
+import ./state { admin_role, FieldValue, Role, State }
 import ./tree { Id }
 
 // `role` is the one that server/members keeps, and not one in a department.
@@ -65,6 +66,17 @@ pub fn permit_adding_under(state: State, by: Actor, parent: Str) {
 pub fn permit_record_change(state: State, by: Actor, id: Str) {
   record = error.found(state.records.get(id))
   permit(state, by, record.department, if record.parent is none { :webmaster } else { :editor })
+}
+
+// A department keeps an address for good, and its staff can take the paths below it. So only an
+// admin's edit may give it a new one. This is asked after the test of who may change the record.
+pub fn permit_fields(state: State, by: Actor, id: Str, changes: Map<Text, FieldValue?>) {
+  if by.role >= admin_role or state.record(id).parent is not none { return }
+  if state.book.owners.get(records.address_after(state, id, changes)) == id { return }
+  fail error.forbidden(
+    "that would move the department to an address that isn't its own, so ask an admin",
+    code: "not_allowed",
+  )
 }
 
 // Only an admin closes a department, or opens it again.

@@ -450,7 +450,8 @@ test "a type that has such a pattern keeps it, until its webmaster gives it up" 
 
 test "a webmaster renames their department, though its pattern starts with a slash" with scenarios {
   with_server(() => {
-    ArtSchool { artweb, art, .. } = set_up_art()
+    ArtSchool { root, artweb, art, .. } = set_up_art()
+    _ = bring_in(root, [link("/fine-art", "/art")])
     expect set_field(artweb, art, "name", "Fine Art").status() == 200
     expect_redirect("/art", "/fine-art")
   })
@@ -498,6 +499,16 @@ test "a webmaster moves their department to an address that's old, brought in or
     _ = merge(root, physics, art, preview_merge(root, physics, art).text_at("token"))
     expect set_field(artweb, art, "name", "Physics").status() == 200
     expect_at("/physics/gallery", gallery)
+  })
+}
+
+test "a webmaster's rename is refused before the records below are moved" with scenarios {
+  with_server(() => {
+    College { root, artweb, art, .. } = set_up_college()
+    var parent = art
+    for _ in 0..24 { parent = add_page(artweb, parent, "a".repeat(80)) }
+    expect set_field(root, art, "name", "b".repeat(80)).text_at("error") == "address_too_long"
+    expect_move_refused(set_field(artweb, art, "name", "b".repeat(80)))
   })
 }
 
@@ -921,6 +932,18 @@ test "editors who want one address at the same time each get their own" with sce
     addresses = replies.map(reply => reply.text_at("address"))
     expect addresses.sorted() == ["/physics/optics", "/physics/optics-2", "/physics/optics-3"]
     for reply in replies { expect_at(reply.text_at("address"), reply.text_at("id")) }
+  })
+}
+
+test "a webmaster who races with an admin for a name never gets its address" with scenarios {
+  with_server(() => {
+    ArtSchool { root, artweb, art, .. } = set_up_art()
+    replies = simulate(only: [], () => tasks.map_index(2, i => {
+      if i == 0 { set_field(artweb, art, "name", "Law") } else { post_department(root, "Law") }
+    }))
+
+    expect_move_refused(replies[0])
+    expect_at("/law", replies[1].text_at("id"))
   })
 }
 

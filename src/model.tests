@@ -9,7 +9,7 @@ import ./departments { Merger }
 import ./links { Outcome, Row, Status }
 import ./previews { NewPattern }
 import ./records
-import ./state { admin_role, ContentType, Field, State }
+import ./state { admin_role, ContentType, Field, FieldValue, State }
 import ./visits
 
 // There are few titles, so that records clash, and one looks like a clash's number.
@@ -51,6 +51,7 @@ type Step =
   | add_department(Title)
   | add(Kind, Pick, Title)
   | rename(Pick, Title)
+  | rename_as_webmaster(Pick, Title)
   | move(Pick, Pick)
   | remove(Pick)
   | restore(Pick)
@@ -107,6 +108,12 @@ fn Model.take_step(edit self, step: Step) -> Bool {
     }
     :rename(at, title) => {
       if not @is_live(at) { return false }
+      @entries[at].title = title
+    }
+    :rename_as_webmaster(at, title) => {
+      var renamed = copy self
+      if not renamed.take_step(:rename(at, title)) { return false }
+      if @is_department(at) and @owners.get(renamed.entries[at].address) != at { return false }
       @entries[at].title = title
     }
     :move(at, parent) => {
@@ -271,6 +278,11 @@ fn perform(edit state: State, step: Step, outcomes: [Outcome]) -> List<Move>? {
       )
     }
     :rename(at, title) => campus.set_field(edit state, id_of(at), "name", title.words)
+    :rename_as_webmaster(at, title) => {
+      changes = Map<Text, FieldValue?>.of_pairs([("name", title.words)])
+      access.permit_fields(state, Actor { id: "webmaster", role: 0 }, id_of(at), changes)
+      records.update(edit state, id_of(at), changes, none)
+    }
     :move(at, parent) => campus.move(edit state, id_of(at), id_of(parent))
     :remove(at) => records.remove(edit state, id_of(at), campus.notice)
     :restore(at) => records.restore(edit state, id_of(at))
@@ -373,10 +385,10 @@ test "the service agrees with the model" (steps: List<Step>) { run(steps) }
 // Generated lists are short, and rarely merge two departments that are both still open.
 test "and does so over a long history with merges" (seed: u32) {
   var rng = random.new(seed), steps = List<Step>()
-  for _ in 0..75 {
+  for _ in 0..82 {
     (at, other) = (Pick(rng.below(12)), Pick(rng.below(12)))
     (kind, title) = (Kind.all[rng.below(2)], Title.all[rng.below(3)])
-    steps.push(match rng.below(20) {
+    steps.push(match rng.below(22) {
       0..=2 => :add(kind, at, title)
       3..=6 => :rename(at, title)
       7..=8 => :move(at, other)
@@ -390,6 +402,7 @@ test "and does so over a long history with merges" (seed: u32) {
         )
         :bring_in(if rng.below(4) == 0 { none } else { at }, rows)
       }
+      19..=20 => :rename_as_webmaster(at % 4, title)
       else => :merge(at % 3, other % 3, if rng.below(2) == 0 { none } else { title })
     })
   }

@@ -86,6 +86,7 @@ data Updated is Json { record: RecordView, moves: List<Move> }
 fn update(caller: SignedIn<Text>, request: Request, id: Str, changes: Changes) -> Response {
   database.write(request, caller, (state, tx) => {
     access.permit_record_change(state, access.actor(tx), id)
+    access.permit_fields(state, access.actor(tx), id, changes.fields)
     if changes.parent is some(parent) {
       access.permit_adding_under(state, access.actor(tx), parent)
     }

@@ -36,6 +36,37 @@ pub fn update(edit state: State, id: Str, changes: Map<Text, FieldValue?>, paren
   claim if succeeds and (old state).is_valid() { state.is_valid() }
   claim state.book.has_only_moved((old state).book)
 
+  set_fields(edit state, id, changes)
+  if parent is some(new_parent) {
+    if state.record(id).parent is none { fail wrong_parent() }
+    check_parent(state, state.content_type(state.record(id).content_type), new_parent)
+    if is_within(state, new_parent, id) {
+      fail error.conflict("a record can't be moved under itself", code: "cycle")
+    }
+
+    put_under(edit state, id, new_parent)
+  }
+
+  prove if (old state).is_valid() { wishes.all_will_follow(state, [id]) } by {
+    tree.is_within_above((old state).records, id, 0)
+    wishes.edit_is_covered(old state, state, [id])
+  }
+
+  derive.refresh(edit state, [id])
+}
+
+// Returns where `update` would put a record that keeps its parent. It's quick however many records
+// are below, since they choose after it.
+pub fn address_after(state: State, id: Str, changes: Map<Text, FieldValue?>) -> Text {
+  var draft = copy state
+
+  // allow(lost-edit): this is a dry run
+  set_fields(edit draft, id, changes)
+  derive.place(edit draft, id)
+  draft.book.address_of(id) else panic("a record that has been placed is live")
+}
+
+fn set_fields(edit state: State, id: Str, changes: Map<Text, FieldValue?>) {
   check_live(state, id)
   content_type = state.content_type(state.record(id).content_type)
   _ = state.values.update(id, values => {
@@ -50,23 +81,6 @@ pub fn update(edit state: State, id: Str, changes: Map<Text, FieldValue?>, paren
 
     check_values(content_type, values)
   })
-
-  if parent is some(new_parent) {
-    if state.record(id).parent is none { fail wrong_parent() }
-    check_parent(state, content_type, new_parent)
-    if is_within(state, new_parent, id) {
-      fail error.conflict("a record can't be moved under itself", code: "cycle")
-    }
-
-    put_under(edit state, id, new_parent)
-  }
-
-  prove if (old state).is_valid() { wishes.all_will_follow(state, [id]) } by {
-    tree.is_within_above((old state).records, id, 0)
-    wishes.edit_is_covered(old state, state, [id])
-  }
-
-  derive.refresh(edit state, [id])
 }
 
 fn is_within(state: State, id: Str, top: Str) -> Bool {
