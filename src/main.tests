@@ -1,9 +1,10 @@
 // These tests run the real server on a simulated network, disk and clock.
+import json
 import tasks
 import server/access_test { Customer }
 import server/request_search
 import server/scenarios {
-  Reply, TestClient, anonymous, becomes_true, kill, set_disk_fault, start, stored_rows,
+  Reply, TestClient, anonymous, becomes_true, kill, set_disk_fault, start, stored_rows, wait,
 }
 import ./link_path
 import ./links { Outcome, Row, Status }
@@ -12,7 +13,8 @@ import ./scenes {
   post_page, set_up, add_department, add_person, add_staff, admin_settings, expect_at,
   expect_redirect, log_in, Lab, set_up_lab, expect_pattern_moves, ArtSchool, set_up_art, post_type,
   post_record, post_login, restart_with_admin, post_department, Faculty, set_up_faculty, link,
-  preview_links, statuses_in, outcomes_in, confirm_links, bring_in, College, set_up_college,
+  preview_links, statuses_in, outcomes_in, confirm_links, bring_in, College, set_up_college, remove,
+  expect_note, expect_not_live,
 }
 
 fn with_server(scene: fn()) { scenarios.run(main, settings: admin_settings, scene) }
@@ -328,6 +330,53 @@ test "each address of a removed record gives the notice, and none goes to its na
     expect ed.get("/_api/records/{optics}/addresses").json_at("items")
       == `["/physics/light","/physics/optics"]`
     expect ed.delete("/_api/records/{art}").status() == 403
+  })
+}
+
+test "a removal's note may be in its body, and can be corrected" with scenarios {
+  with_server(() => {
+    College { artweb, physed, optics, gallery, .. } = set_up_college()
+    for (query, body) in [
+      ("", `{"notes":"Ended"}`),
+      ("", json.object().put("note", "a".repeat(1_001)).finish()),
+      ("?note=Ended", `{"note":"Ended"}`),
+    ] {
+      expect remove(physed, optics, query, body).status() == 400
+      expect_at("/physics/optics", optics)
+    }
+
+    expect remove(physed, optics, body: `{"note":"Endde"}`).status() == 204
+    expect_note("/physics/optics", "Endde")
+    removed_at = anonymous().get("/physics/optics").text_at("removed_at")
+    expect remove(artweb, gallery, body: `{}`).status() == 204
+    expect_note("/art/gallery", "")
+
+    wait(1m)
+    expect remove(physed, optics, "?note=Ended").status() == 204
+    expect_not_live(remove(physed, optics))
+    expect remove(artweb, optics, "?note=Mine").status() == 403
+    kill()
+    start([])
+    expect_note("/physics/optics", "Ended")
+    expect anonymous().get("/physics/optics").text_at("removed_at") == removed_at
+
+    expect remove(physed, optics, body: `{"note":""}`).status() == 204
+    expect_note("/physics/optics", "")
+  })
+}
+
+test "only an admin corrects a closed department's note, and a merged one has none" with scenarios {
+  with_server(() => {
+    ArtSchool { root, artweb, physics, art } = set_up_art()
+    expect remove(root, art, "?note=Clsoed").status() == 204
+    expect remove(artweb, art, "?note=Mine").status() == 403
+    expect remove(root, art, "?note=Closed").status() == 204
+    expect_note("/art", "Closed")
+
+    expect root.post("/_api/records/{art}/restore", "").status() == 200
+    _ = merge(root, art, physics, preview_merge(root, art, physics).text_at("token"))
+    expect_not_live(remove(root, art, "?note=Gone"))
+    expect_redirect("/art", "/physics")
   })
 }
 

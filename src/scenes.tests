@@ -142,6 +142,19 @@ pub fn move(by: TestClient, id: Str, parent: Str) -> Reply {
   by.patch("/_api/records/{id}", json.object().put("parent", parent).finish())
 }
 
+pub fn remove(by: TestClient, id: Str, query: Str = "", body: Str = "") -> Reply {
+  by.call("DELETE", "/_api/records/{id}{query}", body)
+}
+
+pub fn expect_note(address: Str, note: Str) {
+  reply = anonymous().get(address)
+  expect reply.status() == 410 and reply.text_at("note") == note
+}
+
+pub fn expect_not_live(reply: Reply) {
+  expect reply.status() == 409 and reply.text_at("error") == "not_live"
+}
+
 pub fn preview_pattern(by: TestClient, type_id: Str, pattern: Str) -> Reply {
   by.post("/_api/types/{type_id}/pattern/preview", json.object().put("pattern", pattern).finish())
 }
