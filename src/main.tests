@@ -365,6 +365,68 @@ test "a removal's note may be in its body, and can be corrected" with scenarios 
   })
 }
 
+// What a removal's query or its body holds.
+type Sent = nothing | note(Text) | mistake
+
+const longest_note = "é".repeat(500)
+
+const removal_queries: List<(Text, Sent)> = [
+  ("", :nothing),
+  ("?utm=1", :nothing),
+  ("?note=", :note("")),
+  ("?note=In+query", :note("In query")),
+  ("?note={longest_note.percent_encode()}", :note(longest_note)),
+  ("?note={longest_note.percent_encode()}a", :mistake),
+  ("?note=a&note=b", :mistake),
+]
+
+const removal_bodies: List<(Text, Sent)> = [
+  ("", :nothing),
+  (`{}`, :nothing),
+  (`{"note":""}`, :note("")),
+  (`{"note":"In body"}`, :note("In body")),
+  (`{"note":"NOTE"}`.replace("NOTE", longest_note), :note(longest_note)),
+  (`{"note":"NOTEa"}`.replace("NOTE", longest_note), :mistake),
+  (`{"note":"a","note":"b"}`, :mistake),
+  (`{"note":"a","why":"b"}`, :mistake),
+  (`{"note":null}`, :mistake),
+  (`{"note":1}`, :mistake),
+  (`{"note":"a"`, :mistake),
+  ("note=a", :mistake),
+  ("null", :mistake),
+  ("[]", :mistake),
+]
+
+test "however a removal is sent, visitors see its note, or it's refused and changes nothing"
+    with scenarios {
+  (query, in_query) = each(removal_queries)
+  was_removed = each(false, true)
+  with_server(() => {
+    Lab { root, physics, .. } = set_up_lab()
+    for (body, in_body) in removal_bodies {
+      page = post_page(root, physics, "Optics")
+      (id, address) = (page.text_at("id"), page.text_at("address"))
+      if was_removed { expect remove(root, id, "?note=First").status() == 204 }
+      before = anonymous().get(address)
+      wait(2s)
+
+      status = remove(root, id, query, body).status()
+      (expected, note) = match (in_query, in_body) {
+        (:nothing, :nothing) => (if was_removed { 409 } else { 204 }, "")
+        (:note(text), :nothing) | (:nothing, :note(text)) => (204, text[..])
+        else => (400, "")
+      }
+
+      expect status == expected
+      after = anonymous().get(address)
+      if status == 204 { expect_note(address, note) } else { expect after.body == before.body }
+      if was_removed {
+        expect after.text_at("removed_at") == before.text_at("removed_at")
+      }
+    }
+  })
+}
+
 test "only an admin corrects a closed department's note, and a merged one has none" with scenarios {
   with_server(() => {
     ArtSchool { root, artweb, physics, art } = set_up_art()
