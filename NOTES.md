@@ -36,6 +36,8 @@
 15. A visitor who adds an index name to an address is redirected once at most.
 16. A visit changes nothing.
 17. Nobody but an admin moves a department to an address that wasn't already its own.
+18. Visitors see the note that a record's latest removal or correction gave, and a correction changes
+    nothing else.
 
 ## Other rules
 - A department's webmasters define its own content types. An admin defines those that every
@@ -81,6 +83,8 @@
   can't leave the department that owns its type, and a removed one can't be restored outside it.
 - A record can't be removed while live ones are under it, or edited while it's removed. Restoring it
   needs a live parent, and derives its address afresh.
+- A removal's body is JSON, and a `note` of null in it gets 400. `?note=` gives an empty note, and so
+  gets 400 if the body has a note too.
 - A merge can't be undone. The records, types and staff go to the department that remains. Someone
   who was in both keeps their higher role.
 - A merge is all or nothing. One of some 400,000 records is made when nobody else is editing.

@@ -153,7 +153,8 @@ webmaster whatever their editors may. A refusal is `{"error", "message"}`. A lis
 | `GET /records/:id`, `GET /records/:id/addresses` | any member | |
 | `POST /records` | its editors | `type`, `parent`, `fields`? |
 | `PATCH /records/:id` | its editors | `fields`? (null clears one), `parent`? |
-| `DELETE /records/:id`, `POST /records/:id/restore` | its editors | a public `?note=` to remove |
+| `DELETE /records/:id` | its editors | a public `note`?, in the body or as `?note=` |
+| `POST /records/:id/restore` | its editors | |
 | `POST /links/preview` | any webmaster | `links`: a list of `from` and `to` |
 | `POST /links` | any webmaster | the same, and the preview's `token` |
 
@@ -165,6 +166,11 @@ starts with `/` gets 403 `not_allowed`.
 A preview is `{"moves": [{"record", "from", "to"}], "token"}`. If the list is no longer exact when
 its token is sent, the change gets 409 `stale_preview` and nothing moves. A record's `PATCH` needs no
 preview, and replies with `{"record", "moves"}`.
+
+To correct a removed record's note, send its `DELETE` again with the new one, which may be empty. That
+gets 204, and `removed_at` stays. With no note, or for a merged department, it gets 409 `not_live`. An
+empty body or `{}` gives no note. A note in both the body and the query gets 400, as does a body that's
+malformed or has another field.
 
 A change is saved whole or not at all, and other writers wait for it. On four cores, renaming a
 department of 100,000 records took 2 s and merging it 5 s. With 400,000 they took 7 s and 20 s, and
@@ -207,6 +213,9 @@ route makes the right call, with the caller, role and token that it should.
 *Edits*
 - Giving a record its address takes none from another record.
 - Adding, removing or restoring a record does that to it and to no other.
+- A removal or a correction saves the note that it's given, which is the one that visitors get. A
+  correction goes ahead just when the record is removed and there's a note. It keeps `removed_at`, and
+  changes nothing else. Reading the note from the request is only tested.
 - An edit, a move or a pattern change removes no record and restores none. A merge only ends the
   department that it names.
 - Defining or extending a type changes no address.

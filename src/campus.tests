@@ -39,3 +39,7 @@ pub fn move(edit state: State, id: Str, parent: Str) {
 }
 
 pub const notice = Notice { removed_at: Moment.epoch(), note: "closed" }
+
+pub fn remove(edit state: State, id: Str) {
+  records.remove(edit state, id, notice.note, notice.removed_at)
+}

@@ -4,7 +4,6 @@ import ./campus
 import ./content_types
 import ./departments { Merger }
 import ./previews { NewPattern }
-import ./records
 
 // A test counts CPU time in calls and loop passes, so this doesn't depend on the machine. The
 // costliest change is a merge with its preview, at about 40us a record.
@@ -89,6 +88,6 @@ test "whatever the tree's shape, and even if all its records clash, each change 
   }
 
   // Removed records stay in their trees.
-  for id in ids.reversed() { records.remove(edit state, id, campus.notice) }
+  for id in ids.reversed() { campus.remove(edit state, id) }
   expect_quick(state, draft => change_pattern(edit draft, "course", `/{title}`))
 }

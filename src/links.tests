@@ -1,5 +1,4 @@
 import ./campus
-import ./records
 import ./scenes { link }
 import ./state { admin_role }
 
@@ -59,7 +58,7 @@ test "only a new row holds its path against later ones, and an owner counts befo
 test "a path that leads to another record by an index name is taken" {
   var state = staffed()
   campus.set_field(edit state, "staff", "title", "people")
-  if each(false, true) { records.remove(edit state, "staff", campus.notice) }
+  if each(false, true) { campus.remove(edit state, "staff") }
   expect_statuses(state, wendy, [
     ("/Physics/INDEX%2Ehtml/", "/physics/optics", :taken),
     ("/physics/people/index.htm", "/physics/optics", :taken),
@@ -105,7 +104,7 @@ test "a department's old addresses are its paths, but its pages' aren't" {
 test "a webmaster of two departments keeps their paths apart, even if one is closed" {
   var state = staffed()
   state.seats.put(("art", "wendy"), :webmaster)
-  if each(false, true) { records.remove(edit state, "art", campus.notice) }
+  if each(false, true) { campus.remove(edit state, "art") }
   expect_statuses(state, wendy, [
     ("/art/a", "/physics", :not_allowed),
     ("/physics/a", "/art", :not_allowed),

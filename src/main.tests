@@ -1058,6 +1058,19 @@ test "a webmaster who races with an admin for a name never gets its address" wit
   })
 }
 
+test "of three removals at the same time, visitors see a note that one gave" with scenarios {
+  with_server(() => {
+    University { ed, physics, .. } = set_up()
+    optics = add_page(ed, physics, "Optics")
+    queries = ["?note=a", "?note=b", ""]
+    replies = simulate(only: [], () => tasks.map_index(3, i => remove(ed, optics, queries[i])))
+
+    // The one with no note only succeeds if it's first.
+    expect replies.map(reply => reply.status()) is [204, 204, 204 | 409]
+    expect anonymous().get("/physics/optics").text_at("note") is "a" | "b"
+  })
+}
+
 // Sends both requests at the same time, and returns their statuses.
 fn remove_each_other(root: TestClient, second: TestClient) -> List<Int> {
   replies = tasks.map_index(2, i => {

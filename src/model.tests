@@ -3,7 +3,7 @@
 // whose each one was.
 import random
 import ./access { Actor }
-import ./addresses { Move, Resolution }
+import ./addresses { Move, Notice, Resolution }
 import ./campus
 import ./departments { Merger }
 import ./links { Outcome, Row, Status }
@@ -53,13 +53,13 @@ type Step =
   | rename(Pick, Title)
   | rename_as_webmaster(Pick, Title)
   | move(Pick, Pick)
-  | remove(Pick)
+  | remove(Pick, Title?)  // with those words as its note
   | restore(Pick)
   | reshape(Kind, Shape)
   | merge(Pick, Pick, Title?)
   | bring_in(Pick?, List<(Spot, Spot)>)  // by a webmaster of that record's department, or an admin
 
-type Fate = live | removed | merged
+type Fate = live | removed(Notice) | merged
 
 // A department has no kind and no parent. An entry's position is its record's id.
 data Entry {
@@ -98,7 +98,7 @@ fn Model.lineage(self, at: Int) -> List<Int> {
 fn Model.department(self, at: Int) -> Int { @lineage(at).last() else at }
 
 // Takes the step and returns true, or returns false if it should be refused.
-fn Model.take_step(edit self, step: Step) -> Bool {
+fn Model.take_step(edit self, step: Step, now: Moment) -> Bool {
   var newcomers = List<Int>()
   match step {
     :add_department(title) => @entries.push(Entry { kind: none, parent: none, title })
@@ -112,7 +112,7 @@ fn Model.take_step(edit self, step: Step) -> Bool {
     }
     :rename_as_webmaster(at, title) => {
       var renamed = copy self
-      if not renamed.take_step(:rename(at, title)) { return false }
+      if not renamed.take_step(:rename(at, title), now) { return false }
       if @is_department(at) and @owners.get(renamed.entries[at].address) != at { return false }
       @entries[at].title = title
     }
@@ -121,13 +121,18 @@ fn Model.take_step(edit self, step: Step) -> Bool {
       if @lineage(parent).has(at) { return false }
       @entries[at].parent = parent
     }
-    :remove(at) => {
+    :remove(at, note) => {
       has_children = @entries.any(entry => entry.parent == at and entry.fate is :live)
-      if has_children or not @is_live(at) { return false }
-      @entries[at].fate = :removed
+      removed_at = match @entries[at].fate {
+        :live if not has_children => now
+        :removed(first) if note is not none => first.removed_at
+        else => return false
+      }
+
+      @entries[at].fate = :removed(Notice { removed_at, note: note?.words else "" })
     }
     :restore(at) => {
-      if @entries[at].fate is not :removed { return false }
+      if @entries[at].fate is not :removed(_) { return false }
       if @entries[at].parent is some(parent) and not @is_live(parent) { return false }
       @entries[at].fate = :live
     }
@@ -258,13 +263,13 @@ fn Model.compare(self, state: State) {
 
 fn Model.visit(self, path: Str) -> Resolution {
   at = @reached_by(path) else return :unknown
-  if not @is_live(at) { return :removed(campus.notice) }
+  if @entries[at].fate is :removed(notice) { return :removed(notice) }
   if path == @entries[at].address { :here(id_of(at)) } else { :moved(@entries[at].address) }
 }
 
 // Makes the real change. Returns the moves that its preview listed, if it needs one. An import has
 // to list these outcomes.
-fn perform(edit state: State, step: Step, outcomes: [Outcome]) -> List<Move>? {
+fn perform(edit state: State, step: Step, now: Moment, outcomes: [Outcome]) -> List<Move>? {
   new_id = id_of(state.records.size())
   match step {
     :add_department(title) => departments.add(edit state, new_id, title.words)
@@ -284,7 +289,7 @@ fn perform(edit state: State, step: Step, outcomes: [Outcome]) -> List<Move>? {
       records.update(edit state, id_of(at), changes, none)
     }
     :move(at, parent) => campus.move(edit state, id_of(at), id_of(parent))
-    :remove(at) => records.remove(edit state, id_of(at), campus.notice)
+    :remove(at, note) => records.remove(edit state, id_of(at), note?.words, now)
     :restore(at) => records.restore(edit state, id_of(at))
     :reshape(kind, shape) => {
       return by_preview(edit state, :set_pattern(NewPattern {
@@ -363,12 +368,13 @@ fn run(steps: [Step]) {
     })
   }
 
-  for step in opening + steps {
-    is_allowed = model.take_step(step)
+  for done, step in opening + steps {
+    now = Moment.epoch() + 1s * done
+    is_allowed = model.take_step(step, now)
 
     // As in the store, a change that fails is discarded.
     var after = copy state
-    listed = perform(edit after, step, model.outcomes) catch _ {
+    listed = perform(edit after, step, now, model.outcomes) catch _ {
       expect not is_allowed
       continue
     }
@@ -392,7 +398,7 @@ test "and does so over a long history with merges" (seed: u32) {
       0..=2 => :add(kind, at, title)
       3..=6 => :rename(at, title)
       7..=8 => :move(at, other)
-      9..=10 => :remove(at)
+      9..=10 => :remove(at, if rng.below(3) == 0 { none } else { title })
       11..=12 => :restore(at)
       13..=14 => :reshape(kind, Shape.all[rng.below(4)])
       15..=18 => {

@@ -124,7 +124,7 @@ test "a merge brings types, staff and removed records along" {
   var state = campus.new()
   campus.define(edit state, "kiln", `{parent}/kiln`, "art")
   campus.add(edit state, "kiln", "art", "big")
-  records.remove(edit state, "big", campus.notice)
+  campus.remove(edit state, "big")
   for (member, in_art, in_physics) in [
     ("ann", Role.editor, Role.webmaster),
     ("bo", :webmaster, :editor),

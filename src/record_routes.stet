@@ -2,10 +2,10 @@
 // role.
 import error
 import json { Json }
-import server/http { Created, Reply, Request, Response, SignedIn }
+import server/http { Created, Later, Reply, Request, Response, SignedIn }
 import server/verbs { Verbs }
 import ./access
-import ./addresses { Move, Notice }
+import ./addresses { Move }
 import ./limits
 import ./paging { PageSize, Paging }
 import ./records
@@ -101,12 +101,30 @@ fn update(caller: SignedIn<Text>, request: Request, id: Str, changes: Changes) -
 }
 
 type Note = Text where it.size <= 1_000
-data Removal is http.Query { note: Note = "" }
 
-fn remove(caller: SignedIn<Text>, request: Request, id: Str, removal: Removal) -> Response {
+// An empty note is still a note, since it clears an earlier one.
+data RemovalQuery { note: Note? }
+RemovalQuery is http.Query { null_is_none = false }
+
+data RemovalBody { note: Note? }
+RemovalBody is Json { null_is_none = false }
+
+fn remove(
+  caller: SignedIn<Text>,
+  request: Request,
+  id: Str,
+  query: RemovalQuery,
+  raw: http.Body,
+  body: Later<RemovalBody>,
+) -> Response {
+  in_body = if raw.bytes.is_empty() { none } else { body.read().note }
+  error.check(
+    in_body is none or query.note is none,
+    "give the note in the body or the query, not both",
+  )
   database.write(request, caller, (state, tx) => {
     access.permit_removal(state, access.actor(tx), id)
-    records.remove(edit state, id, Notice { removed_at: tx.now, note: removal.note })
+    records.remove(edit state, id, in_body else query.note, tx.now)
     http.empty(204)
   })
 }

@@ -188,17 +188,35 @@ fn join_department(edit state: State, top: Str, department: Str) {
   }
 }
 
-pub fn remove(edit state: State, id: Str, take notice: Notice) {
+// Removes a live record, or corrects the note of one that's already removed.
+pub fn remove(edit state: State, id: Str, note: Text?, now: Moment) {
+  spec was = (old state).book.standings.row(id)
   claim if succeeds and (old state).is_valid() { state.is_valid() }
-  claim if succeeds { state.book.standings.row(id) == :removed(old notice) }
-  claim state.book.standings.differs_only_at((old state).book.standings, id)
-
-  check_live(state, id)
-  if state.children(id).any(child => state.book.is_live(child)) {
-    fail error.conflict("move or remove the records under it first", code: "has_children")
+  claim if succeeds {
+    state.book.standings.row(id) is some(:removed(notice))
+      and notice.note == (note else "")
+      and notice.removed_at == if was is some(:removed(first)) { first.removed_at } else { now }
   }
 
-  state.book.remove(id, notice)
+  // A correction needs a removed record and a note, and nothing more.
+  claim if was is not some(:live(_)) { succeeds == (was is some(:removed(_)) and note is not none) }
+
+  // Nothing else changes.
+  claim state.book.standings.differs_only_at((old state).book.standings, id)
+  claim identical(state.book.owners, (old state).book.owners)
+  claim identical(state, State { ..old state, book: state.book })
+
+  var removed_at = now
+  if state.book.standings.get(id) is some(:removed(first)) and note is not none {
+    removed_at = first.removed_at
+  } else {
+    check_live(state, id)
+    if state.children(id).any(child => state.book.is_live(child)) {
+      fail error.conflict("move or remove the records under it first", code: "has_children")
+    }
+  }
+
+  state.book.remove(id, Notice { removed_at, note: note else "" })
   prove if (old state).is_valid() { wishes.all_follow_patterns(state) } by {
     wishes.leaf_affects_no_other(old state, state, id)
   }

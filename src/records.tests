@@ -115,13 +115,13 @@ test "a record is removed after those under it, and restored before them" {
   var state = campus.new()
   campus.add(edit state, "page", "art", "clay")
   campus.add(edit state, "page", "clay", "pots")
-  expect remove(edit state, each("clay", "art"), notice) fails error.Error {
+  expect campus.remove(edit state, each("clay", "art")) fails error.Error {
     code: "has_children",
     ..,
   }
 
-  for id in ["pots", "clay"] { remove(edit state, id, notice) }
-  expect remove(edit state, "clay", notice) fails error.Error { code: "not_live", .. }
+  for id in ["pots", "clay"] { campus.remove(edit state, id) }
+  expect remove(edit state, "clay", none, Moment.epoch()) fails error.Error { code: "not_live", .. }
   expect set_field(edit state, "clay", "title", "Mud") fails error.Error { code: "not_live", .. }
   expect restore(edit state, "pots") fails error.Error { code: "parent_not_live", .. }
   expect campus.add(edit state, "page", "clay", "x") fails error.Error {
@@ -144,7 +144,7 @@ test "a removed record follows its parent to a department where it can't be rest
   campus.define(edit state, "kiln", "/kiln", "art")
   campus.add(edit state, "page", "art", "clay")
   campus.add(edit state, "kiln", "clay", "big")
-  remove(edit state, "big", notice)
+  campus.remove(edit state, "big")
   move(edit state, "clay", "physics")
   expect state.record("big").department == "physics"
   expect restore(edit state, "big") fails error.Error { code: "foreign_type", .. }
