@@ -14,7 +14,7 @@ import ./scenes {
   expect_redirect, log_in, Lab, set_up_lab, expect_pattern_moves, ArtSchool, set_up_art, post_type,
   post_record, post_login, restart_with_admin, post_department, Faculty, set_up_faculty, link,
   preview_links, statuses_in, outcomes_in, confirm_links, bring_in, College, set_up_college, remove,
-  expect_note, expect_not_live,
+  expect_note, expect_not_live, change_pattern,
 }
 
 fn with_server(scene: fn()) { scenarios.run(main, settings: admin_settings, scene) }
@@ -620,6 +620,32 @@ test "a webmaster's rename is refused before the records below are moved" with s
     for _ in 0..24 { parent = add_page(artweb, parent, "a".repeat(80)) }
     expect set_field(root, art, "name", "b".repeat(80)).text_at("error") == "address_too_long"
     expect_move_refused(set_field(artweb, art, "name", "b".repeat(80)))
+  })
+}
+
+test "a department starts at its code's address, which its webmaster can't change" with scenarios {
+  with_server(() => {
+    College { root, artweb, physics, art, .. } = set_up_college()
+    expect root.patch("/_api/types/department", `{"add_fields":["code"]}`).status() == 200
+    for (id, code) in [(physics, "phys"), (art, "art")] { _ = set_field(root, id, "code", code) }
+    change_pattern(root, "department", `/{code}`)
+
+    added = root.post("/_api/departments", `{"name":"Chemistry","fields":{"code":"chem"}}`)
+    expect added.status() == 201
+    expect root.get("/_api/records/{added.text_at("id")}/addresses").json_at("items") == `["/chem"]`
+    for law in [
+      `{"name":"Law","fields":{"colour":"red"}}`,
+      `{"name":"Law","fields":{"name":"Law"}}`,
+      `{"fields":{"name":"Law"}}`,
+    ] {
+      expect root.post("/_api/departments", law).status() == 400
+    }
+
+    expect anonymous().get("/untitled").status() == 404
+    expect set_field(artweb, art, "name", "Design").int_at("moves.size") == 0
+    expect_move_refused(set_field(artweb, art, "code", "law"))
+    expect_move_refused(artweb.patch("/_api/records/{art}", `{"fields":{"code":null}}`))
+    expect_at("/untitled", add_department(root, "Law"))
   })
 }
 

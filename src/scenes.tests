@@ -164,6 +164,11 @@ pub fn set_pattern(by: TestClient, type_id: Str, pattern: Str, token: Str) -> Re
   by.post("/_api/types/{type_id}/pattern", body)
 }
 
+pub fn change_pattern(by: TestClient, type_id: Str, pattern: Str) {
+  token = preview_pattern(by, type_id, pattern).text_at("token")
+  expect set_pattern(by, type_id, pattern, token).status() == 200
+}
+
 // Previews and confirms a pattern for pages. Both have to list just these moves, and each old
 // address then has to be one redirect from its record.
 pub fn expect_pattern_moves(by: TestClient, pattern: Str, moves: [(Str, Str)]) {
