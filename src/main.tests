@@ -649,6 +649,40 @@ test "a department starts at its code's address, which its webmaster can't chang
   })
 }
 
+type FieldName = code | campus | unknown
+
+test "a new department's fields are checked, kept and put in its address as any record's are" (
+  drawn: List<(FieldName, Title)>,
+) with scenarios {
+  fields = Map<Text, Text>.of(drawn, ((name, value)) => (name.name, value))
+  with_server(() => {
+    root = log_in("root")
+    physics = add_department(root, "Physics")
+    _ = root.patch("/_api/types/department", `{"add_fields":["code","campus"]}`)
+    change_pattern(root, "department", `/{campus}/{name}-{code}`)
+    twin_type = `{"name":"twin","pattern":"/twin/{campus}/{name}-{code}",`
+      + `"fields":[{"name":"name"},{"name":"code"},{"name":"campus"}]}`
+    expect root.post("/_api/types", twin_type).status() == 201
+
+    var all_fields = copy fields
+    all_fields["name"] = "Law"
+    record = json.object().put("type", "twin").put("parent", physics).put("fields", all_fields)
+    twin = root.post("/_api/records", record.finish())
+    department = json.object().put("name", "Law").put("fields", fields)
+    law = root.post("/_api/departments", department.finish())
+    if fields.has("unknown") {
+      expect law.status() == 400 and law.body == twin.body
+      expect root.get("/_api/records?type=department").int_at("items.size") == 1
+    } else {
+      expect law.status() == 201
+      expect json.decode<Map<Text, Text>>(law.json_at("fields")) == all_fields
+      addresses = root.get("/_api/records/{law.text_at("id")}/addresses")
+      expect addresses.int_at("items.size") == 1
+      expect "/twin{addresses.text_at("items.0")}" == twin.text_at("address")
+    }
+  })
+}
+
 test "a pattern change gives the plain address to the higher page" with scenarios {
   with_server(() => {
     Lab { root, physics, lab } = set_up_lab()
