@@ -107,6 +107,10 @@ Every record is under a parent, up to a department. A department is itself a rec
 type `department`, so it's read, renamed and closed by the routes for records. A site is a type that
 you define, with pages as another type under it.
 
+If the departments' pattern uses a field that you've added, as `/{code}` does, create each one with it:
+`{"name": "Chemistry", "fields": {"code": "chem"}}`. Without it, the department starts at `/untitled`, and
+keeps that address for good. A `name` inside `fields` gets 400.
+
 Only an admin may move a department to an address that isn't already its own. A webmaster's edit that
 would gets 403 `not_allowed`, and changes nothing. They may edit its fields if it stays where it is, or
 goes to an address of its own, whether that's old, brought in or gained by a merge.
@@ -139,7 +143,7 @@ webmaster whatever their editors may. A refusal is `{"error", "message"}`. A lis
 | `POST /login`, `POST /logout` | anyone | `name`, `password` to log in |
 | `POST /password` | any member | `old_password`, `new_password` |
 | `POST /people`, `DELETE /people/:name` | admin | `name`, `password` to add one. Nobody can remove themselves |
-| `POST /departments` | admin | `name` |
+| `POST /departments` | admin | `name`, and its other `fields`? |
 | `GET /departments/:id/staff` | its editors | |
 | `PUT`, `DELETE /departments/:id/staff/:name` | its webmasters | `role`: `editor` or `webmaster` |
 | `POST /departments/:id/merge/preview` | admin | `into`, and a new `name`? for both |

@@ -9,7 +9,7 @@ import ./departments { Merger }
 import ./limits
 import ./paging { Paging }
 import ./previews { Preview }
-import ./state { database, FieldValue, Role }
+import ./state { database, FieldValue, Role, Values }
 import ./views
 
 pub fn add_routes(edit router: http.Router<Text>) {
@@ -25,12 +25,12 @@ pub fn add_routes(edit router: http.Router<Text>) {
 
 type DepartmentName = FieldValue where not unicode.trim(it).is_empty(), "can't be blank"
 
-data NewDepartment is Json { name: DepartmentName }
+data NewDepartment is Json { name: DepartmentName, fields: Values = Map() }
 
 fn create(admin: Staff<Text>, request: Request, new: NewDepartment) -> Response {
   database.write(request, admin, (state, tx) => {
     id = tx.new_id()
-    departments.add(edit state, id, new.name)
+    departments.add(edit state, id, new.name, new.fields)
     Created(views.record(state, id)).respond()
   })
 }

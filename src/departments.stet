@@ -2,17 +2,24 @@
 import error
 import ./derive
 import ./records
-import ./state { department_type, FieldValue, Record, State }
+import ./state { department_type, FieldValue, Record, State, Values }
 import ./tree { Id }
 import ./wishes
 
-pub fn add(edit state: State, id: Str, name: FieldValue) {
+pub fn add(edit state: State, id: Str, name: FieldValue, fields: Values = Map()) {
   claim if succeeds and (old state).is_valid() { state.is_valid() }
   claim if succeeds { state.book.has_live(id) }
   claim state.book.standings.differs_only_at((old state).book.standings, id)
 
+  if fields.has("name") {
+    fail error.with_field(error.bad_request("goes beside fields, and not inside"), "fields.name")
+  }
+
+  var values: Values = Map.of_pairs([("name", name)])
+  for field, value in fields { values[field] = value }
+  records.check_values(state.content_type(department_type), values)
   state.records.insert(id, Record { content_type: department_type, parent: none, department: id })
-  state.values.insert(id, Map.of_pairs([("name", name)]))
+  state.values.insert(id, values)
   prove if (old state).is_valid() { tree.is_forest(state.records) } by {
     tree.adding_keeps_forest((old state).records, state.records, id)
   }

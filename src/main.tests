@@ -1309,7 +1309,8 @@ fn set_up_department(name: Str) -> Customer {
   _ = set_pattern(webmaster, type_id, `{parent}/{title}`, token)
   _ = editor.get("/{name}")
   _ = bring_in(webmaster, [link("/{name}/old.html", "/{name}")])
-  annex = add_department(root, "{name} annex")
+  coded = `{"name":"NAME annex","fields":{"code":"NAME","campus":"North"}}`.replace("NAME", name)
+  annex = root.post("/_api/departments", coded).text_at("id")
   _ = merge(root, annex, department, preview_merge(root, annex, department).text_at("token"))
 
   // This only works once, so it comes last, for the others to try first.
@@ -1328,9 +1329,17 @@ fn set_up_department(name: Str) -> Customer {
   }
 }
 
+fn with_department_fields(scene: fn()) {
+  with_server(() => {
+    more = `{"add_fields":["code","campus"]}`
+    expect log_in("root").patch("/_api/types/department", more).status() == 200
+    scene()
+  })
+}
+
 test "no route lets one department change another's data" with scenarios {
   set_time_limit(5m)
-  access_test.run(with_server, set_up_department, [
+  access_test.run(with_department_fields, set_up_department, [
     // Records and types are published, so they may be read across departments.
     :shared("GET /* except /_api/departments/*"),
     // Departments share one set of addresses, so a clash's number depends on the others'.
@@ -1347,5 +1356,5 @@ test "no route lets one department change another's data" with scenarios {
 // causes a panic or gets a 500.
 test "no sequence of requests breaks a rule" (seed: request_search.Seed) with scenarios {
   set_time_limit(5m)
-  request_search.run(with_server, seed, set_up_department)
+  request_search.run(with_department_fields, seed, set_up_department)
 }

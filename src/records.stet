@@ -254,7 +254,7 @@ fn check_field(content_type: ContentType, name: Str) {
   }
 }
 
-fn check_values(content_type: ContentType, values: Values) {
+pub fn check_values(content_type: ContentType, values: Values) {
   for name, _ in values { check_field(content_type, name) }
   for field in content_type.fields {
     if field.required and unicode.trim(values.get(field.name) else "").is_empty() {
