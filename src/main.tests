@@ -482,6 +482,25 @@ test "a pattern only changes by a preview that's still true" with scenarios {
   })
 }
 
+test "a pattern's words are shown as written, and spelled in an address as a title's are"
+    with scenarios {
+  with_server(() => {
+    College { root, optics, .. } = set_up_college()
+    for (word, spelled) in [("études", "etudes"), ("straße", "strasse"), ("σπουδές", "σπουδέσ")] {
+      pattern = `{department}/WORD/{title}`.replace("WORD", word)
+      change_pattern(root, "page", pattern)
+      expect root.get("/_api/types/page").text_at("pattern") == pattern
+      expect_at(link_to("/physics/{spelled}/optics"), optics)
+    }
+
+    expect_redirect(link_to("/physics/σπουδές/optics"), link_to("/physics/σπουδέσ/optics"))
+    for word in ["Études", "a b", "a.b", "l'art"] {
+      pattern = `{department}/WORD/{title}`.replace("WORD", word)
+      expect preview_pattern(root, "page", pattern).status() == 400
+    }
+  })
+}
+
 fn expect_pattern_refused(reply: Reply) {
   expect reply.status() == 403 and reply.text_at("error") == "not_allowed"
   for advice in [`{department}/`, `{parent}/`, "ask an admin"] {

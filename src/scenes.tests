@@ -165,8 +165,9 @@ pub fn set_pattern(by: TestClient, type_id: Str, pattern: Str, token: Str) -> Re
 }
 
 pub fn change_pattern(by: TestClient, type_id: Str, pattern: Str) {
-  token = preview_pattern(by, type_id, pattern).text_at("token")
-  expect set_pattern(by, type_id, pattern, token).status() == 200
+  listed = preview_pattern(by, type_id, pattern)
+  expect listed.status() == 200
+  expect set_pattern(by, type_id, pattern, listed.text_at("token")).status() == 200
 }
 
 // Previews and confirms a pattern for pages. Both have to list just these moves, and each old
