@@ -1,3 +1,5 @@
+import unicode
+
 fn sample_value(placeholder: Placeholder) -> Text {
   match (placeholder.source, placeholder.field[..]) {
     (:ancestor(0), "title") => "optics"
@@ -38,6 +40,46 @@ test "a malformed pattern is refused" {
   expect parse(each("/_api", "/News", "/a b", "/..", "/a}", "/a?b", "/é")) fails :bad_words
   expect parse(each(`/{}`, `/{a.b}`, `/{parent.}`, `/{department.parent.a}`)) fails :bad_placeholder
   expect parse(each(`/a/{parent}`, `/{parent.department}`)) fails :misplaced_address
+}
+
+fn address_from(word: Str) -> Text? { (try try_parse("/{word}")).render("", []) }
+
+test "a word may have any letter or digit but a capital, and is spelled as a title is" {
+  set_time_limit(120s)
+  for code in 0..0x20000 {
+    c = Char.of(u32(code)) else continue
+    if c is '/' | '-' { continue }
+    word = "é{c}ß"
+    is_wanted = match unicode.category(c) {
+      :lowercase_letter | :decimal_number => true
+      :other_letter | :nonspacing_mark | :spacing_mark => not unicode.is_default_ignorable(c)
+      :modifier_letter => unicode.lower(unicode.nfkd(word)) == unicode.nfkd(word)  // ʰ, but not ᴬ
+      else => false
+    }
+
+    expect address_from(word) == if is_wanted { "/{slug.shortened(word)}" } else { none }
+  }
+}
+
+// Saved patterns have such words, and have to go on giving the same addresses.
+test "a word that's spelled as an address already is kept as it is" {
+  set_time_limit(120s)
+  for code in 0..0x20000 {
+    c = Char.of(u32(code)) else continue
+    for word in ["{c}", "α{c}", "{c}\u{316}"] {
+      if slug.of(word) == word { expect address_from(word) == "/{word}" }
+    }
+  }
+
+  expect address_from("a".repeat(299)) == "/{"a".repeat(299)}"
+}
+
+test address_from {
+  "e\u{301}\u{323}s" => "/es"
+  "ทำ"               => "/ท\u{e4d}\u{e32}"
+  "\u{301}e"         => none
+  "e-\u{301}"        => none
+  "é1\u{301}"        => none
 }
 
 test "a pattern lists the fields that it reads" {
