@@ -52,6 +52,8 @@
 - A field's value is text. In an address it's in lower case, with hyphens between its words, and is
   cut to 80 characters, between words if it can be. Only its first 1,000 bytes are read. The letters
   a to z lose their accents, and other letters, such as ø and ł, and other scripts are kept.
+- A pattern's words may also have digits and letters with no case, in any script. They aren't cut to
+  80 characters.
 - A segment with no letters or digits is left out of an address, unless it's the last, which becomes
   `untitled`.
 - A path in capitals or with a final slash gets one redirect to the current address. A redirect keeps

@@ -117,7 +117,9 @@ goes to an address of its own, whether that's old, brought in or gained by a mer
 
 A pattern starts with `/`, `{parent}/` or `{department}/`. The last two stand for that record's
 address. After that it has lower-case words and fields: `{title}`, `{parent.title}`,
-`{parent.parent.title}` and so on, or `{department.name}`.
+`{parent.parent.title}` and so on, or `{department.name}`. The words may have any lower-case letters,
+with or without accents, and are spelled in an address as a title's are. So `{parent}/études/straße`
+gives `/physics/etudes/strasse`. The type shows its pattern as it was written.
 
 Only an admin may give a type a pattern that starts with `/`, whether it's shared or a department's.
 **The type's editors can then take any free address that the pattern gives, and nobody can undo that.**

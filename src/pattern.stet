@@ -61,7 +61,7 @@ fn parse_segment(segment: Str, edit placeholders: List<Placeholder>) -> List<Pie
   var pieces = List<Piece>(), rest = segment
   loop {
     (words, opened) = rest.cut('{')
-    if not words.split('-').all(word => slug.of(word) == word) { fail Invalid.bad_words }
+    if not words.split('-').all(word => slug.is_lower_case_word(word)) { fail Invalid.bad_words }
     if not words.is_empty() { pieces.push(:words(words)) }
     (inside, closed) = (opened else return pieces).cut('}')
     rest = closed else fail Invalid.unclosed_brace

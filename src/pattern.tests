@@ -37,7 +37,7 @@ test "a malformed pattern is refused" {
   expect parse(each("", "news", `{title}`, `{parent}`, `{parent}x/y`)) fails :bad_start
   expect parse(each("/", "/a//b", `{parent}/a/`)) fails :empty_segment
   expect parse(`/{title`) fails :unclosed_brace
-  expect parse(each("/_api", "/News", "/a b", "/..", "/a}", "/a?b", "/é")) fails :bad_words
+  expect parse(each("/_api", "/News", "/a b", "/..", "/a}", "/a?b", "/É")) fails :bad_words
   expect parse(each(`/{}`, `/{a.b}`, `/{parent.}`, `/{department.parent.a}`)) fails :bad_placeholder
   expect parse(each(`/a/{parent}`, `/{parent.department}`)) fails :misplaced_address
 }

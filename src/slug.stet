@@ -27,6 +27,23 @@ pub fn shortened(text: Str) -> Text {
 // Returns a path as an address would spell it: in lower case, and with no slash at its end.
 pub fn normal_path(path: Str) -> Text { unicode.nfc(unicode.fold_full(path.trim_suffix("/"))) }
 
+// Whether `text` has only digits, and letters that aren't capitals, with any accents. A slug's own
+// words all count, though Cherokee's are in capitals.
+pub fn is_lower_case_word(text: Str) -> Bool {
+  if of(text) == text { return true }
+  var is_after_letter = false
+  for c in text.chars {
+    match role_of(c) {
+      :word => is_after_letter = unicode.is_letter(c)
+      :mark if is_after_letter => {}
+      else => return false
+    }
+  }
+
+  // Taking letters apart also finds the capital in one like ǅ.
+  not unicode.nfkd(text).chars.any(c => unicode.is_upper(c))
+}
+
 type Role = word | mark | silent | gap
 
 fn role_of(c: Char) -> Role {
