@@ -145,6 +145,32 @@ test "only an admin and its own webmasters choose a department's staff" with sce
   })
 }
 
+test "a closed department's staff can be listed and unseated, but not a merged one's"
+    with scenarios {
+  with_server(() => {
+    College { root, artweb, physed, physics, art, gallery, .. } = set_up_college()
+    for id in [gallery, art] { expect remove(root, id).status() == 204 }
+    staff = "/_api/departments/{art}/staff"
+    for by in [root, artweb] {
+      listed = by.get(staff)
+      expect listed.status() == 200
+      expect listed.json_at("items") == `[{"name":"artweb","role":"webmaster"}]`
+    }
+
+    expect physed.get(staff).status() == 403
+    expect_not_live(root.put("{staff}/physed", `{"role":"editor"}`))
+    expect root.delete("{staff}/artweb").status() == 204
+    expect root.get(staff).int_at("items.size") == 0
+    for id in [gallery, "nowhere"] {
+      expect root.get("/_api/departments/{id}/staff").status() == 404
+    }
+
+    expect root.post("/_api/records/{art}/restore", "").status() == 200
+    _ = merge(root, art, physics, preview_merge(root, art, physics).text_at("token"))
+    expect_not_live(root.get(staff))
+  })
+}
+
 test "only an admin adds and removes people, who can change their own password" with scenarios {
   with_server(() => {
     root = log_in("root")
