@@ -171,6 +171,31 @@ test "a closed department's staff can be listed and unseated, but not a merged o
   })
 }
 
+test "closing a department changes nobody's right to read anything of it" with scenarios {
+  with_server(() => {
+    College { root, artweb, physed, art, gallery, .. } = set_up_college()
+    readers = [root, artweb, add_staff(root, art, "arted", "editor"), physed, anonymous()]
+    type_id = post_type(artweb, art, `{parent}/{title}`).text_at("id")
+    paths: List<Text> = [
+      "departments/{art}/staff",
+      "records/{art}",
+      "records/{art}/addresses",
+      "records/{gallery}",
+      "records/{gallery}/addresses",
+      "records?department={art}",
+      "records?parent={art}",
+      "types",
+      "types/{type_id}",
+    ]
+
+    were = paths.map(path => readers.map(by => by.get("/_api/{path}").status()))
+    for id in [gallery, art] { expect remove(root, id).status() == 204 }
+    for at, path in paths {
+      expect readers.map(by => by.get("/_api/{path}").status()) == were[at]
+    }
+  })
+}
+
 test "only an admin adds and removes people, who can change their own password" with scenarios {
   with_server(() => {
     root = log_in("root")
