@@ -178,6 +178,9 @@ gets 204, and `removed_at` stays. With no note, or for a merged department, it g
 empty body or `{}` gives no note. A note in both the body and the query gets 400, as does a body that's
 malformed or has another field.
 
+A closed department keeps its staff, who can still be listed and unseated. Seating someone there gets 409
+`not_live`, as does listing a merged department's staff.
+
 A change is saved whole or not at all, and other writers wait for it. On four cores, renaming a
 department of 100,000 records took 2 s and merging it 5 s. With 400,000 they took 7 s and 20 s, and
 1.4 GB. A change gets 503 and changes nothing if it takes over 120 s, or if it computes for over 10 s

@@ -57,7 +57,7 @@ fn list_staff(caller: SignedIn<Text>, request: Request, id: Str, wanted: Paging)
   (by, people) = (access.reader(caller), database.members())
   paging.respond(database.read(request, state => {
     access.permit(state, by, id, :editor)
-    departments.check_open(state, id)
+    departments.check_unmerged(state, id)
     state.seats.all().under(id).page(wanted.from, wanted.limit, ((_, member), role) => {
       // A removed member's seats are deleted a moment after they are.
       some(SeatView { name: (try people.get(member)).name, role })

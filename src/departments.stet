@@ -144,6 +144,16 @@ spec fn is_open(state: State, id: Id) -> Bool {
 
 // Fails unless `id`, which came from a caller, is a department that's still open.
 pub fn check_open(state: State, id: Str) {
-  if error.found(state.records.get(id)).parent is not none { fail error.not_found() }
+  check_department(state, id)
   records.check_live(state, id)
+}
+
+// Like `check_open`, but the department may be closed.
+pub fn check_unmerged(state: State, id: Str) {
+  check_department(state, id)
+  if state.book.standings.get(id) is not some(:removed(_)) { records.check_live(state, id) }
+}
+
+fn check_department(state: State, id: Str) {
+  if error.found(state.records.get(id)).parent is not none { fail error.not_found() }
 }
