@@ -1,9 +1,7 @@
 # Notes
 
 ## Open questions
-- Should an import be able to give `/physics/index.html` to Optics, when that path already leads
-  visitors to Physics? The ticket on index names changes no import's results, but this one would break
-  rule 2. So the row is `taken`.
+None.
 
 ## Rules that must always hold
 1. Every live record has exactly one current address, which no other record has.
@@ -50,8 +48,11 @@
 - Every live record is public, with all of its fields. There are no drafts. Any member can still
   read a removed record, whatever its department.
 - A field's value is text. In an address it's in lower case, with hyphens between its words, and is
-  cut to 80 characters, between words if it can be. Only its first 1,000 bytes are read. The letters
-  a to z lose their accents, and other letters, such as ø and ł, and other scripts are kept.
+  cut to 80 characters, at its last gap if it has one, however early. Only its first 1,000 bytes are
+  read. The letters a to z lose their accents, and other letters, such as ø and ł, and other scripts
+  are kept.
+- That spelling is fixed, since a change would move saved addresses. So `ς` becomes `σ`, `ı` isn't `i`,
+  and `〇` is a gap between words.
 - A pattern's words may also have digits and letters with no case, in any script. They aren't cut to
   80 characters.
 - A segment with no letters or digits is left out of an address, unless it's the last, which becomes
@@ -70,6 +71,7 @@
   index name. If it leads them to the row's own record, it's still `new`.
 - A link is kept in the spelling that a visitor's path is looked up by. So its lower case is Unicode's
   case folding, in which `/Straße` is `/strasse`. Its accents and punctuation stay, and `+` isn't a space.
+  One with an iota subscript and a further mark may get 404 with those marks in another order.
 - A path gets a visitor 400, and so is malformed in an import, if it has a bad escape, `%2F`, an ASCII
   control character, bytes that aren't UTF-8, a plain `\`, a plain `;` before a later slash, or `.` or
   `..` as a whole part, where a part ends at `/`, `\` or `;`. So before an index name, a link's `;` has
@@ -89,7 +91,8 @@
   gets 400 if the body has a note too.
 - A merge can't be undone. The records, types and staff go to the department that remains. Someone
   who was in both keeps their higher role.
-- A merge is all or nothing. One of some 400,000 records is made when nobody else is editing.
+- A merge is all or nothing. One of some 400,000 records is made when nobody else is editing or
+  logging in.
 - A type is never deleted, and only gains optional fields and parents. A department's type can't have
   another department's as a parent.
 - Nobody signs up. An admin adds people, whose names can't have an @, and replaces a forgotten

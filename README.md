@@ -64,7 +64,11 @@ with that `from` is followed, and so on.
 
 No index name is dropped from either path. A list that has `/dept/phys/` only needs a row for
 `/dept/phys/index.html` if that's another record's. **Then bring it in first, or in the same list.** Once
-it leads visitors to one record, a row that would give it to another is `taken` instead of `new`.
+it leads visitors to one record, a row that would give it to another is `taken` instead of `new`. A
+department has its address before any import, so its own `/physics/index.html` can't go to a page.
+
+A link in Latin-1, such as `/caf%E9`, is malformed, and gets a visitor 400. So does a plain `;` before a
+later slash, so the link `/a;v2` only takes an index name as `/a%3Bv2/index.html`.
 
 **Links that differ only in their query can't be told apart,** so `/page.php?id=3` and
 `/page.php?id=4` are both malformed. You can bring in `/page.php`, which sends both to one record.
@@ -184,7 +188,8 @@ A closed department keeps its staff, who can still be listed and unseated. Seati
 A change is saved whole or not at all, and other writers wait for it. On four cores, renaming a
 department of 100,000 records took 2 s and merging it 5 s. With 400,000 they took 7 s and 20 s, and
 1.4 GB. A change gets 503 and changes nothing if it takes over 120 s, or if it computes for over 10 s
-while another writer is waiting. So make one of that size when nobody else is editing.
+while another writer is waiting. A login counts as a writer, and so can stop a very large change. Make
+one of that size when nobody else is editing or logging in.
 
 ## How far it's checked
 

@@ -1,5 +1,8 @@
 # Reviews
 
+No question below is still open. The owner had the first review's 1 changed, and the second's 1, 3, 4
+and the patterns in its 5. The rest stay as built. README.md and NOTES.md have today's rules.
+
 ## 2027-01-08, of 4b0a5df
 
 **No bug found.** Everything below was tried on the built server.
@@ -16,7 +19,7 @@
 - Records of 6 MB. Renames, pattern changes and a merge of 100,000 records, half of one title, in 1 to
   5 s. A merge of 400,000 took 20 s alone, and got 503 with another writer waiting, as README.md says.
 
-### For the owner to decide
+### Questions that the owner has since decided
 None of these breaks a rule as NOTES.md words it. The worst is first.
 
 1. **Should a webmaster be able to take others' paths by renaming their department?** It does the
@@ -58,8 +61,8 @@ None of these breaks a rule as NOTES.md words it. The worst is first.
   waited 0.4 s at most and saw only the address before or after it. A merge cut off by SIGTERM got 504,
   and after a restart the address that was watched hadn't moved.
 
-### For the owner to decide
-The five questions above are still open. These are new, and the worst is first.
+### Questions that the owner has since decided
+The worst is first.
 
 1. **Should a new department take fields other than its name?** Add the field `code` to `department`, and
    give it the pattern `/{code}`. `POST /departments` refuses a `code`, so Chemistry starts at `/untitled`

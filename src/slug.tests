@@ -9,6 +9,9 @@ test of {
   "物理 学"               => "物理-学"
   "Русский"               => "русский"
   "हिन्दी"                 => "हिन्दी"
+  "Σπουδές"               => "σπουδέσ"
+  "Yazılım YAZILIM"       => "yazılım-yazilim"
+  "二〇二五年"            => "二-二五年"
   "../_api/%2F?x#y"       => "api-2f-x-y"
   "?!"                    => ""
   ""                      => ""
@@ -18,6 +21,7 @@ test "a long value is cut between words, if it has any" {
   expect shortened("a".repeat(80)) == "a".repeat(80)
   expect shortened("é".repeat(5_000)) == "e".repeat(80)
   expect shortened("学".repeat(81)) == "学".repeat(80)
+  expect shortened("2025 {"学".repeat(100)}") == "2025"
   expect shortened("{"a".repeat(70)} {"b".repeat(10)}") == "a".repeat(70)
   expect shortened("{"a".repeat(70)} {"b".repeat(9)} c") == "{"a".repeat(70)}-{"b".repeat(9)}"
 }
