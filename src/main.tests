@@ -9,12 +9,12 @@ import server/scenarios {
 import ./link_path
 import ./links { Outcome, Row, Status }
 import ./scenes {
-  preview_merge, merge, preview_pattern, set_pattern, move, set_field, University, add_page,
+  preview_merge, merge, preview_pattern, confirm_pattern, move, set_field, University, add_page,
   post_page, set_up, add_department, add_person, add_staff, admin_settings, expect_at,
   expect_redirect, log_in, Lab, set_up_lab, expect_pattern_moves, ArtSchool, set_up_art, post_type,
   post_record, post_login, restart_with_admin, post_department, Faculty, set_up_faculty, link,
   preview_links, statuses_in, outcomes_in, confirm_links, bring_in, College, set_up_college, remove,
-  expect_note, expect_not_live, change_pattern,
+  expect_note, expect_refusal, restore, confirm_merge, change_pattern,
 }
 
 fn with_server(scene: fn()) { scenarios.run(main, settings: admin_settings, scene) }
@@ -68,7 +68,7 @@ fn expect_links_survive(first: Str, second: Str) {
   expect_redirect("{was}/index.html", now)
   if was != now { expect_redirect(was, now) }
 
-  expect root.delete("/_api/records/{id}").status() == 204
+  expect remove(root, id).status() == 204
   for link in [was, now, "{was}/index.php"] {
     gone = anonymous().get(link)
     expect gone.status() == 410 and gone.header("cache-control").contains("no-cache")
@@ -158,16 +158,16 @@ test "a closed department's staff can be listed and unseated, but not a merged o
     }
 
     expect physed.get(staff).status() == 403
-    expect_not_live(root.put("{staff}/physed", `{"role":"editor"}`))
+    expect_refusal(root.put("{staff}/physed", `{"role":"editor"}`), 409, "not_live")
     expect root.delete("{staff}/artweb").status() == 204
     expect root.get(staff).int_at("items.size") == 0
     for id in [gallery, "nowhere"] {
       expect root.get("/_api/departments/{id}/staff").status() == 404
     }
 
-    expect root.post("/_api/records/{art}/restore", "").status() == 200
-    _ = merge(root, art, physics, preview_merge(root, art, physics).text_at("token"))
-    expect_not_live(root.get(staff))
+    expect restore(root, art).status() == 200
+    merge(root, art, physics)
+    expect_refusal(root.get(staff), 409, "not_live")
   })
 }
 
@@ -367,20 +367,20 @@ test "each address of a removed record gives the notice, and none goes to its na
     University { ed, physics, art, .. } = set_up()
     optics = add_page(ed, physics, "Optics")
     _ = set_field(ed, optics, "title", "Light")
-    expect ed.delete("/_api/records/{optics}?note=No+longer+taught").status() == 204
+    expect remove(ed, optics, "?note=No+longer+taught").status() == 204
     expect_at("/physics/light-2", add_page(ed, physics, "Light"))
     for address in ["/physics/optics", "/physics/light"] {
+      expect_note(address, "No longer taught")
       gone = anonymous().get(address)
-      expect gone.status() == 410 and gone.text_at("note") == "No longer taught"
       expect gone.is_time_near("removed_at", 0s) and not gone.contains("Light")
     }
 
     expect ed.get("/_api/records/{optics}").text_at("removed.note") == "No longer taught"
-    expect ed.post("/_api/records/{optics}/restore", "").text_at("address") == "/physics/light"
+    expect restore(ed, optics).text_at("address") == "/physics/light"
     expect_redirect("/physics/optics", "/physics/light")
     expect ed.get("/_api/records/{optics}/addresses").json_at("items")
       == `["/physics/light","/physics/optics"]`
-    expect ed.delete("/_api/records/{art}").status() == 403
+    expect remove(ed, art).status() == 403
   })
 }
 
@@ -404,7 +404,7 @@ test "a removal's note may be in its body, and can be corrected" with scenarios 
 
     wait(1m)
     expect remove(physed, optics, "?note=Ended").status() == 204
-    expect_not_live(remove(physed, optics))
+    expect_refusal(remove(physed, optics), 409, "not_live")
     expect remove(artweb, optics, "?note=Mine").status() == 403
     kill()
     start([])
@@ -486,9 +486,9 @@ test "only an admin corrects a closed department's note, and a merged one has no
     expect remove(root, art, "?note=Closed").status() == 204
     expect_note("/art", "Closed")
 
-    expect root.post("/_api/records/{art}/restore", "").status() == 200
-    _ = merge(root, art, physics, preview_merge(root, art, physics).text_at("token"))
-    expect_not_live(remove(root, art, "?note=Gone"))
+    expect restore(root, art).status() == 200
+    merge(root, art, physics)
+    expect_refusal(remove(root, art, "?note=Gone"), 409, "not_live")
     expect_redirect("/art", "/physics")
   })
 }
@@ -497,11 +497,11 @@ test "only an admin closes a department" with scenarios {
   with_server(() => {
     University { root, art, .. } = set_up()
     ann = add_staff(root, art, "ann", "webmaster")
-    expect ann.delete("/_api/records/{art}").status() == 403
-    expect root.delete("/_api/records/{art}").status() == 204
+    expect remove(ann, art).status() == 403
+    expect remove(root, art).status() == 204
     expect anonymous().get("/art").status() == 410 and post_page(ann, art, "Clay").status() == 409
-    expect ann.post("/_api/records/{art}/restore", "").status() == 403
-    expect root.post("/_api/records/{art}/restore", "").status() == 200
+    expect restore(ann, art).status() == 403
+    expect restore(root, art).status() == 200
     expect_at("/art", art)
   })
 }
@@ -519,16 +519,16 @@ test "a pattern only changes by a preview that's still true" with scenarios {
     expect anonymous().get("/pages/optics").status() == 404
 
     _ = add_page(ed, optics, "Lenses")
-    expect set_pattern(root, "page", pattern, early.text_at("token")).text_at("error")
-      == "stale_preview"
+    stale = confirm_pattern(root, "page", pattern, early.text_at("token"))
+    expect_refusal(stale, 409, "stale_preview")
     expect root.get("/_api/types/page").text_at("pattern") == `{parent}/{title}`
     expect_at("/physics/optics", optics)
 
     listed = preview_pattern(root, "page", pattern)
     expect listed.int_at("moves.size") == 2
     _ = set_field(ed, optics, "code", "moves nothing")
-    expect set_pattern(ed, "page", pattern, listed.text_at("token")).status() == 403
-    expect set_pattern(root, "page", pattern, listed.text_at("token")).body == listed.body
+    expect confirm_pattern(ed, "page", pattern, listed.text_at("token")).status() == 403
+    expect confirm_pattern(root, "page", pattern, listed.text_at("token")).body == listed.body
     expect_redirect("/physics/optics/lenses", "/pages/lenses")
   })
 }
@@ -552,19 +552,14 @@ test "a pattern's words are shown as written, and spelled in an address as a tit
   })
 }
 
-fn expect_pattern_refused(reply: Reply) {
-  expect reply.status() == 403 and reply.text_at("error") == "not_allowed"
-  for advice in [`{department}/`, `{parent}/`, "ask an admin"] {
-    expect reply.text_at("message").contains(advice)
-  }
-}
+const pattern_advice: [Str] = [`{department}/`, `{parent}/`, "ask an admin"]
 
 test "a webmaster can't define a type whose pattern starts with a slash" with scenarios {
   with_server(() => {
     ArtSchool { artweb, art, .. } = set_up_art()
     types = artweb.get("/_api/types").body
     for pattern in [`/physics/{title}`, `/{title}`, `/art/{title}`] {
-      expect_pattern_refused(post_type(artweb, art, pattern))
+      expect_refusal(post_type(artweb, art, pattern), 403, "not_allowed", pattern_advice)
     }
 
     // Nor is there another way to spell one.
@@ -588,16 +583,17 @@ test "a webmaster can't preview or confirm such a pattern, even with an admin's 
     id = post_type(artweb, art, `{department}/{title}`).text_at("id")
     open_day = post_record(artweb, id, art, "Open Day").text_at("id")
     pattern = `/events/{title}`
-    expect_pattern_refused(preview_pattern(artweb, id, pattern))
+    expect_refusal(preview_pattern(artweb, id, pattern), 403, "not_allowed", pattern_advice)
 
     listed = preview_pattern(root, id, pattern)
     expect listed.int_at("moves.size") == 1
     expect listed.text_at("moves.0.from") == "/art/open-day"
     expect listed.text_at("moves.0.to") == "/events/open-day"
-    expect_pattern_refused(set_pattern(artweb, id, pattern, listed.text_at("token")))
+    token = listed.text_at("token")
+    expect_refusal(confirm_pattern(artweb, id, pattern, token), 403, "not_allowed", pattern_advice)
     expect_at("/art/open-day", open_day)
 
-    expect set_pattern(root, id, pattern, listed.text_at("token")).status() == 200
+    expect confirm_pattern(root, id, pattern, token).status() == 200
     expect_redirect("/art/open-day", "/events/open-day")
   })
 }
@@ -612,17 +608,15 @@ test "a type that has such a pattern keeps it, until its webmaster gives it up" 
     expect artweb.patch("/_api/types/{id}", `{"add_fields":["room"]}`).status() == 200
     expect artweb.patch("/_api/types/{id}", `{"add_parents":["self"]}`).status() == 200
     expect move(artweb, event, post_record(artweb, id, art, "Fair").text_at("id")).status() == 200
-    expect artweb.delete("/_api/records/{event}").status() == 204
-    expect artweb.post("/_api/records/{event}/restore", "").status() == 200
+    expect remove(artweb, event).status() == 204
+    expect restore(artweb, event).status() == 200
     expect_at("/events/open-evening", event)
 
     for pattern in [`/events/{room}/{title}`, `/events/{title}`] {
-      expect_pattern_refused(preview_pattern(artweb, id, pattern))
+      expect_refusal(preview_pattern(artweb, id, pattern), 403, "not_allowed", pattern_advice)
     }
 
-    own = `{department}/events/{title}`
-    token = preview_pattern(artweb, id, own).text_at("token")
-    expect set_pattern(artweb, id, own, token).status() == 200
+    change_pattern(artweb, id, `{department}/events/{title}`)
     expect_redirect("/events/open-day", "/art/events/open-evening")
     expect_redirect("/events/open-evening", "/art/events/open-evening")
     expect_at("/art/events/open-evening", event)
@@ -638,17 +632,12 @@ test "a webmaster renames their department, though its pattern starts with a sla
   })
 }
 
-fn expect_move_refused(reply: Reply) {
-  expect reply.status() == 403 and reply.text_at("error") == "not_allowed"
-  expect reply.text_at("message").contains("ask an admin")
-}
-
 test "a webmaster can't take a new address by renaming their department" with scenarios {
   with_server(() => {
     College { root, artweb, art, gallery, .. } = set_up_college()
     _ = bring_in(root, [link("/dept/phys", "/physics")])
     for name in ["Chemistry", "Physics", "Dept"] {
-      expect_move_refused(set_field(artweb, art, "name", name))
+      expect_refusal(set_field(artweb, art, "name", name), 403, "not_allowed", ["ask an admin"])
     }
 
     expect anonymous().get("/art").text_at("fields.name") == "Art"
@@ -677,7 +666,7 @@ test "a webmaster moves their department to an address that's old, brought in or
     expect set_field(artweb, art, "name", "Design").status() == 200
     expect_at("/design/gallery", gallery)
 
-    _ = merge(root, physics, art, preview_merge(root, physics, art).text_at("token"))
+    merge(root, physics, art)
     expect set_field(artweb, art, "name", "Physics").status() == 200
     expect_at("/physics/gallery", gallery)
   })
@@ -688,8 +677,9 @@ test "a webmaster's rename is refused before the records below are moved" with s
     College { root, artweb, art, .. } = set_up_college()
     var parent = art
     for _ in 0..24 { parent = add_page(artweb, parent, "a".repeat(80)) }
-    expect set_field(root, art, "name", "b".repeat(80)).text_at("error") == "address_too_long"
-    expect_move_refused(set_field(artweb, art, "name", "b".repeat(80)))
+    name = "b".repeat(80)
+    expect set_field(root, art, "name", name).text_at("error") == "address_too_long"
+    expect_refusal(set_field(artweb, art, "name", name), 403, "not_allowed", ["ask an admin"])
   })
 }
 
@@ -713,8 +703,9 @@ test "a department starts at its code's address, which its webmaster can't chang
 
     expect anonymous().get("/untitled").status() == 404
     expect set_field(artweb, art, "name", "Design").int_at("moves.size") == 0
-    expect_move_refused(set_field(artweb, art, "code", "law"))
-    expect_move_refused(artweb.patch("/_api/records/{art}", `{"fields":{"code":null}}`))
+    expect_refusal(set_field(artweb, art, "code", "law"), 403, "not_allowed", ["ask an admin"])
+    cleared = artweb.patch("/_api/records/{art}", `{"fields":{"code":null}}`)
+    expect_refusal(cleared, 403, "not_allowed", ["ask an admin"])
     expect_at("/untitled", add_department(root, "Law"))
   })
 }
@@ -825,10 +816,10 @@ test "an admin merges departments by a preview, and their editors carry on" with
     expect listed.int_at("moves.size") == 2
     expect_at("/physics", physics)
     expect preview_merge(ann, physics, art).status() == 403
-    expect merge(ann, physics, art, token).status() == 403
-    expect merge(root, art, physics, token).status() == 409
+    expect confirm_merge(ann, physics, art, token).status() == 403
+    expect confirm_merge(root, art, physics, token).status() == 409
 
-    expect merge(root, physics, art, token).body == listed.body
+    expect confirm_merge(root, physics, art, token).body == listed.body
     expect_redirect("/physics", "/art")
     expect ed.get("/_api/records/{physics}").text_at("merged_into") == art
     expect set_field(ed, optics, "title", "Light").status() == 200
@@ -839,7 +830,7 @@ test "an admin merges departments by a preview, and their editors carry on" with
 test "a preview of links has every field of each result, even if it's null" with scenarios {
   with_server(() => {
     Faculty { root, optics, staff, .. } = set_up_faculty()
-    expect root.delete("/_api/records/{staff}").status() == 204
+    expect remove(root, staff).status() == 204
     listed = preview_links(root, [
       link("/a\u{0}", "/physics"),
       link("/B", "/nowhere"),
@@ -871,9 +862,8 @@ test "a list has 1 to 2,000 links, and only an admin or a webmaster sends one" w
       }
 
       for by in [physed, ann] {
-        for refused in [preview_links(by, rows), confirm_links(by, rows, "wrong")] {
-          expect refused.status() == 403 and refused.text_at("error") == "not_allowed"
-        }
+        expect_refusal(preview_links(by, rows), 403, "not_allowed")
+        expect_refusal(confirm_links(by, rows, "wrong"), 403, "not_allowed")
       }
     }
   })
@@ -957,10 +947,6 @@ test "malformed rows don't hold back the rest of their list" with scenarios {
   })
 }
 
-fn expect_stale(reply: Reply) {
-  expect reply.status() == 409 and reply.text_at("error") == "stale_preview"
-}
-
 test "a webmaster only brings in links below their department's addresses" with scenarios {
   with_server(() => {
     Faculty { root, physweb, .. } = set_up_faculty()
@@ -975,7 +961,8 @@ test "a webmaster only brings in links below their department's addresses" with 
     expect_redirect("/dept/phys/a.html", "/physics/optics")
 
     top = to_optics(["/optics"])
-    expect_stale(confirm_links(physweb, top, preview_links(root, top).text_at("token")))
+    admins_token = preview_links(root, top).text_at("token")
+    expect_refusal(confirm_links(physweb, top, admins_token), 409, "stale_preview")
     expect anonymous().get("/optics").status() == 404
   })
 }
@@ -988,13 +975,12 @@ test "a link is kept from other records, and follows its own through removal" wi
     _ = set_field(root, optics, "title", "Lasers")
     expect_at("/physics/lasers", optics)
 
-    expect root.delete("/_api/records/{optics}?note=Ended").status() == 204
+    expect remove(root, optics, "?note=Ended").status() == 204
     expect outcomes_in(bring_in(root, to_optics(["/old/optics"])))
       == [Outcome { status: :new, from: "/old/optics", record: optics, address: none }]
-    gone = anonymous().get("/old/optics")
-    expect gone.status() == 410 and gone.text_at("note") == "Ended"
+    expect_note("/old/optics", "Ended")
 
-    expect root.post("/_api/records/{optics}/restore", "").status() == 200
+    expect restore(root, optics).status() == 200
     expect_redirect("/old/optics", "/physics/lasers")
   })
 }
@@ -1006,7 +992,7 @@ test "only an edit that changes a list's results spoils its token" with scenario
     early = preview_links(root, rows)
     expect statuses_in(early) == [:new, :new]
     news = add_page(physed, physics, "News")
-    expect_stale(confirm_links(root, rows, early.text_at("token")))
+    expect_refusal(confirm_links(root, rows, early.text_at("token")), 409, "stale_preview")
     expect anonymous().get("/x").status() == 404
 
     listed = preview_links(root, rows)
@@ -1022,7 +1008,7 @@ test "a merge hands over a department's links, and the paths below them" with sc
   with_server(() => {
     Faculty { root, physweb, physics, art, .. } = set_up_faculty()
     _ = bring_in(root, [link("/dept/art", "/art")])
-    _ = merge(root, art, physics, preview_merge(root, art, physics).text_at("token"))
+    merge(root, art, physics)
     expect_redirect("/dept/art", "/physics")
     below = to_optics(["/dept/art/a.html", "/art/a.html"])
     expect statuses_in(bring_in(physweb, below)) == [:new, :new]
@@ -1088,12 +1074,11 @@ test "an index name after an old address is one redirect from its record" with s
 test "an index name gives a removed record's notice, until it's restored" with scenarios {
   with_server(() => {
     Faculty { root, optics, .. } = set_up_faculty()
-    expect root.delete("/_api/records/{optics}?note=Ended").status() == 204
-    gone = anonymous().get("/physics/optics/index.html")
-    expect gone.status() == 410 and gone.text_at("note") == "Ended"
-    expect gone.header("cache-control") == "no-cache"
+    expect remove(root, optics, "?note=Ended").status() == 204
+    expect_note("/physics/optics/index.html", "Ended")
+    expect anonymous().get("/physics/optics/index.html").header("cache-control") == "no-cache"
 
-    expect root.post("/_api/records/{optics}/restore", "").status() == 200
+    expect restore(root, optics).status() == 200
     expect_redirect("/physics/optics/index.html", "/physics/optics")
   })
 }
@@ -1104,7 +1089,7 @@ test "an index name works after a link, and follows it through a merge" with sce
     _ = bring_in(root, [link("/dept/art/", "/art")])
     expect_redirect("/dept/art/index.html", "/art")
 
-    _ = merge(root, art, physics, preview_merge(root, art, physics).text_at("token"))
+    merge(root, art, physics)
     kill()
     start([])
     expect_redirect("/dept/art/index.html", "/physics")
@@ -1146,7 +1131,7 @@ test "a link that ends in an index name keeps its record, whoever gets the path 
     }
 
     expect_redirect("/physics/news/index.htm", "/physics/news")
-    expect root.delete("/_api/records/{optics}").status() == 204
+    expect remove(root, optics).status() == 204
     expect anonymous().get("/physics/news/index.html").status() == 410
   })
 }
@@ -1159,7 +1144,7 @@ test "an import can't divert an index name, even one that began to work after it
     early = preview_links(root, rows)
     expect statuses_in(early) == [:new]
     _ = add_page(root, physics, "News")
-    expect_stale(confirm_links(root, rows, early.text_at("token")))
+    expect_refusal(confirm_links(root, rows, early.text_at("token")), 409, "stale_preview")
     expect statuses_in(bring_in(root, rows)) == [:taken]
     expect_redirect("/physics/news/index.html", "/physics/news")
   })
@@ -1183,7 +1168,7 @@ test "a webmaster who races with an admin for a name never gets its address" wit
       if i == 0 { set_field(artweb, art, "name", "Law") } else { post_department(root, "Law") }
     }))
 
-    expect_move_refused(replies[0])
+    expect_refusal(replies[0], 403, "not_allowed", ["ask an admin"])
     expect_at("/law", replies[1].text_at("id"))
   })
 }
@@ -1240,7 +1225,11 @@ test "a merge that races with a new record never moves an address that it didn't
     University { root, ed, physics, art } = set_up()
     token = preview_merge(root, physics, art).text_at("token")
     replies = simulate(only: [], () => tasks.map_index(2, i => {
-      if i == 0 { merge(root, physics, art, token) } else { post_page(ed, physics, "Optics") }
+      if i == 0 {
+        confirm_merge(root, physics, art, token)
+      } else {
+        post_page(ed, physics, "Optics")
+      }
     }))
 
     statuses = replies.map(reply => reply.status())
@@ -1306,13 +1295,13 @@ test "whatever fails, a merge is saved whole or not at all, and can be sent agai
     optics = add_page(ed, physics, "Optics")
     token = preview_merge(root, physics, art).text_at("token")
     keyed = root.with_header("idempotency-key", "merge")
-    reply = simulate(() => merge(keyed, physics, art, token))
+    reply = simulate(() => confirm_merge(keyed, physics, art, token))
 
     is_merged = anonymous().get("/physics").status() == 301
     if reply.end is :status(200) { expect is_merged }
     expect_at(if is_merged { "/art/optics" } else { "/physics/optics" }, optics)
 
-    expect merge(keyed, physics, art, token).int_at("moves.size") == 2
+    expect confirm_merge(keyed, physics, art, token).int_at("moves.size") == 2
     kill()
     start([])
     expect_redirect("/physics/optics", "/art/optics")
@@ -1372,16 +1361,16 @@ fn set_up_department(name: Str) -> Customer {
     .text_at("id")
   edits = `{"fields":{"title":"NAME lab","room":"2"}}`
   _ = editor.patch("/_api/records/{id}", edits.replace("NAME", name))
-  _ = editor.delete("/_api/records/{id}")
-  _ = editor.post("/_api/records/{id}/restore", "")
+  _ = remove(editor, id)
+  _ = restore(editor, id)
   _ = editor.get("/_api/records?department={department}")
   token = preview_pattern(webmaster, type_id, `{parent}/{title}`).text_at("token")
-  _ = set_pattern(webmaster, type_id, `{parent}/{title}`, token)
+  _ = confirm_pattern(webmaster, type_id, `{parent}/{title}`, token)
   _ = editor.get("/{name}")
   _ = bring_in(webmaster, [link("/{name}/old.html", "/{name}")])
   coded = `{"name":"NAME annex","fields":{"code":"NAME","campus":"North"}}`.replace("NAME", name)
   annex = root.post("/_api/departments", coded).text_at("id")
-  _ = merge(root, annex, department, preview_merge(root, annex, department).text_at("token"))
+  merge(root, annex, department)
 
   // This only works once, so it comes last, for the others to try first.
   nested = own.replace(`/{title}`, `{department}/{title}`)

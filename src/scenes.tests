@@ -146,35 +146,40 @@ pub fn remove(by: TestClient, id: Str, query: Str = "", body: Str = "") -> Reply
   by.call("DELETE", "/_api/records/{id}{query}", body)
 }
 
+pub fn restore(by: TestClient, id: Str) -> Reply { by.post("/_api/records/{id}/restore", "") }
+
 pub fn expect_note(address: Str, note: Str) {
   reply = anonymous().get(address)
   expect reply.status() == 410 and reply.text_at("note") == note
 }
 
-pub fn expect_not_live(reply: Reply) {
-  expect reply.status() == 409 and reply.text_at("error") == "not_live"
+// The refusal's message has to have each piece of `advice`.
+pub fn expect_refusal(reply: Reply, status: Int, code: Str, advice: [Str] = []) {
+  expect reply.status() == status and reply.text_at("error") == code
+  for words in advice { expect reply.text_at("message").contains(words) }
 }
 
 pub fn preview_pattern(by: TestClient, type_id: Str, pattern: Str) -> Reply {
   by.post("/_api/types/{type_id}/pattern/preview", json.object().put("pattern", pattern).finish())
 }
 
-pub fn set_pattern(by: TestClient, type_id: Str, pattern: Str, token: Str) -> Reply {
+pub fn confirm_pattern(by: TestClient, type_id: Str, pattern: Str, token: Str) -> Reply {
   body = json.object().put("pattern", pattern).put("token", token).finish()
   by.post("/_api/types/{type_id}/pattern", body)
 }
 
+// Previews and confirms the pattern.
 pub fn change_pattern(by: TestClient, type_id: Str, pattern: Str) {
   listed = preview_pattern(by, type_id, pattern)
   expect listed.status() == 200
-  expect set_pattern(by, type_id, pattern, listed.text_at("token")).status() == 200
+  expect confirm_pattern(by, type_id, pattern, listed.text_at("token")).status() == 200
 }
 
 // Previews and confirms a pattern for pages. Both have to list just these moves, and each old
 // address then has to be one redirect from its record.
 pub fn expect_pattern_moves(by: TestClient, pattern: Str, moves: [(Str, Str)]) {
   listed = preview_pattern(by, "page", pattern)
-  made = set_pattern(by, "page", pattern, listed.text_at("token"))
+  made = confirm_pattern(by, "page", pattern, listed.text_at("token"))
   expect listed.int_at("moves.size") == moves.size
   expect made.json_at("moves") == listed.json_at("moves")
   for at, (from, to) in moves {
@@ -188,11 +193,17 @@ pub fn preview_merge(by: TestClient, from: Str, into: Str) -> Reply {
   by.post("/_api/departments/{from}/merge/preview", json.object().put("into", into).finish())
 }
 
-pub fn merge(by: TestClient, from: Str, into: Str, token: Str) -> Reply {
+pub fn confirm_merge(by: TestClient, from: Str, into: Str, token: Str) -> Reply {
   by.post(
     "/_api/departments/{from}/merge",
     json.object().put("into", into).put("token", token).finish(),
   )
+}
+
+// Previews and confirms the merge.
+pub fn merge(by: TestClient, from: Str, into: Str) {
+  token = preview_merge(by, from, into).text_at("token")
+  expect confirm_merge(by, from, into, token).status() == 200
 }
 
 // An admin, Art, and Physics with its webmaster, its editor and the pages Optics and Staff.
