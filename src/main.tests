@@ -10,11 +10,11 @@ import ./link_path
 import ./links { Outcome, Row, Status }
 import ./scenes {
   preview_merge, merge, preview_pattern, confirm_pattern, move, set_field, University, add_page,
-  post_page, set_up, add_department, add_person, add_staff, admin_settings, expect_at,
-  expect_redirect, log_in, Lab, set_up_lab, expect_pattern_moves, ArtSchool, set_up_art, post_type,
-  post_record, post_login, restart_with_admin, post_department, Faculty, set_up_faculty, link,
-  preview_links, statuses_in, outcomes_in, confirm_links, bring_in, College, set_up_college, remove,
-  expect_note, expect_refusal, restore, confirm_merge, change_pattern,
+  post_page, set_up_with_pages, set_up_without_pages, id_at, add_department, add_person, add_staff,
+  admin_settings, expect_at, expect_redirect, log_in, expect_pattern_moves, post_type, post_record,
+  post_login, restart_with_admin, post_department, link, preview_links, statuses_in, outcomes_in,
+  confirm_links, bring_in, remove, expect_note, expect_refusal, restore, confirm_merge,
+  change_pattern,
 }
 
 fn with_server(scene: fn()) { scenarios.run(main, settings: admin_settings, scene) }
@@ -57,8 +57,10 @@ test "another spelling of an address redirects to it, with its query" with scena
 
 // The proofs in visits.stet start from the decoded path, so this covers the server's own steps.
 fn expect_links_survive(first: Str, second: Str) {
-  Lab { root, physics, .. } = set_up_lab()
-  added = post_page(root, physics, first)
+  root = log_in("root")
+  physics = add_department(root, "Physics")
+  type_id = post_type(root, physics, `{parent}/{title}`).text_at("id")  // its title may be blank
+  added = post_record(root, type_id, physics, first)
   (id, was) = (added.text_at("id"), link_to(added.text_at("address")))
   expect_at(was, id)
 
@@ -92,8 +94,8 @@ test "and whatever their script" with scenarios {
 
 test "a path that only looks like an address is never shown its record" with scenarios {
   with_server(() => {
-    University { ed, physics, .. } = set_up()
-    _ = add_page(ed, physics, "Optics")
+    University { physed, physics, .. } = set_up_without_pages()
+    _ = add_page(physed, physics, "Optics")
     for path in ["/physics%2Foptics", "/art/../physics", "/physics%00", "/physics%FF"] {
       expect anonymous().get(path).status() == 400
     }
@@ -127,20 +129,17 @@ test "a link's path is refused just if a visitor to it gets 400" with scenarios 
 
 test "only an admin and its own webmasters choose a department's staff" with scenarios {
   with_server(() => {
-    root = log_in("root")
-    (physics, art) = (add_department(root, "Physics"), add_department(root, "Art"))
-    wendy = add_staff(root, physics, "wendy", "webmaster")
-    ed = add_staff(root, physics, "ed", "editor")
+    University { root, physweb, physed, physics, art, .. } = set_up_without_pages()
     ann = add_person(root, "ann")
     (staff, editor) = ("/_api/departments/{physics}/staff", `{"role":"editor"}`)
-    expect ed.put("{staff}/ann", editor).status() == 403
-    expect ed.delete("{staff}/wendy").status() == 403
+    expect physed.put("{staff}/ann", editor).status() == 403
+    expect physed.delete("{staff}/physweb").status() == 403
     expect ann.get(staff).status() == 403
-    expect wendy.put("/_api/departments/{art}/staff/ann", editor).status() == 403
-    expect wendy.put("{staff}/nobody", editor).status() == 404
-    expect wendy.put("{staff}/ann", editor).status() == 204
+    expect physweb.put("/_api/departments/{art}/staff/ann", editor).status() == 403
+    expect physweb.put("{staff}/nobody", editor).status() == 404
+    expect physweb.put("{staff}/ann", editor).status() == 204
     expect ann.get(staff).int_at("items.size") == 3
-    expect wendy.delete("{staff}/ann").status() == 204
+    expect physweb.delete("{staff}/ann").status() == 204
     expect ann.get(staff).status() == 403
   })
 }
@@ -148,7 +147,8 @@ test "only an admin and its own webmasters choose a department's staff" with sce
 test "a closed department's staff can be listed and unseated, but not a merged one's"
     with scenarios {
   with_server(() => {
-    College { root, artweb, physed, physics, art, gallery, .. } = set_up_college()
+    University { root, physed, artweb, physics, art, .. } = set_up_with_pages()
+    gallery = id_at("/art/gallery")
     for id in [gallery, art] { expect remove(root, id).status() == 204 }
     staff = "/_api/departments/{art}/staff"
     for by in [root, artweb] {
@@ -173,7 +173,8 @@ test "a closed department's staff can be listed and unseated, but not a merged o
 
 test "closing a department changes nobody's right to read anything of it" with scenarios {
   with_server(() => {
-    College { root, artweb, physed, art, gallery, .. } = set_up_college()
+    University { root, physed, artweb, art, .. } = set_up_with_pages()
+    gallery = id_at("/art/gallery")
     readers = [root, artweb, add_staff(root, art, "arted", "editor"), physed, anonymous()]
     type_id = post_type(artweb, art, `{parent}/{title}`).text_at("id")
     paths: List<Text> = [
@@ -200,15 +201,15 @@ test "only an admin adds and removes people, who can change their own password" 
   with_server(() => {
     root = log_in("root")
     physics = add_department(root, "Physics")
-    wendy = add_staff(root, physics, "wendy", "webmaster")
-    expect wendy.post("/_api/people", `{"name":"bo","password":"bo password"}`).status() == 403
+    physweb = add_staff(root, physics, "physweb", "webmaster")
+    expect physweb.post("/_api/people", `{"name":"bo","password":"bo password"}`).status() == 403
     expect root.post("/_api/people", `{"name":"b@o.org","password":"bo password"}`).status() == 400
-    change = `{"old_password":"wendy password","new_password":"a better one"}`
-    renewed = wendy.with_login(wendy.post("/_api/password", change))
-    expect wendy.get("/_api/types").status() == 401
+    change = `{"old_password":"physweb password","new_password":"a better one"}`
+    renewed = physweb.with_login(physweb.post("/_api/password", change))
+    expect physweb.get("/_api/types").status() == 401
     expect renewed.delete("/_api/people/root").status() == 403
     expect root.delete("/_api/people/root").text_at("error") == "outranked"
-    expect root.delete("/_api/people/wendy").status() == 204
+    expect root.delete("/_api/people/physweb").status() == 204
     expect renewed.get("/_api/types").status() == 401
     expect root.get("/_api/departments/{physics}/staff").int_at("items.size") == 0
   })
@@ -216,7 +217,7 @@ test "only an admin adds and removes people, who can change their own password" 
 
 test "an admin removes another, whom no restart brings back" with scenarios {
   with_server(() => {
-    ArtSchool { root, artweb, physics, .. } = set_up_art()
+    University { root, artweb, physics, .. } = set_up_without_pages()
     restart_with_admin("second")
     second = log_in("second")
     expect artweb.delete("/_api/people/root").status() == 403
@@ -247,95 +248,93 @@ test "an admin removes another, whom no restart brings back" with scenarios {
 test "a removed admin loses their sessions and seats, and what they made stays" with scenarios {
   name = each("second", "second@example.edu")
   with_server(() => {
-    ArtSchool { root, art, .. } = set_up_art()
+    University { root, art, .. } = set_up_without_pages()
     restart_with_admin(name)
     (desk, phone) = (log_in(name), log_in(name))
     staff = "/_api/departments/{art}/staff"
     expect desk.put("{staff}/{name}", `{"role":"webmaster"}`).status() == 204
     id = post_type(desk, art, `/events/{title}`).text_at("id")
     event = post_record(desk, id, art, "Open Day").text_at("id")
-    ed = add_staff(desk, art, "ed", "editor")
+    arted = add_staff(desk, art, "arted", "editor")
 
     expect desk.delete("/_api/people/{name}").status() == 403  // though another admin would remain
     expect root.delete("/_api/people/{name}").status() == 204
     for session in [desk, phone] { expect session.get("/_api/types").status() == 401 }
     expect root.get(staff).int_at("items.size") == 2
-    expect becomes_true(10s, () => stored_rows("seats").size == 2)
+    expect becomes_true(10s, () => stored_rows("seats").size == 4)
     expect_at("/events/open-day", event)
-    expect set_field(ed, event, "title", "Fair").text_at("record.address") == "/events/fair"
+    expect set_field(arted, event, "title", "Fair").text_at("record.address") == "/events/fair"
   })
 }
 
 test "a webmaster defines their own department's types, and an admin the shared ones"
     with scenarios {
   with_server(() => {
-    root = log_in("root")
-    (physics, art) = (add_department(root, "Physics"), add_department(root, "Art"))
-    wendy = add_staff(root, physics, "wendy", "webmaster")
-    ed = add_staff(root, physics, "ed", "editor")
+    University { root, physweb, physed, physics, art, .. } = set_up_without_pages()
     lab =
       `{"name":"lab","department":"ID","fields":[{"name":"title"}],"pattern":"{parent}/{title}"}`
-    shared = `{"name":"page","pattern":"{parent}/page"}`
-    expect ed.post("/_api/types", lab.replace("ID", physics)).status() == 403
-    expect wendy.post("/_api/types", lab.replace("ID", art)).status() == 403
-    expect wendy.post("/_api/types", shared).status() == 403
+    shared = `{"name":"event","pattern":"{parent}/event"}`
+    expect physed.post("/_api/types", lab.replace("ID", physics)).status() == 403
+    expect physweb.post("/_api/types", lab.replace("ID", art)).status() == 403
+    expect physweb.post("/_api/types", shared).status() == 403
     expect root.post("/_api/types", lab.replace("ID", "nowhere")).status() == 404
     expect root.post("/_api/types", shared).status() == 201
     expect root.post("/_api/types", shared).status() == 409
     arts_lab = root.post("/_api/types", lab.replace("ID", art)).text_at("id")
-    id = wendy.post("/_api/types", lab.replace("ID", physics)).text_at("id")
+    id = physweb.post("/_api/types", lab.replace("ID", physics)).text_at("id")
 
-    expect wendy.patch("/_api/types/page", `{"add_fields":["room"]}`).status() == 403
-    expect wendy.patch("/_api/types/{id}", `{"add_fields":["room"]}`).status() == 200
-    expect wendy.patch("/_api/types/{id}", `{"add_fields":["room"]}`).status() == 400
-    expect ed.get("/_api/types/{id}").int_at("fields.size") == 2
-    expect wendy.patch("/_api/types/{id}", `{"add_parents":["self"]}`).text_at("parents.1") == id
+    expect physweb.patch("/_api/types/page", `{"add_fields":["room"]}`).status() == 403
+    expect physweb.patch("/_api/types/{id}", `{"add_fields":["room"]}`).status() == 200
+    expect physweb.patch("/_api/types/{id}", `{"add_fields":["room"]}`).status() == 400
+    expect physed.get("/_api/types/{id}").int_at("fields.size") == 2
+    expect physweb.patch("/_api/types/{id}", `{"add_parents":["self"]}`).text_at("parents.1") == id
     foreign = `{"add_parents":["ID"]}`.replace("ID", arts_lab)
-    expect wendy.patch("/_api/types/{id}", foreign).status() == 400
+    expect physweb.patch("/_api/types/{id}", foreign).status() == 400
 
     // Each of two parents is checked, and a refusal adds neither.
     for two in [`["page","ID"]`, `["ID","page"]`, `["page","page"]`] {
       body = `{"add_parents":TWO}`.replace("TWO", two).replace("ID", arts_lab)
-      expect wendy.patch("/_api/types/{id}", body).status() == 400
+      expect physweb.patch("/_api/types/{id}", body).status() == 400
     }
 
-    expect wendy.patch("/_api/types/{id}", `{"add_parents":["page"]}`).int_at("parents.size") == 3
+    expect physweb.patch("/_api/types/{id}", `{"add_parents":["page"]}`).int_at("parents.size") == 3
   })
 }
 
 test "an editor adds records to their own department, which anyone can then visit" with scenarios {
   with_server(() => {
-    University { ed, physics, art, .. } = set_up()
-    optics = add_page(ed, physics, "Optics")
-    expect_at("/physics/optics/lenses", add_page(ed, optics, "Lenses"))
-    expect_at("/physics/optics-2", add_page(ed, physics, "Optics"))
+    University { physed, physics, art, .. } = set_up_without_pages()
+    optics = add_page(physed, physics, "Optics")
+    expect_at("/physics/optics/lenses", add_page(physed, optics, "Lenses"))
+    expect_at("/physics/optics-2", add_page(physed, physics, "Optics"))
     expect anonymous().get("/physics/optics").text_at("fields.title") == "Optics"
-    expect ed.get("/_api/records/{optics}").text_at("address") == "/physics/optics"
-    expect post_page(ed, art, "Optics").status() == 403
-    expect post_page(ed, "nowhere", "Optics").status() == 400
+    expect physed.get("/_api/records/{optics}").text_at("address") == "/physics/optics"
+    expect post_page(physed, art, "Optics").status() == 403
+    expect post_page(physed, "nowhere", "Optics").status() == 400
   })
 }
 
 test "records are listed by type, parent and department, a page at a time" with scenarios {
   with_server(() => {
-    University { root, ed, physics, art } = set_up()
-    optics = add_page(ed, physics, "Optics")
-    _ = [add_page(ed, optics, "Lenses"), add_page(root, art, "Clay")]
-    expect ed.get("/_api/records?type=department").int_at("items.size") == 2
-    expect ed.get("/_api/records?parent={physics}").text_at("items.0.id") == optics
-    expect ed.get("/_api/records?department={physics}&type=page").int_at("items.size") == 2
-    next = ed.get("/_api/records?type=page&limit=2").text_at("next")
-    expect ed.get("/_api/records?type=page&from={next}").text_at("items.0.address") == "/art/clay"
-    expect ed.get("/_api/records").status() == 400
+    University { root, physed, physics, art, .. } = set_up_without_pages()
+    optics = add_page(physed, physics, "Optics")
+    _ = [add_page(physed, optics, "Lenses"), add_page(root, art, "Clay")]
+    expect physed.get("/_api/records?type=department").int_at("items.size") == 2
+    expect physed.get("/_api/records?parent={physics}").text_at("items.0.id") == optics
+    expect physed.get("/_api/records?department={physics}&type=page").int_at("items.size") == 2
+    next = physed.get("/_api/records?type=page&limit=2").text_at("next")
+    expect physed.get("/_api/records?type=page&from={next}").text_at("items.0.address")
+      == "/art/clay"
+    expect physed.get("/_api/records").status() == 400
   })
 }
 
 test "after several renames, each old address is one redirect from its record" with scenarios {
   with_server(() => {
-    University { root, ed, physics, .. } = set_up()
-    optics = add_page(ed, physics, "Optics")
-    expect set_field(ed, optics, "title", "Light").text_at("moves.0.to") == "/physics/light"
-    expect set_field(ed, physics, "name", "Science").status() == 403
+    University { root, physed, physics, .. } = set_up_without_pages()
+    optics = add_page(physed, physics, "Optics")
+    expect set_field(physed, optics, "title", "Light").text_at("moves.0.to") == "/physics/light"
+    expect set_field(physed, physics, "name", "Science").status() == 403
     expect set_field(root, physics, "name", "Science").int_at("moves.size") == 2
     expect_redirect("/physics/optics", "/science/light")
     expect_redirect("/physics/light", "/science/light")
@@ -347,16 +346,16 @@ test "after several renames, each old address is one redirect from its record" w
 test "a move between departments needs a seat in both, and a refused edit changes nothing"
     with scenarios {
   with_server(() => {
-    University { root, ed, physics, art } = set_up()
-    (optics, clay) = (add_page(ed, physics, "Optics"), add_page(root, art, "Clay"))
-    expect move(ed, optics, art).status() == 403 and move(ed, clay, physics).status() == 403
-    expect set_field(ed, clay, "title", "Mud").status() == 403
+    University { root, physed, physics, art, .. } = set_up_without_pages()
+    (optics, clay) = (add_page(physed, physics, "Optics"), add_page(root, art, "Clay"))
+    expect move(physed, optics, art).status() == 403 and move(physed, clay, physics).status() == 403
+    expect set_field(physed, clay, "title", "Mud").status() == 403
     both = `{"fields":{"title":"Light"},"parent":"ID"}`.replace("ID", optics)
-    expect ed.patch("/_api/records/{optics}", both).status() == 409
+    expect physed.patch("/_api/records/{optics}", both).status() == 409
     expect anonymous().get("/physics/optics").text_at("fields.title") == "Optics"
 
-    expect root.put("/_api/departments/{art}/staff/ed", `{"role":"editor"}`).status() == 204
-    expect move(ed, optics, clay).text_at("record.department") == art
+    expect root.put("/_api/departments/{art}/staff/physed", `{"role":"editor"}`).status() == 204
+    expect move(physed, optics, clay).text_at("record.department") == art
     expect_redirect("/physics/optics", "/art/clay/optics")
   })
 }
@@ -364,29 +363,30 @@ test "a move between departments needs a seat in both, and a refused edit change
 test "each address of a removed record gives the notice, and none goes to its namesake"
     with scenarios {
   with_server(() => {
-    University { ed, physics, art, .. } = set_up()
-    optics = add_page(ed, physics, "Optics")
-    _ = set_field(ed, optics, "title", "Light")
-    expect remove(ed, optics, "?note=No+longer+taught").status() == 204
-    expect_at("/physics/light-2", add_page(ed, physics, "Light"))
+    University { physed, physics, art, .. } = set_up_without_pages()
+    optics = add_page(physed, physics, "Optics")
+    _ = set_field(physed, optics, "title", "Light")
+    expect remove(physed, optics, "?note=No+longer+taught").status() == 204
+    expect_at("/physics/light-2", add_page(physed, physics, "Light"))
     for address in ["/physics/optics", "/physics/light"] {
       expect_note(address, "No longer taught")
       gone = anonymous().get(address)
       expect gone.is_time_near("removed_at", 0s) and not gone.contains("Light")
     }
 
-    expect ed.get("/_api/records/{optics}").text_at("removed.note") == "No longer taught"
-    expect restore(ed, optics).text_at("address") == "/physics/light"
+    expect physed.get("/_api/records/{optics}").text_at("removed.note") == "No longer taught"
+    expect restore(physed, optics).text_at("address") == "/physics/light"
     expect_redirect("/physics/optics", "/physics/light")
-    expect ed.get("/_api/records/{optics}/addresses").json_at("items")
+    expect physed.get("/_api/records/{optics}/addresses").json_at("items")
       == `["/physics/light","/physics/optics"]`
-    expect remove(ed, art).status() == 403
+    expect remove(physed, art).status() == 403
   })
 }
 
 test "a removal's note may be in its body, and can be corrected" with scenarios {
   with_server(() => {
-    College { artweb, physed, optics, gallery, .. } = set_up_college()
+    University { physed, artweb, .. } = set_up_with_pages()
+    (optics, gallery) = (id_at("/physics/optics"), id_at("/art/gallery"))
     for (query, body) in [
       ("", `{"notes":"Ended"}`),
       ("", json.object().put("note", "a".repeat(1_001)).finish()),
@@ -453,7 +453,7 @@ test "however a removal is sent, visitors see its note, or it's refused and chan
   (query, in_query) = each(removal_queries)
   was_removed = each(false, true)
   with_server(() => {
-    Lab { root, physics, .. } = set_up_lab()
+    University { root, physics, .. } = set_up_without_pages()
     for (body, in_body) in removal_bodies {
       page = post_page(root, physics, "Optics")
       (id, address) = (page.text_at("id"), page.text_at("address"))
@@ -480,7 +480,7 @@ test "however a removal is sent, visitors see its note, or it's refused and chan
 
 test "only an admin corrects a closed department's note, and a merged one has none" with scenarios {
   with_server(() => {
-    ArtSchool { root, artweb, physics, art } = set_up_art()
+    University { root, artweb, physics, art, .. } = set_up_without_pages()
     expect remove(root, art, "?note=Clsoed").status() == 204
     expect remove(artweb, art, "?note=Mine").status() == 403
     expect remove(root, art, "?note=Closed").status() == 204
@@ -495,7 +495,7 @@ test "only an admin corrects a closed department's note, and a merged one has no
 
 test "only an admin closes a department" with scenarios {
   with_server(() => {
-    University { root, art, .. } = set_up()
+    University { root, art, .. } = set_up_without_pages()
     ann = add_staff(root, art, "ann", "webmaster")
     expect remove(ann, art).status() == 403
     expect remove(root, art).status() == 204
@@ -508,17 +508,18 @@ test "only an admin closes a department" with scenarios {
 
 test "a pattern only changes by a preview that's still true" with scenarios {
   with_server(() => {
-    University { root, ed, physics, .. } = set_up()
-    optics = add_page(ed, physics, "Optics")
+    University { root, physed, physics, .. } = set_up_without_pages()
+    optics = add_page(physed, physics, "Optics")
+    expect root.patch("/_api/types/page", `{"add_fields":["code"]}`).status() == 200
     pattern = `/pages/{title}`
-    expect preview_pattern(ed, "page", pattern).status() == 403
+    expect preview_pattern(physed, "page", pattern).status() == 403
     expect preview_pattern(root, "page", `/{titel}`).status() == 400
     early = preview_pattern(root, "page", pattern)
     expect early.text_at("moves.0.from") == "/physics/optics"
       and early.text_at("moves.0.to") == "/pages/optics"
     expect anonymous().get("/pages/optics").status() == 404
 
-    _ = add_page(ed, optics, "Lenses")
+    _ = add_page(physed, optics, "Lenses")
     stale = confirm_pattern(root, "page", pattern, early.text_at("token"))
     expect_refusal(stale, 409, "stale_preview")
     expect root.get("/_api/types/page").text_at("pattern") == `{parent}/{title}`
@@ -526,8 +527,8 @@ test "a pattern only changes by a preview that's still true" with scenarios {
 
     listed = preview_pattern(root, "page", pattern)
     expect listed.int_at("moves.size") == 2
-    _ = set_field(ed, optics, "code", "moves nothing")
-    expect confirm_pattern(ed, "page", pattern, listed.text_at("token")).status() == 403
+    expect set_field(physed, optics, "code", "moves nothing").status() == 200
+    expect confirm_pattern(physed, "page", pattern, listed.text_at("token")).status() == 403
     expect confirm_pattern(root, "page", pattern, listed.text_at("token")).body == listed.body
     expect_redirect("/physics/optics/lenses", "/pages/lenses")
   })
@@ -536,7 +537,8 @@ test "a pattern only changes by a preview that's still true" with scenarios {
 test "a pattern's words are shown as written, and spelled in an address as a title's are"
     with scenarios {
   with_server(() => {
-    College { root, optics, .. } = set_up_college()
+    University { root, .. } = set_up_with_pages()
+    optics = id_at("/physics/optics")
     for (word, spelled) in [("études", "etudes"), ("straße", "strasse"), ("σπουδές", "σπουδέσ")] {
       pattern = `{department}/WORD/{title}`.replace("WORD", word)
       change_pattern(root, "page", pattern)
@@ -556,7 +558,7 @@ const pattern_advice: [Str] = [`{department}/`, `{parent}/`, "ask an admin"]
 
 test "a webmaster can't define a type whose pattern starts with a slash" with scenarios {
   with_server(() => {
-    ArtSchool { artweb, art, .. } = set_up_art()
+    University { artweb, art, .. } = set_up_without_pages()
     types = artweb.get("/_api/types").body
     for pattern in [`/physics/{title}`, `/{title}`, `/art/{title}`] {
       expect_refusal(post_type(artweb, art, pattern), 403, "not_allowed", pattern_advice)
@@ -579,7 +581,7 @@ test "a webmaster can't define a type whose pattern starts with a slash" with sc
 test "a webmaster can't preview or confirm such a pattern, even with an admin's token"
     with scenarios {
   with_server(() => {
-    ArtSchool { root, artweb, art, .. } = set_up_art()
+    University { root, artweb, art, .. } = set_up_without_pages()
     id = post_type(artweb, art, `{department}/{title}`).text_at("id")
     open_day = post_record(artweb, id, art, "Open Day").text_at("id")
     pattern = `/events/{title}`
@@ -600,7 +602,7 @@ test "a webmaster can't preview or confirm such a pattern, even with an admin's 
 
 test "a type that has such a pattern keeps it, until its webmaster gives it up" with scenarios {
   with_server(() => {
-    ArtSchool { root, artweb, art, .. } = set_up_art()
+    University { root, artweb, art, .. } = set_up_without_pages()
     id = post_type(root, art, `/events/{title}`).text_at("id")
     event = post_record(artweb, id, art, "Open Day").text_at("id")
     expect_at("/events/open-day", event)
@@ -625,7 +627,7 @@ test "a type that has such a pattern keeps it, until its webmaster gives it up" 
 
 test "a webmaster renames their department, though its pattern starts with a slash" with scenarios {
   with_server(() => {
-    ArtSchool { root, artweb, art, .. } = set_up_art()
+    University { root, artweb, art, .. } = set_up_without_pages()
     _ = bring_in(root, [link("/fine-art", "/art")])
     expect set_field(artweb, art, "name", "Fine Art").status() == 200
     expect_redirect("/art", "/fine-art")
@@ -634,7 +636,8 @@ test "a webmaster renames their department, though its pattern starts with a sla
 
 test "a webmaster can't take a new address by renaming their department" with scenarios {
   with_server(() => {
-    College { root, artweb, art, gallery, .. } = set_up_college()
+    University { root, artweb, art, .. } = set_up_with_pages()
+    gallery = id_at("/art/gallery")
     _ = bring_in(root, [link("/dept/phys", "/physics")])
     for name in ["Chemistry", "Physics", "Dept"] {
       expect_refusal(set_field(artweb, art, "name", name), 403, "not_allowed", ["ask an admin"])
@@ -656,7 +659,8 @@ test "a webmaster can't take a new address by renaming their department" with sc
 test "a webmaster moves their department to an address that's old, brought in or from a merge"
     with scenarios {
   with_server(() => {
-    College { root, artweb, physics, art, gallery, .. } = set_up_college()
+    University { root, artweb, physics, art, .. } = set_up_with_pages()
+    gallery = id_at("/art/gallery")
     _ = set_field(root, art, "name", "Fine Art")
     expect set_field(artweb, art, "name", "Art").int_at("moves.size") == 2
     expect_redirect("/fine-art/gallery", "/art/gallery")
@@ -674,7 +678,7 @@ test "a webmaster moves their department to an address that's old, brought in or
 
 test "a webmaster's rename is refused before the records below are moved" with scenarios {
   with_server(() => {
-    College { root, artweb, art, .. } = set_up_college()
+    University { root, artweb, art, .. } = set_up_with_pages()
     var parent = art
     for _ in 0..24 { parent = add_page(artweb, parent, "a".repeat(80)) }
     name = "b".repeat(80)
@@ -685,7 +689,7 @@ test "a webmaster's rename is refused before the records below are moved" with s
 
 test "a department starts at its code's address, which its webmaster can't change" with scenarios {
   with_server(() => {
-    College { root, artweb, physics, art, .. } = set_up_college()
+    University { root, artweb, physics, art, .. } = set_up_with_pages()
     expect root.patch("/_api/types/department", `{"add_fields":["code"]}`).status() == 200
     for (id, code) in [(physics, "phys"), (art, "art")] { _ = set_field(root, id, "code", code) }
     change_pattern(root, "department", `/{code}`)
@@ -744,9 +748,18 @@ test "a new department's fields are checked, kept and put in its address as any 
   })
 }
 
+// Adds a site that pages can be under, so that they have a record of another type above them.
+fn add_laser_lab(admin: TestClient, department: Str) -> Text {
+  site = `{"name":"site","fields":[{"name":"title"}],"pattern":"{parent}/{title}"}`
+  expect admin.post("/_api/types", site).status() == 201
+  expect admin.patch("/_api/types/page", `{"add_parents":["site"]}`).status() == 200
+  post_record(admin, "site", department, "Laser Lab").text_at("id")
+}
+
 test "a pattern change gives the plain address to the higher page" with scenarios {
   with_server(() => {
-    Lab { root, physics, lab } = set_up_lab()
+    University { root, physics, .. } = set_up_without_pages()
+    lab = add_laser_lab(root, physics)
     for parent in [lab, physics] { _ = add_page(root, parent, "Contact") }
     expect_pattern_moves(root, `{department}/pages/{title}`, [
       ("/physics/contact", "/physics/pages/contact"),
@@ -757,7 +770,8 @@ test "a pattern change gives the plain address to the higher page" with scenario
 
 test "a higher page goes first even if it has a number from an earlier clash" with scenarios {
   with_server(() => {
-    Lab { root, physics, lab } = set_up_lab()
+    University { root, physics, .. } = set_up_without_pages()
+    lab = add_laser_lab(root, physics)
     for parent in [lab, physics, physics] { _ = add_page(root, parent, "Contact") }
     expect_pattern_moves(root, `{department}/pages/{title}`, [
       ("/physics/contact", "/physics/pages/contact"),
@@ -770,7 +784,8 @@ test "a higher page goes first even if it has a number from an earlier clash" wi
 test "of two equally high pages the older goes first, whatever types are above them"
     with scenarios {
   with_server(() => {
-    Lab { root, physics, lab } = set_up_lab()
+    University { root, physics, .. } = set_up_without_pages()
+    lab = add_laser_lab(root, physics)
     people = add_page(root, physics, "People")
     for parent in [people, lab] { _ = add_page(root, parent, "Contact") }
     expect_pattern_moves(root, `{department}/pages/{title}`, [
@@ -783,9 +798,10 @@ test "of two equally high pages the older goes first, whatever types are above t
 
 test "a higher page goes first even if it's in another department" with scenarios {
   with_server(() => {
-    Lab { root, lab, .. } = set_up_lab()
+    University { root, physics, art, .. } = set_up_without_pages()
+    lab = add_laser_lab(root, physics)
     _ = add_page(root, lab, "Contact")
-    _ = add_page(root, add_department(root, "Art"), "Contact")
+    _ = add_page(root, art, "Contact")
     expect_pattern_moves(root, `/pages/{title}`, [
       ("/art/contact", "/pages/contact"),
       ("/physics/laser-lab/contact", "/pages/contact-2"),
@@ -795,7 +811,8 @@ test "a higher page goes first even if it's in another department" with scenario
 
 test "a higher page doesn't get an address that a lower one used to have" with scenarios {
   with_server(() => {
-    Lab { root, physics, lab } = set_up_lab()
+    University { root, physics, .. } = set_up_without_pages()
+    lab = add_laser_lab(root, physics)
     expect move(root, add_page(root, physics, "Contact"), lab).status() == 200
     higher = add_page(root, physics, "Contact")
     expect_pattern_moves(root, `{department}/{title}`, [
@@ -808,9 +825,9 @@ test "a higher page doesn't get an address that a lower one used to have" with s
 
 test "an admin merges departments by a preview, and their editors carry on" with scenarios {
   with_server(() => {
-    University { root, ed, physics, art } = set_up()
+    University { root, physed, physics, art, .. } = set_up_without_pages()
     ann = add_staff(root, art, "ann", "webmaster")
-    optics = add_page(ed, physics, "Optics")
+    optics = add_page(physed, physics, "Optics")
     listed = preview_merge(root, physics, art)
     token = listed.text_at("token")
     expect listed.int_at("moves.size") == 2
@@ -821,15 +838,16 @@ test "an admin merges departments by a preview, and their editors carry on" with
 
     expect confirm_merge(root, physics, art, token).body == listed.body
     expect_redirect("/physics", "/art")
-    expect ed.get("/_api/records/{physics}").text_at("merged_into") == art
-    expect set_field(ed, optics, "title", "Light").status() == 200
+    expect physed.get("/_api/records/{physics}").text_at("merged_into") == art
+    expect set_field(physed, optics, "title", "Light").status() == 200
     expect_redirect("/physics/optics", "/art/light")
   })
 }
 
 test "a preview of links has every field of each result, even if it's null" with scenarios {
   with_server(() => {
-    Faculty { root, optics, staff, .. } = set_up_faculty()
+    University { root, .. } = set_up_with_pages()
+    (optics, staff) = (id_at("/physics/optics"), id_at("/physics/staff"))
     expect remove(root, staff).status() == 204
     listed = preview_links(root, [
       link("/a\u{0}", "/physics"),
@@ -852,7 +870,7 @@ test "a preview of links has every field of each result, even if it's null" with
 
 test "a list has 1 to 2,000 links, and only an admin or a webmaster sends one" with scenarios {
   with_server(() => {
-    Faculty { root, physweb, physed, .. } = set_up_faculty()
+    University { root, physweb, physed, .. } = set_up_with_pages()
     ann = add_person(root, "ann")
     for (count, status) in [(0, 400), (1, 200), (2_000, 200), (2_001, 400)] {
       rows = List.filled(count, link("/a", "/art"))
@@ -871,7 +889,8 @@ test "a list has 1 to 2,000 links, and only an admin or a webmaster sends one" w
 
 test "a link that's brought in is an old address, and covers nothing below it" with scenarios {
   with_server(() => {
-    Faculty { root, optics, .. } = set_up_faculty()
+    University { root, .. } = set_up_with_pages()
+    optics = id_at("/physics/optics")
     rows = [
       link("/Dept/Phys/", "/physics"),
       link("/dept/phys/Optics%20Notes.HTML", "/Physics/Optics/"),
@@ -899,7 +918,7 @@ test "a link that's brought in is an old address, and covers nothing below it" w
 
 test "an import follows chains of rows, and skips all but the new ones" with scenarios {
   with_server(() => {
-    made = bring_in(set_up_faculty().root, [
+    made = bring_in(set_up_with_pages().root, [
       link("/a", "/b"),
       link("/b", "/physics/optics"),
       link("/c", "/d"),
@@ -939,7 +958,7 @@ test "malformed rows don't hold back the rest of their list" with scenarios {
       too_long,
     ])
 
-    made = bring_in(set_up_faculty().root, malformed + to_optics([longest, "/100%25"]))
+    made = bring_in(set_up_with_pages().root, malformed + to_optics([longest, "/100%25"]))
     expect statuses_in(made) == List.filled(11, Status.malformed) + [:new, :new]
     expect made.text_at("links.12.from") == "/100%"
     expect_redirect("/100%25", "/physics/optics")
@@ -949,7 +968,7 @@ test "malformed rows don't hold back the rest of their list" with scenarios {
 
 test "a webmaster only brings in links below their department's addresses" with scenarios {
   with_server(() => {
-    Faculty { root, physweb, .. } = set_up_faculty()
+    University { root, physweb, .. } = set_up_with_pages()
     outside = to_optics(["/optics", "/physics-old/a", "/art/optics", "/dept/phys/a.html"])
       + [link("/physics/gallery", "/art")]
     expect statuses_in(bring_in(physweb, outside)) == List.filled(5, Status.not_allowed)
@@ -969,7 +988,8 @@ test "a webmaster only brings in links below their department's addresses" with 
 
 test "a link is kept from other records, and follows its own through removal" with scenarios {
   with_server(() => {
-    Faculty { root, physics, optics, .. } = set_up_faculty()
+    University { root, physics, .. } = set_up_with_pages()
+    optics = id_at("/physics/optics")
     _ = bring_in(root, to_optics(["/physics/lasers"]))
     expect_at("/physics/lasers-2", add_page(root, physics, "Lasers"))
     _ = set_field(root, optics, "title", "Lasers")
@@ -987,7 +1007,7 @@ test "a link is kept from other records, and follows its own through removal" wi
 
 test "only an edit that changes a list's results spoils its token" with scenarios {
   with_server(() => {
-    Faculty { root, physed, physics, .. } = set_up_faculty()
+    University { root, physed, physics, .. } = set_up_with_pages()
     rows = [link("/physics/news", "/physics/optics"), link("/x", "/physics/staff")]
     early = preview_links(root, rows)
     expect statuses_in(early) == [:new, :new]
@@ -1006,7 +1026,7 @@ test "only an edit that changes a list's results spoils its token" with scenario
 
 test "a merge hands over a department's links, and the paths below them" with scenarios {
   with_server(() => {
-    Faculty { root, physweb, physics, art, .. } = set_up_faculty()
+    University { root, physweb, physics, art, .. } = set_up_with_pages()
     _ = bring_in(root, [link("/dept/art", "/art")])
     merge(root, art, physics)
     expect_redirect("/dept/art", "/physics")
@@ -1018,14 +1038,15 @@ test "a merge hands over a department's links, and the paths below them" with sc
 test "the longest chain of rows becomes single redirects" with scenarios {
   with_server(() => {
     rows = List.filled_by(1_999, i => link("/p{i + 1}", "/p{i + 2}")) + to_optics(["/p2000"])
-    expect statuses_in(bring_in(set_up_faculty().root, rows)) == List<Status>.filled(2_000, :new)
+    expect statuses_in(bring_in(set_up_with_pages().root, rows)) == List<Status>.filled(2_000, :new)
     expect_redirect("/p1", "/physics/optics")
   })
 }
 
 test "an index name after an address redirects to it, and saves nothing" with scenarios {
   with_server(() => {
-    Faculty { root, optics, .. } = set_up_faculty()
+    University { root, .. } = set_up_with_pages()
+    optics = id_at("/physics/optics")
     saved = stored_rows()
     for path in [
       "/physics/optics/index.html", "/physics/optics/index.htm", "/physics/optics/index.php",
@@ -1044,7 +1065,7 @@ test "an index name after an address redirects to it, and saves nothing" with sc
 test "an index name only counts as the whole last segment, straight after an address"
     with scenarios {
   with_server(() => {
-    _ = set_up_faculty()
+    _ = set_up_with_pages()
     for path in [
       "/index.html", "/physics/nowhere/index.html", "/physics/index.html/index.html",
       "/physics/index.html/optics", "/physics/opticsindex.html", "/physics/optics.html",
@@ -1061,7 +1082,7 @@ test "an index name only counts as the whole last segment, straight after an add
 
 test "an index name after an old address is one redirect from its record" with scenarios {
   with_server(() => {
-    University { root, physics, .. } = set_up()
+    University { root, physics, .. } = set_up_without_pages()
     optics = add_page(root, physics, "Optics")
     _ = set_field(root, optics, "title", "Lasers")
     expect set_field(root, physics, "name", "Science").int_at("moves.size") == 2
@@ -1073,7 +1094,8 @@ test "an index name after an old address is one redirect from its record" with s
 
 test "an index name gives a removed record's notice, until it's restored" with scenarios {
   with_server(() => {
-    Faculty { root, optics, .. } = set_up_faculty()
+    University { root, .. } = set_up_with_pages()
+    optics = id_at("/physics/optics")
     expect remove(root, optics, "?note=Ended").status() == 204
     expect_note("/physics/optics/index.html", "Ended")
     expect anonymous().get("/physics/optics/index.html").header("cache-control") == "no-cache"
@@ -1085,7 +1107,7 @@ test "an index name gives a removed record's notice, until it's restored" with s
 
 test "an index name works after a link, and follows it through a merge" with scenarios {
   with_server(() => {
-    Faculty { root, physics, art, .. } = set_up_faculty()
+    University { root, physics, art, .. } = set_up_with_pages()
     _ = bring_in(root, [link("/dept/art/", "/art")])
     expect_redirect("/dept/art/index.html", "/art")
 
@@ -1098,7 +1120,7 @@ test "an index name works after a link, and follows it through a merge" with sce
 
 test "a page that's called Index is an ordinary page" with scenarios {
   with_server(() => {
-    Faculty { root, physics, .. } = set_up_faculty()
+    University { root, physics, .. } = set_up_with_pages()
     expect_at("/physics/index", add_page(root, physics, "Index"))
     expect_at("/physics/index-html", add_page(root, physics, "index.html"))
     expect_redirect("/physics/index.html", "/physics")
@@ -1108,7 +1130,7 @@ test "a page that's called Index is an ordinary page" with scenarios {
 
 test "an import drops no index name from either path" with scenarios {
   with_server(() => {
-    made = bring_in(set_up_faculty().root, [
+    made = bring_in(set_up_with_pages().root, [
       link("/x", "/physics/optics/index.html"),
       link("/old/index.html", "/physics/optics"),
       link("/physics/staff/index.html", "/physics/staff"),
@@ -1123,7 +1145,8 @@ test "an import drops no index name from either path" with scenarios {
 test "a link that ends in an index name keeps its record, whoever gets the path before it"
     with scenarios {
   with_server(() => {
-    Faculty { root, physics, optics, .. } = set_up_faculty()
+    University { root, physics, .. } = set_up_with_pages()
+    optics = id_at("/physics/optics")
     _ = bring_in(root, to_optics(["/physics/news/index.html"]))
     expect_at("/physics/news", add_page(root, physics, "News"))
     for end in ["index.html", "INDEX.HTML/", "index.html/index.php"] {
@@ -1139,7 +1162,7 @@ test "a link that ends in an index name keeps its record, whoever gets the path 
 test "an import can't divert an index name, even one that began to work after its preview"
     with scenarios {
   with_server(() => {
-    Faculty { root, physics, .. } = set_up_faculty()
+    University { root, physics, .. } = set_up_with_pages()
     rows = to_optics(["/physics/news/index.html"])
     early = preview_links(root, rows)
     expect statuses_in(early) == [:new]
@@ -1153,8 +1176,9 @@ test "an import can't divert an index name, even one that began to work after it
 // With `only: []` there are no faults, and just the order of the server's tasks changes.
 test "editors who want one address at the same time each get their own" with scenarios {
   with_server(() => {
-    University { ed, physics, .. } = set_up()
-    replies = simulate(only: [], () => tasks.map_index(3, _ => post_page(ed, physics, "Optics")))
+    University { physed, physics, .. } = set_up_without_pages()
+    replies =
+      simulate(only: [], () => tasks.map_index(3, _ => post_page(physed, physics, "Optics")))
     addresses = replies.map(reply => reply.text_at("address"))
     expect addresses.sorted() == ["/physics/optics", "/physics/optics-2", "/physics/optics-3"]
     for reply in replies { expect_at(reply.text_at("address"), reply.text_at("id")) }
@@ -1163,7 +1187,7 @@ test "editors who want one address at the same time each get their own" with sce
 
 test "a webmaster who races with an admin for a name never gets its address" with scenarios {
   with_server(() => {
-    ArtSchool { root, artweb, art, .. } = set_up_art()
+    University { root, artweb, art, .. } = set_up_without_pages()
     replies = simulate(only: [], () => tasks.map_index(2, i => {
       if i == 0 { set_field(artweb, art, "name", "Law") } else { post_department(root, "Law") }
     }))
@@ -1175,10 +1199,10 @@ test "a webmaster who races with an admin for a name never gets its address" wit
 
 test "of three removals at the same time, visitors see a note that one gave" with scenarios {
   with_server(() => {
-    University { ed, physics, .. } = set_up()
-    optics = add_page(ed, physics, "Optics")
+    University { physed, physics, .. } = set_up_without_pages()
+    optics = add_page(physed, physics, "Optics")
     queries = ["?note=a", "?note=b", ""]
-    replies = simulate(only: [], () => tasks.map_index(3, i => remove(ed, optics, queries[i])))
+    replies = simulate(only: [], () => tasks.map_index(3, i => remove(physed, optics, queries[i])))
 
     // The one with no note only succeeds if it's first.
     expect replies.map(reply => reply.status()) is [204, 204, 204 | 409]
@@ -1222,13 +1246,13 @@ test "even if both requests are let in before either removal is saved" with scen
 test "a merge that races with a new record never moves an address that it didn't list"
     with scenarios {
   with_server(() => {
-    University { root, ed, physics, art } = set_up()
+    University { root, physed, physics, art, .. } = set_up_without_pages()
     token = preview_merge(root, physics, art).text_at("token")
     replies = simulate(only: [], () => tasks.map_index(2, i => {
       if i == 0 {
         confirm_merge(root, physics, art, token)
       } else {
-        post_page(ed, physics, "Optics")
+        post_page(physed, physics, "Optics")
       }
     }))
 
@@ -1241,7 +1265,7 @@ test "a merge that races with a new record never moves an address that it didn't
 test "of two imports and a new record that want one path at the same time, one gets it"
     with scenarios {
   with_server(() => {
-    Faculty { root, physweb, physed, physics, .. } = set_up_faculty()
+    University { root, physweb, physed, physics, .. } = set_up_with_pages()
     (senders, targets) = ([root, physweb], ["/physics/optics", "/physics/staff"])
     lists = targets.map(to => [link("{to}.html", to), link("/physics/news", to)])
     tokens = [0, 1].map(i => preview_links(senders[i], lists[i]).text_at("token"))
@@ -1270,7 +1294,7 @@ test "of two imports and a new record that want one path at the same time, one g
 test "a visitor who races with an import and a new record is never sent to two records"
     with scenarios {
   with_server(() => {
-    Faculty { physweb, physed, physics, .. } = set_up_faculty()
+    University { physweb, physed, physics, .. } = set_up_with_pages()
     path = "/physics/news/index.html"
     rows = to_optics([path])
     token = preview_links(physweb, rows).text_at("token")
@@ -1291,8 +1315,8 @@ test "a visitor who races with an import and a new record is never sent to two r
 // full disk or a failed sync, at each write and sync in turn.
 test "whatever fails, a merge is saved whole or not at all, and can be sent again" with scenarios {
   with_server(() => {
-    University { root, ed, physics, art } = set_up()
-    optics = add_page(ed, physics, "Optics")
+    University { root, physed, physics, art, .. } = set_up_without_pages()
+    optics = add_page(physed, physics, "Optics")
     token = preview_merge(root, physics, art).text_at("token")
     keyed = root.with_header("idempotency-key", "merge")
     reply = simulate(() => confirm_merge(keyed, physics, art, token))
@@ -1312,7 +1336,7 @@ test "whatever fails, a merge is saved whole or not at all, and can be sent agai
 test "whatever fails, an import is saved whole or not at all, and can be sent again"
     with scenarios {
   with_server(() => {
-    Faculty { root, .. } = set_up_faculty()
+    University { root, .. } = set_up_with_pages()
     rows = to_optics(["/a", "/b", "/c"])
     listed = preview_links(root, rows)
     keyed = root.with_header("idempotency-key", "import")

@@ -25,10 +25,14 @@ pub fn add_department(admin: TestClient, name: Str) -> Text {
   post_department(admin, name).text_at("id")
 }
 
-pub fn expect_at(address: Str, id: Str) {
+// The id of the record whose current address this is.
+pub fn id_at(address: Str) -> Text {
   reply = anonymous().get(address)
-  expect reply.status() == 200 and reply.text_at("id") == id
+  expect reply.status() == 200
+  reply.text_at("id")
 }
+
+pub fn expect_at(address: Str, id: Str) { expect id_at(address) == id }
 
 pub fn expect_redirect(from: Str, to: Str) {
   reply = anonymous().get(from)
@@ -48,13 +52,6 @@ pub fn add_staff(admin: TestClient, department: Str, name: Str, role: Str) -> Te
   person
 }
 
-// Defines "page", which every department shares, and which can be under a department or a page.
-pub fn define_page(admin: TestClient) {
-  page = `{"name":"page","fields":[{"name":"title","required":true},{"name":"code"}],`
-    + `"parents":["department","self"],"pattern":"{parent}/{title}"}`
-  expect admin.post("/_api/types", page).status() == 201
-}
-
 pub fn post_record(by: TestClient, type_id: Str, parent: Str, title: Str) -> Reply {
   fields = json.object().put("title", title)
   by.post(
@@ -71,58 +68,37 @@ pub fn add_page(by: TestClient, parent: Str, title: Str) -> Text {
   post_page(by, parent, title).text_at("id")
 }
 
-// An admin, two departments and the type "page". Ed is an editor in Physics.
-pub data University { root: TestClient, ed: TestClient, physics: Text, art: Text }
-
-pub fn set_up() -> University {
-  root = log_in("root")
-  (physics, art) = (add_department(root, "Physics"), add_department(root, "Art"))
-  define_page(root)
-  University { ed: add_staff(root, physics, "ed", "editor"), root, physics, art }
-}
-
-// An admin, Physics and its site Laser Lab. A page can be under a department, a site or a page.
-pub data Lab { root: TestClient, physics: Text, lab: Text }
-
-pub fn set_up_lab() -> Lab {
-  root = log_in("root")
-  physics = add_department(root, "Physics")
-  for definition in [
-    `{"name":"site","fields":[{"name":"title"}],"pattern":"{parent}/{title}"}`,
-    `{"name":"page","fields":[{"name":"title"}],"pattern":"{parent}/{title}","parents":["department","site","self"]}`,
-  ] {
-    expect root.post("/_api/types", definition).status() == 201
-  }
-
-  Lab { lab: post_record(root, "site", physics, "Laser Lab").text_at("id"), root, physics }
-}
-
-// An admin, Physics, and Art with its webmaster.
-pub data ArtSchool { root: TestClient, artweb: TestClient, physics: Text, art: Text }
-
-pub fn set_up_art() -> ArtSchool {
-  root = log_in("root")
-  (physics, art) = (add_department(root, "Physics"), add_department(root, "Art"))
-  ArtSchool { artweb: add_staff(root, art, "artweb", "webmaster"), root, physics, art }
-}
-
-// An admin, Physics with its editor and the page Optics, and Art with its webmaster and Gallery.
-pub data College {
-  root: TestClient,
-  artweb: TestClient,
-  physed: TestClient,
+// Every scene has the same people and departments.
+pub data University {
+  root: TestClient,     // the admin
+  physweb: TestClient,  // Physics's webmaster
+  physed: TestClient,   // Physics's editor
+  artweb: TestClient,   // Art's webmaster
   physics: Text,
   art: Text,
-  optics: Text,
-  gallery: Text,
 }
 
-pub fn set_up_college() -> College {
-  ArtSchool { root, artweb, physics, art } = set_up_art()
-  define_page(root)
+// It also defines the shared type "page", which can be under a department or a page.
+pub fn set_up_without_pages() -> University {
+  root = log_in("root")
+  (physics, art) = (add_department(root, "Physics"), add_department(root, "Art"))
+  page = `{"name":"page","fields":[{"name":"title","required":true}],`
+    + `"parents":["department","self"],"pattern":"{parent}/{title}"}`
+  expect root.post("/_api/types", page).status() == 201
+
+  physweb = add_staff(root, physics, "physweb", "webmaster")
   physed = add_staff(root, physics, "physed", "editor")
-  (optics, gallery) = (add_page(root, physics, "Optics"), add_page(root, art, "Gallery"))
-  College { root, artweb, physed, physics, art, optics, gallery }
+  artweb = add_staff(root, art, "artweb", "webmaster")
+  University { root, physweb, physed, artweb, physics, art }
+}
+
+// Physics has the pages Optics and Staff, and Art has Gallery. `id_at` gives their ids.
+pub fn set_up_with_pages() -> University {
+  university = set_up_without_pages()
+  University { root, physics, art, .. } = university
+  for title in ["Optics", "Staff"] { _ = add_page(root, physics, title) }
+  _ = add_page(root, art, "Gallery")
+  university
 }
 
 // Defines a department's own type, which has the field "title".
@@ -204,27 +180,6 @@ pub fn confirm_merge(by: TestClient, from: Str, into: Str, token: Str) -> Reply 
 pub fn merge(by: TestClient, from: Str, into: Str) {
   token = preview_merge(by, from, into).text_at("token")
   expect confirm_merge(by, from, into, token).status() == 200
-}
-
-// An admin, Art, and Physics with its webmaster, its editor and the pages Optics and Staff.
-pub data Faculty {
-  root: TestClient,
-  physweb: TestClient,
-  physed: TestClient,
-  physics: Text,
-  art: Text,
-  optics: Text,
-  staff: Text,
-}
-
-pub fn set_up_faculty() -> Faculty {
-  root = log_in("root")
-  (physics, art) = (add_department(root, "Physics"), add_department(root, "Art"))
-  define_page(root)
-  physweb = add_staff(root, physics, "physweb", "webmaster")
-  physed = add_staff(root, physics, "physed", "editor")
-  (optics, staff) = (add_page(root, physics, "Optics"), add_page(root, physics, "Staff"))
-  Faculty { root, physweb, physed, physics, art, optics, staff }
 }
 
 pub fn link(from: Str, to: Str) -> Row { Row { from, to } }
