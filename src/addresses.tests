@@ -1,6 +1,4 @@
-import server/saved_state
-import ./campus
-import ./state { admin_role }
+import ./rule_checks { is_allowed }
 
 fn book_of(steps: [(Str, Str)]) -> Book {
   var book = Book {}
@@ -51,29 +49,17 @@ test "a record gets the first number that no other has had" (steps: List<(Record
   }
 }
 
-// Returns whether the stored data's rules let an admin make this edit. These tests are here because
-// only this module can edit the book's tables.
-fn is_allowed(make_edit: fn(edit Book)) -> Bool {
-  var before = campus.new()
-  before.book.place("art", "/design")
-  var after = copy before, tx = saved_state.fake_tx("root", Moment.epoch(), role: admin_role)
-  make_edit(edit after.book)
-  saved_state.run_rules(before, after, edit tx)
-  tx.broken_rule is none
-}
-
+// The next two test `State.rules`. They're here because only this module can edit the book's
+// tables.
 test "an old address can't be forgotten, or handed over without a merge" {
-  expect not is_allowed(book => book.owners.remove("/art"))
-  expect not is_allowed(book => book.owners.put("/art", "physics"))
-  expect is_allowed(book => book.merge("art", "physics"))
+  expect not is_allowed("root", state => state.book.owners.remove("/fine-art"))
+  expect not is_allowed("root", state => state.book.owners.put("/fine-art", "physics"))
+  expect is_allowed("root", state => state.book.merge("art", "physics"))
 }
 
 test "a record can't sit at another's address, or leave its own leading nowhere" {
-  expect not is_allowed(book => book.standings.put("physics", :live(Holding {
-    address: "/art",
-    number: 1,
-  })))
-
-  expect not is_allowed(book => book.standings.put("art", :merged("physics")))
-  expect not is_allowed(book => book.standings.remove("art"))
+  arts = Holding { address: "/fine-art", number: 1 }
+  expect not is_allowed("root", state => state.book.standings.put("physics", :live(arts)))
+  expect not is_allowed("root", state => state.book.standings.put("art", :merged("physics")))
+  expect not is_allowed("root", state => state.book.standings.remove("art"))
 }

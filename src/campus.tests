@@ -1,7 +1,8 @@
 // A small university for the tests that need no server. Each record's id is its first title.
-import ./addresses { Notice }
+import ./addresses { Move, Notice }
 import ./content_types
 import ./departments
+import ./previews
 import ./records
 import ./state { ContentType, Field, FieldValue, Name, State, Values }
 
@@ -42,4 +43,12 @@ pub const notice = Notice { removed_at: Moment.epoch(), note: "closed" }
 
 pub fn remove(edit state: State, id: Str) {
   records.remove(edit state, id, notice.note, notice.removed_at)
+}
+
+// Previews the change and confirms it. Both have to list the same moves, which it returns.
+pub fn carry_out(edit state: State, change: previews.Change) -> List<Move> {
+  listed = previews.preview(state, change)
+  made = previews.confirm(edit state, change, listed.token)
+  expect made == listed
+  made.moves
 }

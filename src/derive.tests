@@ -24,12 +24,7 @@ fn flat_campus() -> State {
 }
 
 fn change_pattern(edit state: State, type_id: Str, pattern: Str) {
-  carry_out(edit state, :set_pattern(NewPattern { type_id, pattern }))
-}
-
-fn carry_out(edit state: State, change: previews.Change) {
-  token = previews.preview(state, change).token
-  _ = previews.confirm(edit state, change, token)
+  _ = campus.carry_out(edit state, :set_pattern(NewPattern { type_id, pattern }))
 }
 
 test "a pattern change is quick for many records at the end of a long chain" {
@@ -79,7 +74,7 @@ test "whatever the tree's shape, and even if all its records clash, each change 
   expect_quick(state, draft => campus.set_field(edit draft, "art", "name", "Design"))
   expect_quick(state, draft => campus.move(edit draft, "studio", "physics"))
   merger = Merger { from: "art", into: "physics", name: "Both" }
-  expect_quick(state, draft => carry_out(edit draft, :merge(merger)))
+  expect_quick(state, draft => _ = campus.carry_out(edit draft, :merge(merger)))
   for type_id in ["page", "course"] {
     expect_quick(state, draft => {
       change_pattern(edit draft, type_id, `/{title}`)

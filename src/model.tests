@@ -292,13 +292,13 @@ fn perform(edit state: State, step: Step, now: Moment, outcomes: [Outcome]) -> L
     :remove(at, note) => records.remove(edit state, id_of(at), note?.words, now)
     :restore(at) => records.restore(edit state, id_of(at))
     :reshape(kind, shape) => {
-      return by_preview(edit state, :set_pattern(NewPattern {
+      return campus.carry_out(edit state, :set_pattern(NewPattern {
         type_id: kind.name,
         pattern: shape.pattern,
       }))
     }
     :merge(from, into, title) => {
-      return by_preview(edit state, :merge(Merger {
+      return campus.carry_out(edit state, :merge(Merger {
         from: id_of(from),
         into: id_of(into),
         name: title?.words,
@@ -320,12 +320,6 @@ fn perform(edit state: State, step: Step, now: Moment, outcomes: [Outcome]) -> L
   }
 
   none
-}
-
-fn by_preview(edit state: State, change: previews.Change) -> List<Move> {
-  listed = previews.preview(state, change)
-  _ = previews.confirm(edit state, change, listed.token)
-  listed.moves
 }
 
 // The addresses that showed a record before, and now redirect.

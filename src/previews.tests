@@ -1,15 +1,10 @@
-import ./campus
+import ./campus { carry_out }
 import ./records
 import ./state { Role }
 
 fn page_pattern(pattern: Str) -> Change { :set_pattern(NewPattern { type_id: "page", pattern }) }
 
-// Previews the change and confirms it. Returns each move as "from to".
-fn carry_out(edit state: State, change: Change) -> List<Text> {
-  listed = preview(state, change)
-  expect confirm(edit state, change, listed.token) == listed
-  listed.moves.map(move => "{move.from} {move.to}")
-}
+fn paths_of(moves: [Move]) -> List<Text> { moves.map(move => "{move.from} {move.to}") }
 
 test "a pattern change lists the records below its own, and the clashes that it causes" {
   var state = campus.new()
@@ -21,7 +16,7 @@ test "a pattern change lists the records below its own, and the clashes that it 
   campus.add(edit state, "note", "ann", "cv")
   campus.add(edit state, "page", "studio", "gone")
   state.book.remove("gone", campus.notice)
-  expect carry_out(edit state, page_pattern(`{department}/{title}`)) == [
+  expect paths_of(carry_out(edit state, page_pattern(`{department}/{title}`))) == [
     "/art/studio/people /art/people-2",
     "/art/studio/people/ann /art/ann",
     "/art/studio/people/ann/cv /art/ann/cv",
@@ -37,7 +32,7 @@ test "the departments' own pattern can change" {
   var state = campus.new()
   campus.add(edit state, "page", "art", "clay")
   change: Change = :set_pattern(NewPattern { type_id: "department", pattern: `/d/{name}` })
-  expect carry_out(edit state, change)
+  expect paths_of(carry_out(edit state, change))
     == ["/art /d/art", "/art/clay /d/art/clay", "/physics /d/physics"]
   relative: Change =
     :set_pattern(NewPattern { type_id: "department", pattern: `{department}/{name}` })
@@ -77,7 +72,7 @@ fn with_light_in_both() -> State {
 
 test "in a merge, the holder keeps its address and the newcomer gets a number" {
   var state = with_light_in_both()
-  expect carry_out(edit state, merging("art", "physics"))
+  expect paths_of(carry_out(edit state, merging("art", "physics")))
     == ["/art /physics", "/art/light /physics/light-2"]
   expect state.book.resolve("/physics/light") == :here("b")
   expect state.record("a").department == "physics"
@@ -85,7 +80,7 @@ test "in a merge, the holder keeps its address and the newcomer gets a number" {
 
 test "a merge can give a new name, and each address moves only once" {
   var state = with_light_in_both()
-  expect carry_out(edit state, merging("art", "physics", "Both"))
+  expect paths_of(carry_out(edit state, merging("art", "physics", "Both")))
     == ["/art /both", "/art/light /both/light-2", "/physics /both", "/physics/light /both/light"]
 
   expect state.book.owners.size() == 7
@@ -104,7 +99,7 @@ test "in a merge, the remaining department's page chooses before a higher newcom
 
 test "a merge can take the name and address of the department that ends" {
   var state = with_light_in_both()
-  expect carry_out(edit state, merging("art", "physics", "Art"))
+  expect paths_of(carry_out(edit state, merging("art", "physics", "Art")))
     == ["/physics /art", "/physics/light /art/light-2"]
   expect state.book.resolve("/art") == :here("physics")
   expect state.book.resolve("/art/light") == :here("a")
@@ -134,7 +129,7 @@ test "a merge brings types, staff and removed records along" {
   }
 
   state.seats.put(("art", "cy"), :editor)
-  expect carry_out(edit state, merging("art", "physics")) == ["/art /physics"]
+  expect paths_of(carry_out(edit state, merging("art", "physics"))) == ["/art /physics"]
   expect state.seats.all().values() == [:webmaster, :webmaster, :editor]
   expect state.seats.count_under("physics") == 3
   records.restore(edit state, "big")
