@@ -1,5 +1,5 @@
 import ./campus
-import ./scenes { link }
+import ./scenes/helpers { link }
 import ./state { admin_role }
 
 const root = Actor { id: "root", role: admin_role }

@@ -3,21 +3,16 @@ import json
 import tasks
 import server/access_test { Customer }
 import server/request_search
-import server/scenarios {
-  Reply, TestClient, anonymous, becomes_true, kill, set_disk_fault, start, stored_rows, wait,
-}
+import server/scenarios { TestClient, anonymous, kill, start, stored_rows, wait }
 import ./link_path
-import ./links { Outcome, Row, Status }
-import ./scenes {
-  preview_merge, merge, preview_pattern, confirm_pattern, move, set_field, University, add_page,
-  post_page, set_up_with_pages, set_up_without_pages, id_at, add_department, add_person, add_staff,
-  admin_settings, expect_at, expect_redirect, log_in, expect_pattern_moves, post_type, post_record,
-  post_login, restart_with_admin, post_department, link, preview_links, statuses_in, outcomes_in,
-  confirm_links, bring_in, remove, expect_note, expect_refusal, restore, confirm_merge,
-  change_pattern,
+import ./links { Outcome, Status }
+import ./scenes/helpers {
+  Title, University, add_department, add_page, add_person, add_staff, bring_in, change_pattern,
+  confirm_links, confirm_merge, confirm_pattern, expect_at, expect_note, expect_pattern_moves,
+  expect_redirect, expect_refusal, id_at, link, link_to, log_in, merge, move, outcomes_in,
+  post_page, post_record, post_type, preview_links, preview_merge, preview_pattern, remove, restore,
+  set_field, set_up_with_pages, set_up_without_pages, statuses_in, to_optics, with_server,
 }
-
-fn with_server(scene: fn()) { scenarios.run(main, settings: admin_settings, scene) }
 
 test "the department type is built in, and is only added once" with scenarios {
   with_server(() => {
@@ -26,19 +21,6 @@ test "the department type is built in, and is only added once" with scenarios {
     start([])
     types = log_in("root").get("/_api/types")
     expect types.int_at("items.size") == 1 and types.text_at("items.0.pattern") == `/{name}`
-  })
-}
-
-test "a department gets an address from its name, and a second of that name a number"
-    with scenarios {
-  with_server(() => {
-    root = log_in("root")
-    (first, second) = (add_department(root, "Physics"), add_department(root, "PHYSICS!"))
-    expect_at("/physics", first)
-    expect_at("/physics-2", second)
-    expect root.post("/_api/departments", `{"name":" "}`).status() == 400
-    expect anonymous().post("/_api/departments", `{"name":"Art"}`).status() == 401
-    expect anonymous().get(each("/", "/art", "/physics/x", "/_api/x")).status() == 404
   })
 }
 
@@ -76,12 +58,6 @@ fn expect_links_survive(first: Str, second: Str) {
     expect gone.status() == 410 and gone.header("cache-control").contains("no-cache")
   }
 }
-
-fn link_to(address: Str) -> Text {
-  address.split('/').map(part => part.percent_encode()).join("/")
-}
-
-type Title = Text where it.size <= 1_000
 
 test "a link survives a rename, whatever the titles" (first: Title, second: Title) with scenarios {
   with_server(() => expect_links_survive(first, second))
@@ -124,146 +100,6 @@ test "a link's path is refused just if a visitor to it gets 400" with scenarios 
         }
       }
     }
-  })
-}
-
-test "only an admin and its own webmasters choose a department's staff" with scenarios {
-  with_server(() => {
-    University { root, physweb, physed, physics, art, .. } = set_up_without_pages()
-    ann = add_person(root, "ann")
-    (staff, editor) = ("/_api/departments/{physics}/staff", `{"role":"editor"}`)
-    expect physed.put("{staff}/ann", editor).status() == 403
-    expect physed.delete("{staff}/physweb").status() == 403
-    expect ann.get(staff).status() == 403
-    expect physweb.put("/_api/departments/{art}/staff/ann", editor).status() == 403
-    expect physweb.put("{staff}/nobody", editor).status() == 404
-    expect physweb.put("{staff}/ann", editor).status() == 204
-    expect ann.get(staff).int_at("items.size") == 3
-    expect physweb.delete("{staff}/ann").status() == 204
-    expect ann.get(staff).status() == 403
-  })
-}
-
-test "a closed department's staff can be listed and unseated, but not a merged one's"
-    with scenarios {
-  with_server(() => {
-    University { root, physed, artweb, physics, art, .. } = set_up_with_pages()
-    gallery = id_at("/art/gallery")
-    for id in [gallery, art] { expect remove(root, id).status() == 204 }
-    staff = "/_api/departments/{art}/staff"
-    for by in [root, artweb] {
-      listed = by.get(staff)
-      expect listed.status() == 200
-      expect listed.json_at("items") == `[{"name":"artweb","role":"webmaster"}]`
-    }
-
-    expect physed.get(staff).status() == 403
-    expect_refusal(root.put("{staff}/physed", `{"role":"editor"}`), 409, "not_live")
-    expect root.delete("{staff}/artweb").status() == 204
-    expect root.get(staff).int_at("items.size") == 0
-    for id in [gallery, "nowhere"] {
-      expect root.get("/_api/departments/{id}/staff").status() == 404
-    }
-
-    expect restore(root, art).status() == 200
-    merge(root, art, physics)
-    expect_refusal(root.get(staff), 409, "not_live")
-  })
-}
-
-test "closing a department changes nobody's right to read anything of it" with scenarios {
-  with_server(() => {
-    University { root, physed, artweb, art, .. } = set_up_with_pages()
-    gallery = id_at("/art/gallery")
-    readers = [root, artweb, add_staff(root, art, "arted", "editor"), physed, anonymous()]
-    type_id = post_type(artweb, art, `{parent}/{title}`).text_at("id")
-    paths: List<Text> = [
-      "departments/{art}/staff",
-      "records/{art}",
-      "records/{art}/addresses",
-      "records/{gallery}",
-      "records/{gallery}/addresses",
-      "records?department={art}",
-      "records?parent={art}",
-      "types",
-      "types/{type_id}",
-    ]
-
-    were = paths.map(path => readers.map(by => by.get("/_api/{path}").status()))
-    for id in [gallery, art] { expect remove(root, id).status() == 204 }
-    for at, path in paths {
-      expect readers.map(by => by.get("/_api/{path}").status()) == were[at]
-    }
-  })
-}
-
-test "only an admin adds and removes people, who can change their own password" with scenarios {
-  with_server(() => {
-    root = log_in("root")
-    physics = add_department(root, "Physics")
-    physweb = add_staff(root, physics, "physweb", "webmaster")
-    expect physweb.post("/_api/people", `{"name":"bo","password":"bo password"}`).status() == 403
-    expect root.post("/_api/people", `{"name":"b@o.org","password":"bo password"}`).status() == 400
-    change = `{"old_password":"physweb password","new_password":"a better one"}`
-    renewed = physweb.with_login(physweb.post("/_api/password", change))
-    expect physweb.get("/_api/types").status() == 401
-    expect renewed.delete("/_api/people/root").status() == 403
-    expect root.delete("/_api/people/root").text_at("error") == "outranked"
-    expect root.delete("/_api/people/physweb").status() == 204
-    expect renewed.get("/_api/types").status() == 401
-    expect root.get("/_api/departments/{physics}/staff").int_at("items.size") == 0
-  })
-}
-
-test "an admin removes another, whom no restart brings back" with scenarios {
-  with_server(() => {
-    University { root, artweb, physics, .. } = set_up_without_pages()
-    restart_with_admin("second")
-    second = log_in("second")
-    expect artweb.delete("/_api/people/root").status() == 403
-    expect second.delete("/_api/people/root").status() == 204
-    expect root.get("/_api/types").status() == 401 and post_login("root").status() == 401
-    expect_at("/physics", physics)
-    for name in ["second", "SECOND"] { expect second.delete("/_api/people/{name}").status() == 403 }
-    expect post_department(second, "Law").status() == 201
-
-    for name in ["ROOT", "root"] {
-      restart_with_admin(name)
-      expect post_login(name).status() == 401
-    }
-
-    namesake = add_person(second, "root")
-    expect post_department(namesake, "Music").status() == 403
-    expect root.get("/_api/types").status() == 401
-    restart_with_admin("root")
-    expect post_department(log_in("root"), "Music").status() == 403
-
-    // Nor does removing the namesake make the name new again.
-    expect second.delete("/_api/people/root").status() == 204
-    restart_with_admin("root")
-    expect post_login("root").status() == 401
-  })
-}
-
-test "a removed admin loses their sessions and seats, and what they made stays" with scenarios {
-  name = each("second", "second@example.edu")
-  with_server(() => {
-    University { root, art, .. } = set_up_without_pages()
-    restart_with_admin(name)
-    (desk, phone) = (log_in(name), log_in(name))
-    staff = "/_api/departments/{art}/staff"
-    expect desk.put("{staff}/{name}", `{"role":"webmaster"}`).status() == 204
-    id = post_type(desk, art, `/events/{title}`).text_at("id")
-    event = post_record(desk, id, art, "Open Day").text_at("id")
-    arted = add_staff(desk, art, "arted", "editor")
-
-    expect desk.delete("/_api/people/{name}").status() == 403  // though another admin would remain
-    expect root.delete("/_api/people/{name}").status() == 204
-    for session in [desk, phone] { expect session.get("/_api/types").status() == 401 }
-    expect root.get(staff).int_at("items.size") == 2
-    expect becomes_true(10s, () => stored_rows("seats").size == 4)
-    expect_at("/events/open-day", event)
-    expect set_field(arted, event, "title", "Fair").text_at("record.address") == "/events/fair"
   })
 }
 
@@ -493,19 +329,6 @@ test "only an admin corrects a closed department's note, and a merged one has no
   })
 }
 
-test "only an admin closes a department" with scenarios {
-  with_server(() => {
-    University { root, art, .. } = set_up_without_pages()
-    ann = add_staff(root, art, "ann", "webmaster")
-    expect remove(ann, art).status() == 403
-    expect remove(root, art).status() == 204
-    expect anonymous().get("/art").status() == 410 and post_page(ann, art, "Clay").status() == 409
-    expect restore(ann, art).status() == 403
-    expect restore(root, art).status() == 200
-    expect_at("/art", art)
-  })
-}
-
 test "a pattern only changes by a preview that's still true" with scenarios {
   with_server(() => {
     University { root, physed, physics, .. } = set_up_without_pages()
@@ -622,129 +445,6 @@ test "a type that has such a pattern keeps it, until its webmaster gives it up" 
     expect_redirect("/events/open-day", "/art/events/open-evening")
     expect_redirect("/events/open-evening", "/art/events/open-evening")
     expect_at("/art/events/open-evening", event)
-  })
-}
-
-test "a webmaster renames their department, though its pattern starts with a slash" with scenarios {
-  with_server(() => {
-    University { root, artweb, art, .. } = set_up_without_pages()
-    _ = bring_in(root, [link("/fine-art", "/art")])
-    expect set_field(artweb, art, "name", "Fine Art").status() == 200
-    expect_redirect("/art", "/fine-art")
-  })
-}
-
-test "a webmaster can't take a new address by renaming their department" with scenarios {
-  with_server(() => {
-    University { root, artweb, art, .. } = set_up_with_pages()
-    gallery = id_at("/art/gallery")
-    _ = bring_in(root, [link("/dept/phys", "/physics")])
-    for name in ["Chemistry", "Physics", "Dept"] {
-      expect_refusal(set_field(artweb, art, "name", name), 403, "not_allowed", ["ask an admin"])
-    }
-
-    expect anonymous().get("/art").text_at("fields.name") == "Art"
-    expect_at("/art/gallery", gallery)
-    for path in ["/chemistry", "/physics-2", "/dept"] {
-      expect anonymous().get(path).status() == 404
-    }
-
-    expect_at("/chemistry", add_department(root, "Chemistry"))
-
-    respelled = set_field(artweb, art, "name", "ART!")
-    expect respelled.status() == 200 and respelled.int_at("moves.size") == 0
-  })
-}
-
-test "a webmaster moves their department to an address that's old, brought in or from a merge"
-    with scenarios {
-  with_server(() => {
-    University { root, artweb, physics, art, .. } = set_up_with_pages()
-    gallery = id_at("/art/gallery")
-    _ = set_field(root, art, "name", "Fine Art")
-    expect set_field(artweb, art, "name", "Art").int_at("moves.size") == 2
-    expect_redirect("/fine-art/gallery", "/art/gallery")
-
-    expect statuses_in(bring_in(artweb, [link("/art/old", "/art")])) == [:new]
-    _ = bring_in(root, [link("/design", "/art")])
-    expect set_field(artweb, art, "name", "Design").status() == 200
-    expect_at("/design/gallery", gallery)
-
-    merge(root, physics, art)
-    expect set_field(artweb, art, "name", "Physics").status() == 200
-    expect_at("/physics/gallery", gallery)
-  })
-}
-
-test "a webmaster's rename is refused before the records below are moved" with scenarios {
-  with_server(() => {
-    University { root, artweb, art, .. } = set_up_with_pages()
-    var parent = art
-    for _ in 0..24 { parent = add_page(artweb, parent, "a".repeat(80)) }
-    name = "b".repeat(80)
-    expect set_field(root, art, "name", name).text_at("error") == "address_too_long"
-    expect_refusal(set_field(artweb, art, "name", name), 403, "not_allowed", ["ask an admin"])
-  })
-}
-
-test "a department starts at its code's address, which its webmaster can't change" with scenarios {
-  with_server(() => {
-    University { root, artweb, physics, art, .. } = set_up_with_pages()
-    expect root.patch("/_api/types/department", `{"add_fields":["code"]}`).status() == 200
-    for (id, code) in [(physics, "phys"), (art, "art")] { _ = set_field(root, id, "code", code) }
-    change_pattern(root, "department", `/{code}`)
-
-    added = root.post("/_api/departments", `{"name":"Chemistry","fields":{"code":"chem"}}`)
-    expect added.status() == 201
-    expect root.get("/_api/records/{added.text_at("id")}/addresses").json_at("items") == `["/chem"]`
-    for law in [
-      `{"name":"Law","fields":{"colour":"red"}}`,
-      `{"name":"Law","fields":{"name":"Law"}}`,
-      `{"fields":{"name":"Law"}}`,
-    ] {
-      expect root.post("/_api/departments", law).status() == 400
-    }
-
-    expect anonymous().get("/untitled").status() == 404
-    expect set_field(artweb, art, "name", "Design").int_at("moves.size") == 0
-    expect_refusal(set_field(artweb, art, "code", "law"), 403, "not_allowed", ["ask an admin"])
-    cleared = artweb.patch("/_api/records/{art}", `{"fields":{"code":null}}`)
-    expect_refusal(cleared, 403, "not_allowed", ["ask an admin"])
-    expect_at("/untitled", add_department(root, "Law"))
-  })
-}
-
-type FieldName = code | campus | unknown
-
-test "a new department's fields are checked, kept and put in its address as any record's are" (
-  drawn: List<(FieldName, Title)>,
-) with scenarios {
-  fields = Map<Text, Text>.of(drawn, ((name, value)) => (name.name, value))
-  with_server(() => {
-    root = log_in("root")
-    physics = add_department(root, "Physics")
-    _ = root.patch("/_api/types/department", `{"add_fields":["code","campus"]}`)
-    change_pattern(root, "department", `/{campus}/{name}-{code}`)
-    twin_type = `{"name":"twin","pattern":"/twin/{campus}/{name}-{code}",`
-      + `"fields":[{"name":"name"},{"name":"code"},{"name":"campus"}]}`
-    expect root.post("/_api/types", twin_type).status() == 201
-
-    var all_fields = copy fields
-    all_fields["name"] = "Law"
-    record = json.object().put("type", "twin").put("parent", physics).put("fields", all_fields)
-    twin = root.post("/_api/records", record.finish())
-    department = json.object().put("name", "Law").put("fields", fields)
-    law = root.post("/_api/departments", department.finish())
-    if fields.has("unknown") {
-      expect law.status() == 400 and law.body == twin.body
-      expect root.get("/_api/records?type=department").int_at("items.size") == 1
-    } else {
-      expect law.status() == 201
-      expect json.decode<Map<Text, Text>>(law.json_at("fields")) == all_fields
-      addresses = root.get("/_api/records/{law.text_at("id")}/addresses")
-      expect addresses.int_at("items.size") == 1
-      expect "/twin{addresses.text_at("items.0")}" == twin.text_at("address")
-    }
   })
 }
 
@@ -938,8 +638,6 @@ test "an import follows chains of rows, and skips all but the new ones" with sce
     expect anonymous().get("/c").status() == 404
   })
 }
-
-fn to_optics(paths: [Str]) -> List<Row> { paths.map(from => link(from, "/physics/optics")) }
 
 test "malformed rows don't hold back the rest of their list" with scenarios {
   with_server(() => {
@@ -1185,18 +883,6 @@ test "editors who want one address at the same time each get their own" with sce
   })
 }
 
-test "a webmaster who races with an admin for a name never gets its address" with scenarios {
-  with_server(() => {
-    University { root, artweb, art, .. } = set_up_without_pages()
-    replies = simulate(only: [], () => tasks.map_index(2, i => {
-      if i == 0 { set_field(artweb, art, "name", "Law") } else { post_department(root, "Law") }
-    }))
-
-    expect_refusal(replies[0], 403, "not_allowed", ["ask an admin"])
-    expect_at("/law", replies[1].text_at("id"))
-  })
-}
-
 test "of three removals at the same time, visitors see a note that one gave" with scenarios {
   with_server(() => {
     University { physed, physics, .. } = set_up_without_pages()
@@ -1207,39 +893,6 @@ test "of three removals at the same time, visitors see a note that one gave" wit
     // The one with no note only succeeds if it's first.
     expect replies.map(reply => reply.status()) is [204, 204, 204 | 409]
     expect anonymous().get("/physics/optics").text_at("note") is "a" | "b"
-  })
-}
-
-// Sends both requests at the same time, and returns their statuses.
-fn remove_each_other(root: TestClient, second: TestClient) -> List<Int> {
-  replies = tasks.map_index(2, i => {
-    if i == 0 { root.delete("/_api/people/second") } else { second.delete("/_api/people/root") }
-  })
-
-  replies.map(reply => reply.status())
-}
-
-test "of two admins who remove each other at the same time, one remains" with scenarios {
-  with_server(() => {
-    restart_with_admin("second")
-    (root, second) = (log_in("root"), log_in("second"))
-    statuses = simulate(only: [], () => remove_each_other(root, second))
-    expect statuses.sorted() is [204, 401 | 403]
-    for i, admin in [root, second] {
-      expect post_department(admin, "Law").status() == if statuses[i] == 204 { 201 } else { 401 }
-    }
-  })
-}
-
-test "even if both requests are let in before either removal is saved" with scenarios {
-  with_server(() => {
-    restart_with_admin("second")
-    (root, second) = (log_in("root"), log_in("second"))
-    set_disk_fault(:slow(1s))
-    statuses = remove_each_other(root, second)
-    set_disk_fault(:ok)
-    expect statuses.sorted() == [204, 401]
-    expect post_department(if statuses[0] == 204 { root } else { second }, "Law").status() == 201
   })
 }
 
@@ -1349,20 +1002,6 @@ test "whatever fails, an import is saved whole or not at all, and can be sent ag
     kill()
     start([])
     for row in rows { expect_redirect(row.from, row.to) }
-  })
-}
-
-test "whatever fails, an admin is removed wholly or not at all, and stays so" with scenarios {
-  with_server(() => {
-    root = log_in("root")
-    restart_with_admin("second")
-    second = log_in("second")
-    reply = simulate(() => root.delete("/_api/people/second"))
-
-    restart_with_admin("second")
-    ways_in = [second.get("/_api/types").status(), post_login("second").status()]
-    expect ways_in == [401, 401] or (ways_in == [200, 200] and reply.end is not :status(204))
-    expect post_department(root, "Law").status() == 201
   })
 }
 

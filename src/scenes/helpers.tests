@@ -1,9 +1,13 @@
-// Helpers for the tests that run the real server on a simulated network, disk and clock.
+// Helpers for the scenes, which are tests that run the real server on a simulated network, disk and
+// clock. Each other file in this folder has the scenes for one feature.
 import json
 import server/scenarios { Reply, TestClient, anonymous, as_user, kill, start }
-import ./links { Outcome, Preview, Row, Status }
+import ../links { Outcome, Preview, Row, Status }
+import ../main
 
-pub const admin_settings: List<Text> = ["ADMIN_NAME=root", "ADMIN_PASSWORD=root password"]
+pub fn with_server(scene: fn()) {
+  scenarios.run(main.main, settings: ["ADMIN_NAME=root", "ADMIN_PASSWORD=root password"], scene)
+}
 
 pub fn post_login(name: Str) -> Reply {
   anonymous().post("/_api/login", "name={name}&password={name}+password", :form)
@@ -39,6 +43,10 @@ pub fn expect_redirect(from: Str, to: Str) {
   expect reply.status() == 301 and reply.header("location") == to
 }
 
+pub fn link_to(address: Str) -> Text {
+  address.split('/').map(part => part.percent_encode()).join("/")
+}
+
 pub fn add_person(admin: TestClient, name: Str) -> TestClient {
   login = json.object().put("name", name).put("password", "{name} password").finish()
   expect admin.post("/_api/people", login).status() == 201
@@ -51,6 +59,8 @@ pub fn add_staff(admin: TestClient, department: Str, name: Str, role: Str) -> Te
   expect admin.put("/_api/departments/{department}/staff/{name}", seat).status() == 204
   person
 }
+
+pub type Title = Text where it.size <= 1_000
 
 pub fn post_record(by: TestClient, type_id: Str, parent: Str, title: Str) -> Reply {
   fields = json.object().put("title", title)
@@ -183,6 +193,8 @@ pub fn merge(by: TestClient, from: Str, into: Str) {
 }
 
 pub fn link(from: Str, to: Str) -> Row { Row { from, to } }
+
+pub fn to_optics(paths: [Str]) -> List<Row> { paths.map(from => link(from, "/physics/optics")) }
 
 pub fn preview_links(by: TestClient, rows: [Row]) -> Reply {
   by.post("/_api/links/preview", json.object().put("links", rows).finish())
