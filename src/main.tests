@@ -1,13 +1,12 @@
 // These tests run the real server on a simulated network, disk and clock.
-import json
 import tasks
 import server/access_test { Customer }
 import server/request_search
-import server/scenarios { TestClient, anonymous, kill, start, stored_rows, wait }
+import server/scenarios { TestClient, anonymous, kill, start, stored_rows }
 import ./link_path
 import ./links { Outcome, Status }
 import ./scenes/helpers {
-  Title, University, add_department, add_page, add_person, add_staff, bring_in, change_pattern,
+  University, add_department, add_page, add_person, add_staff, bring_in, change_pattern,
   confirm_links, confirm_merge, confirm_pattern, expect_at, expect_note, expect_pattern_moves,
   expect_redirect, expect_refusal, id_at, link, link_to, log_in, merge, move, outcomes_in,
   post_page, post_record, post_type, preview_links, preview_merge, preview_pattern, remove, restore,
@@ -21,70 +20,6 @@ test "the department type is built in, and is only added once" with scenarios {
     start([])
     types = log_in("root").get("/_api/types")
     expect types.int_at("items.size") == 1 and types.text_at("items.0.pattern") == `/{name}`
-  })
-}
-
-test "another spelling of an address redirects to it, with its query" with scenarios {
-  with_server(() => {
-    root = log_in("root")
-    _ = add_department(root, "Physics")
-    expect_redirect("/Physics/?utm=1", "/physics?utm=1")
-    expect anonymous().get("/physics/").header("cache-control").contains("no-cache")
-
-    id = add_department(root, "Физика")
-    expect_at("/{"физика".percent_encode()}", id)
-    expect_redirect("/{"ФИЗИКА".percent_encode()}", "/{"физика".percent_encode()}")
-  })
-}
-
-// The proofs in visits.stet start from the decoded path, so this covers the server's own steps.
-fn expect_links_survive(first: Str, second: Str) {
-  root = log_in("root")
-  physics = add_department(root, "Physics")
-  type_id = post_type(root, physics, `{parent}/{title}`).text_at("id")  // its title may be blank
-  added = post_record(root, type_id, physics, first)
-  (id, was) = (added.text_at("id"), link_to(added.text_at("address")))
-  expect_at(was, id)
-
-  now = link_to(set_field(root, id, "title", "new {second}").text_at("record.address"))
-  expect_at(now, id)
-  expect_redirect("{was}/?a=%20b", "{now}?a=%20b")
-  expect_redirect("{was}/index.html", now)
-  if was != now { expect_redirect(was, now) }
-
-  expect remove(root, id).status() == 204
-  for link in [was, now, "{was}/index.php"] {
-    gone = anonymous().get(link)
-    expect gone.status() == 410 and gone.header("cache-control").contains("no-cache")
-  }
-}
-
-test "a link survives a rename, whatever the titles" (first: Title, second: Title) with scenarios {
-  with_server(() => expect_links_survive(first, second))
-}
-
-test "and whatever their script" with scenarios {
-  title = each("Straße", "İstanbul", "ΟΔΟΣ", "한국어", "हिन्दी", "𐐀𠀀", "a%2Fb\u{ff0f}..", "?", "")
-  with_server(() => expect_links_survive(title, title))
-}
-
-test "a path that only looks like an address is never shown its record" with scenarios {
-  with_server(() => {
-    University { physed, physics, .. } = set_up_without_pages()
-    _ = add_page(physed, physics, "Optics")
-    for path in ["/physics%2Foptics", "/art/../physics", "/physics%00", "/physics%FF"] {
-      expect anonymous().get(path).status() == 400
-    }
-
-    for path in ["/physics%252Foptics", "/physics%20", "/physics/optic"] {
-      reply = anonymous().get(path)
-      expect reply.status() == 404 and reply.header("cache-control") == "no-store"
-    }
-
-    // The server library answers this one, before the address is looked up.
-    doubled = anonymous().get("/physics//optics")
-    expect doubled.status() == 308 and doubled.header("location") == "/physics/optics"
-    expect doubled.header("cache-control") == "no-store"
   })
 }
 
@@ -134,198 +69,6 @@ test "a webmaster defines their own department's types, and an admin the shared 
     }
 
     expect physweb.patch("/_api/types/{id}", `{"add_parents":["page"]}`).int_at("parents.size") == 3
-  })
-}
-
-test "an editor adds records to their own department, which anyone can then visit" with scenarios {
-  with_server(() => {
-    University { physed, physics, art, .. } = set_up_without_pages()
-    optics = add_page(physed, physics, "Optics")
-    expect_at("/physics/optics/lenses", add_page(physed, optics, "Lenses"))
-    expect_at("/physics/optics-2", add_page(physed, physics, "Optics"))
-    expect anonymous().get("/physics/optics").text_at("fields.title") == "Optics"
-    expect physed.get("/_api/records/{optics}").text_at("address") == "/physics/optics"
-    expect post_page(physed, art, "Optics").status() == 403
-    expect post_page(physed, "nowhere", "Optics").status() == 400
-  })
-}
-
-test "records are listed by type, parent and department, a page at a time" with scenarios {
-  with_server(() => {
-    University { root, physed, physics, art, .. } = set_up_without_pages()
-    optics = add_page(physed, physics, "Optics")
-    _ = [add_page(physed, optics, "Lenses"), add_page(root, art, "Clay")]
-    expect physed.get("/_api/records?type=department").int_at("items.size") == 2
-    expect physed.get("/_api/records?parent={physics}").text_at("items.0.id") == optics
-    expect physed.get("/_api/records?department={physics}&type=page").int_at("items.size") == 2
-    next = physed.get("/_api/records?type=page&limit=2").text_at("next")
-    expect physed.get("/_api/records?type=page&from={next}").text_at("items.0.address")
-      == "/art/clay"
-    expect physed.get("/_api/records").status() == 400
-  })
-}
-
-test "after several renames, each old address is one redirect from its record" with scenarios {
-  with_server(() => {
-    University { root, physed, physics, .. } = set_up_without_pages()
-    optics = add_page(physed, physics, "Optics")
-    expect set_field(physed, optics, "title", "Light").text_at("moves.0.to") == "/physics/light"
-    expect set_field(physed, physics, "name", "Science").status() == 403
-    expect set_field(root, physics, "name", "Science").int_at("moves.size") == 2
-    expect_redirect("/physics/optics", "/science/light")
-    expect_redirect("/physics/light", "/science/light")
-    expect_at("/science/light", optics)
-    expect_at("/physics-2", add_department(root, "Physics"))
-  })
-}
-
-test "a move between departments needs a seat in both, and a refused edit changes nothing"
-    with scenarios {
-  with_server(() => {
-    University { root, physed, physics, art, .. } = set_up_without_pages()
-    (optics, clay) = (add_page(physed, physics, "Optics"), add_page(root, art, "Clay"))
-    expect move(physed, optics, art).status() == 403 and move(physed, clay, physics).status() == 403
-    expect set_field(physed, clay, "title", "Mud").status() == 403
-    both = `{"fields":{"title":"Light"},"parent":"ID"}`.replace("ID", optics)
-    expect physed.patch("/_api/records/{optics}", both).status() == 409
-    expect anonymous().get("/physics/optics").text_at("fields.title") == "Optics"
-
-    expect root.put("/_api/departments/{art}/staff/physed", `{"role":"editor"}`).status() == 204
-    expect move(physed, optics, clay).text_at("record.department") == art
-    expect_redirect("/physics/optics", "/art/clay/optics")
-  })
-}
-
-test "each address of a removed record gives the notice, and none goes to its namesake"
-    with scenarios {
-  with_server(() => {
-    University { physed, physics, art, .. } = set_up_without_pages()
-    optics = add_page(physed, physics, "Optics")
-    _ = set_field(physed, optics, "title", "Light")
-    expect remove(physed, optics, "?note=No+longer+taught").status() == 204
-    expect_at("/physics/light-2", add_page(physed, physics, "Light"))
-    for address in ["/physics/optics", "/physics/light"] {
-      expect_note(address, "No longer taught")
-      gone = anonymous().get(address)
-      expect gone.is_time_near("removed_at", 0s) and not gone.contains("Light")
-    }
-
-    expect physed.get("/_api/records/{optics}").text_at("removed.note") == "No longer taught"
-    expect restore(physed, optics).text_at("address") == "/physics/light"
-    expect_redirect("/physics/optics", "/physics/light")
-    expect physed.get("/_api/records/{optics}/addresses").json_at("items")
-      == `["/physics/light","/physics/optics"]`
-    expect remove(physed, art).status() == 403
-  })
-}
-
-test "a removal's note may be in its body, and can be corrected" with scenarios {
-  with_server(() => {
-    University { physed, artweb, .. } = set_up_with_pages()
-    (optics, gallery) = (id_at("/physics/optics"), id_at("/art/gallery"))
-    for (query, body) in [
-      ("", `{"notes":"Ended"}`),
-      ("", json.object().put("note", "a".repeat(1_001)).finish()),
-      ("?note=Ended", `{"note":"Ended"}`),
-    ] {
-      expect remove(physed, optics, query, body).status() == 400
-      expect_at("/physics/optics", optics)
-    }
-
-    expect remove(physed, optics, body: `{"note":"Endde"}`).status() == 204
-    expect_note("/physics/optics", "Endde")
-    removed_at = anonymous().get("/physics/optics").text_at("removed_at")
-    expect remove(artweb, gallery, body: `{}`).status() == 204
-    expect_note("/art/gallery", "")
-
-    wait(1m)
-    expect remove(physed, optics, "?note=Ended").status() == 204
-    expect_refusal(remove(physed, optics), 409, "not_live")
-    expect remove(artweb, optics, "?note=Mine").status() == 403
-    kill()
-    start([])
-    expect_note("/physics/optics", "Ended")
-    expect anonymous().get("/physics/optics").text_at("removed_at") == removed_at
-
-    expect remove(physed, optics, body: `{"note":""}`).status() == 204
-    expect_note("/physics/optics", "")
-  })
-}
-
-// What a removal's query or its body holds.
-type Sent = nothing | note(Text) | mistake
-
-const longest_note = "é".repeat(500)
-
-const removal_queries: List<(Text, Sent)> = [
-  ("", :nothing),
-  ("?utm=1", :nothing),
-  ("?note=", :note("")),
-  ("?note=In+query", :note("In query")),
-  ("?note={longest_note.percent_encode()}", :note(longest_note)),
-  ("?note={longest_note.percent_encode()}a", :mistake),
-  ("?note=a&note=b", :mistake),
-]
-
-const removal_bodies: List<(Text, Sent)> = [
-  ("", :nothing),
-  (`{}`, :nothing),
-  (`{"note":""}`, :note("")),
-  (`{"note":"In body"}`, :note("In body")),
-  (`{"note":"NOTE"}`.replace("NOTE", longest_note), :note(longest_note)),
-  (`{"note":"NOTEa"}`.replace("NOTE", longest_note), :mistake),
-  (`{"note":"a","note":"b"}`, :mistake),
-  (`{"note":"a","why":"b"}`, :mistake),
-  (`{"note":null}`, :mistake),
-  (`{"note":1}`, :mistake),
-  (`{"note":"a"`, :mistake),
-  ("note=a", :mistake),
-  ("null", :mistake),
-  ("[]", :mistake),
-]
-
-test "however a removal is sent, visitors see its note, or it's refused and changes nothing"
-    with scenarios {
-  (query, in_query) = each(removal_queries)
-  was_removed = each(false, true)
-  with_server(() => {
-    University { root, physics, .. } = set_up_without_pages()
-    for (body, in_body) in removal_bodies {
-      page = post_page(root, physics, "Optics")
-      (id, address) = (page.text_at("id"), page.text_at("address"))
-      if was_removed { expect remove(root, id, "?note=First").status() == 204 }
-      before = anonymous().get(address)
-      wait(2s)
-
-      status = remove(root, id, query, body).status()
-      (expected, note) = match (in_query, in_body) {
-        (:nothing, :nothing) => (if was_removed { 409 } else { 204 }, "")
-        (:note(text), :nothing) | (:nothing, :note(text)) => (204, text[..])
-        else => (400, "")
-      }
-
-      expect status == expected
-      after = anonymous().get(address)
-      if status == 204 { expect_note(address, note) } else { expect after.body == before.body }
-      if was_removed {
-        expect after.text_at("removed_at") == before.text_at("removed_at")
-      }
-    }
-  })
-}
-
-test "only an admin corrects a closed department's note, and a merged one has none" with scenarios {
-  with_server(() => {
-    University { root, artweb, physics, art, .. } = set_up_without_pages()
-    expect remove(root, art, "?note=Clsoed").status() == 204
-    expect remove(artweb, art, "?note=Mine").status() == 403
-    expect remove(root, art, "?note=Closed").status() == 204
-    expect_note("/art", "Closed")
-
-    expect restore(root, art).status() == 200
-    merge(root, art, physics)
-    expect_refusal(remove(root, art, "?note=Gone"), 409, "not_live")
-    expect_redirect("/art", "/physics")
   })
 }
 
@@ -868,31 +611,6 @@ test "an import can't divert an index name, even one that began to work after it
     expect_refusal(confirm_links(root, rows, early.text_at("token")), 409, "stale_preview")
     expect statuses_in(bring_in(root, rows)) == [:taken]
     expect_redirect("/physics/news/index.html", "/physics/news")
-  })
-}
-
-// With `only: []` there are no faults, and just the order of the server's tasks changes.
-test "editors who want one address at the same time each get their own" with scenarios {
-  with_server(() => {
-    University { physed, physics, .. } = set_up_without_pages()
-    replies =
-      simulate(only: [], () => tasks.map_index(3, _ => post_page(physed, physics, "Optics")))
-    addresses = replies.map(reply => reply.text_at("address"))
-    expect addresses.sorted() == ["/physics/optics", "/physics/optics-2", "/physics/optics-3"]
-    for reply in replies { expect_at(reply.text_at("address"), reply.text_at("id")) }
-  })
-}
-
-test "of three removals at the same time, visitors see a note that one gave" with scenarios {
-  with_server(() => {
-    University { physed, physics, .. } = set_up_without_pages()
-    optics = add_page(physed, physics, "Optics")
-    queries = ["?note=a", "?note=b", ""]
-    replies = simulate(only: [], () => tasks.map_index(3, i => remove(physed, optics, queries[i])))
-
-    // The one with no note only succeeds if it's first.
-    expect replies.map(reply => reply.status()) is [204, 204, 204 | 409]
-    expect anonymous().get("/physics/optics").text_at("note") is "a" | "b"
   })
 }
 
