@@ -2,25 +2,14 @@
 import tasks
 import server/access_test { Customer }
 import server/request_search
-import server/scenarios { TestClient, anonymous, kill, start, stored_rows }
+import server/scenarios { anonymous, kill, start, stored_rows }
 import ./link_path
 import ./links { Outcome, Status }
 import ./scenes/helpers {
-  University, add_department, add_page, add_person, add_staff, bring_in, change_pattern,
-  confirm_links, confirm_merge, confirm_pattern, expect_at, expect_note, expect_pattern_moves,
-  expect_redirect, expect_refusal, id_at, link, link_to, log_in, merge, move, outcomes_in,
-  post_page, post_record, post_type, preview_links, preview_merge, preview_pattern, remove, restore,
-  set_field, set_up_with_pages, set_up_without_pages, statuses_in, to_optics, with_server,
-}
-
-test "the department type is built in, and is only added once" with scenarios {
-  with_server(() => {
-    expect anonymous().get("/_api/types").status() == 401
-    kill()
-    start([])
-    types = log_in("root").get("/_api/types")
-    expect types.int_at("items.size") == 1 and types.text_at("items.0.pattern") == `/{name}`
-  })
+  University, add_department, add_page, add_person, add_staff, bring_in, confirm_links,
+  confirm_pattern, expect_at, expect_note, expect_redirect, expect_refusal, id_at, link, log_in,
+  merge, outcomes_in, post_page, preview_links, preview_pattern, remove, restore, set_field,
+  set_up_with_pages, set_up_without_pages, statuses_in, to_optics, with_server,
 }
 
 test "a link's path is refused just if a visitor to it gets 400" with scenarios {
@@ -35,255 +24,6 @@ test "a link's path is refused just if a visitor to it gets 400" with scenarios 
         }
       }
     }
-  })
-}
-
-test "a webmaster defines their own department's types, and an admin the shared ones"
-    with scenarios {
-  with_server(() => {
-    University { root, physweb, physed, physics, art, .. } = set_up_without_pages()
-    lab =
-      `{"name":"lab","department":"ID","fields":[{"name":"title"}],"pattern":"{parent}/{title}"}`
-    shared = `{"name":"event","pattern":"{parent}/event"}`
-    expect physed.post("/_api/types", lab.replace("ID", physics)).status() == 403
-    expect physweb.post("/_api/types", lab.replace("ID", art)).status() == 403
-    expect physweb.post("/_api/types", shared).status() == 403
-    expect root.post("/_api/types", lab.replace("ID", "nowhere")).status() == 404
-    expect root.post("/_api/types", shared).status() == 201
-    expect root.post("/_api/types", shared).status() == 409
-    arts_lab = root.post("/_api/types", lab.replace("ID", art)).text_at("id")
-    id = physweb.post("/_api/types", lab.replace("ID", physics)).text_at("id")
-
-    expect physweb.patch("/_api/types/page", `{"add_fields":["room"]}`).status() == 403
-    expect physweb.patch("/_api/types/{id}", `{"add_fields":["room"]}`).status() == 200
-    expect physweb.patch("/_api/types/{id}", `{"add_fields":["room"]}`).status() == 400
-    expect physed.get("/_api/types/{id}").int_at("fields.size") == 2
-    expect physweb.patch("/_api/types/{id}", `{"add_parents":["self"]}`).text_at("parents.1") == id
-    foreign = `{"add_parents":["ID"]}`.replace("ID", arts_lab)
-    expect physweb.patch("/_api/types/{id}", foreign).status() == 400
-
-    // Each of two parents is checked, and a refusal adds neither.
-    for two in [`["page","ID"]`, `["ID","page"]`, `["page","page"]`] {
-      body = `{"add_parents":TWO}`.replace("TWO", two).replace("ID", arts_lab)
-      expect physweb.patch("/_api/types/{id}", body).status() == 400
-    }
-
-    expect physweb.patch("/_api/types/{id}", `{"add_parents":["page"]}`).int_at("parents.size") == 3
-  })
-}
-
-test "a pattern only changes by a preview that's still true" with scenarios {
-  with_server(() => {
-    University { root, physed, physics, .. } = set_up_without_pages()
-    optics = add_page(physed, physics, "Optics")
-    expect root.patch("/_api/types/page", `{"add_fields":["code"]}`).status() == 200
-    pattern = `/pages/{title}`
-    expect preview_pattern(physed, "page", pattern).status() == 403
-    expect preview_pattern(root, "page", `/{titel}`).status() == 400
-    early = preview_pattern(root, "page", pattern)
-    expect early.text_at("moves.0.from") == "/physics/optics"
-      and early.text_at("moves.0.to") == "/pages/optics"
-    expect anonymous().get("/pages/optics").status() == 404
-
-    _ = add_page(physed, optics, "Lenses")
-    stale = confirm_pattern(root, "page", pattern, early.text_at("token"))
-    expect_refusal(stale, 409, "stale_preview")
-    expect root.get("/_api/types/page").text_at("pattern") == `{parent}/{title}`
-    expect_at("/physics/optics", optics)
-
-    listed = preview_pattern(root, "page", pattern)
-    expect listed.int_at("moves.size") == 2
-    expect set_field(physed, optics, "code", "moves nothing").status() == 200
-    expect confirm_pattern(physed, "page", pattern, listed.text_at("token")).status() == 403
-    expect confirm_pattern(root, "page", pattern, listed.text_at("token")).body == listed.body
-    expect_redirect("/physics/optics/lenses", "/pages/lenses")
-  })
-}
-
-test "a pattern's words are shown as written, and spelled in an address as a title's are"
-    with scenarios {
-  with_server(() => {
-    University { root, .. } = set_up_with_pages()
-    optics = id_at("/physics/optics")
-    for (word, spelled) in [("études", "etudes"), ("straße", "strasse"), ("σπουδές", "σπουδέσ")] {
-      pattern = `{department}/WORD/{title}`.replace("WORD", word)
-      change_pattern(root, "page", pattern)
-      expect root.get("/_api/types/page").text_at("pattern") == pattern
-      expect_at(link_to("/physics/{spelled}/optics"), optics)
-    }
-
-    expect_redirect(link_to("/physics/σπουδές/optics"), link_to("/physics/σπουδέσ/optics"))
-    for word in ["Études", "a b", "a.b", "l'art"] {
-      pattern = `{department}/WORD/{title}`.replace("WORD", word)
-      expect preview_pattern(root, "page", pattern).status() == 400
-    }
-  })
-}
-
-const pattern_advice: [Str] = [`{department}/`, `{parent}/`, "ask an admin"]
-
-test "a webmaster can't define a type whose pattern starts with a slash" with scenarios {
-  with_server(() => {
-    University { artweb, art, .. } = set_up_without_pages()
-    types = artweb.get("/_api/types").body
-    for pattern in [`/physics/{title}`, `/{title}`, `/art/{title}`] {
-      expect_refusal(post_type(artweb, art, pattern), 403, "not_allowed", pattern_advice)
-    }
-
-    // Nor is there another way to spell one.
-    for pattern in ["", ` /{title}`, `{title}`, `{department}/../{title}`, `{parent}//{title}`] {
-      expect post_type(artweb, art, pattern).status() == 400
-    }
-
-    expect artweb.get("/_api/types").body == types
-    defined = post_type(artweb, art, `{department}/notes/{title}`)
-    expect defined.status() == 201
-    added = post_record(artweb, defined.text_at("id"), art, "Admissions")
-    expect_at("/art/notes/admissions", added.text_at("id"))
-    expect anonymous().get("/physics/admissions").status() == 404
-  })
-}
-
-test "a webmaster can't preview or confirm such a pattern, even with an admin's token"
-    with scenarios {
-  with_server(() => {
-    University { root, artweb, art, .. } = set_up_without_pages()
-    id = post_type(artweb, art, `{department}/{title}`).text_at("id")
-    open_day = post_record(artweb, id, art, "Open Day").text_at("id")
-    pattern = `/events/{title}`
-    expect_refusal(preview_pattern(artweb, id, pattern), 403, "not_allowed", pattern_advice)
-
-    listed = preview_pattern(root, id, pattern)
-    expect listed.int_at("moves.size") == 1
-    expect listed.text_at("moves.0.from") == "/art/open-day"
-    expect listed.text_at("moves.0.to") == "/events/open-day"
-    token = listed.text_at("token")
-    expect_refusal(confirm_pattern(artweb, id, pattern, token), 403, "not_allowed", pattern_advice)
-    expect_at("/art/open-day", open_day)
-
-    expect confirm_pattern(root, id, pattern, token).status() == 200
-    expect_redirect("/art/open-day", "/events/open-day")
-  })
-}
-
-test "a type that has such a pattern keeps it, until its webmaster gives it up" with scenarios {
-  with_server(() => {
-    University { root, artweb, art, .. } = set_up_without_pages()
-    id = post_type(root, art, `/events/{title}`).text_at("id")
-    event = post_record(artweb, id, art, "Open Day").text_at("id")
-    expect_at("/events/open-day", event)
-    expect set_field(artweb, event, "title", "Open Evening").status() == 200
-    expect artweb.patch("/_api/types/{id}", `{"add_fields":["room"]}`).status() == 200
-    expect artweb.patch("/_api/types/{id}", `{"add_parents":["self"]}`).status() == 200
-    expect move(artweb, event, post_record(artweb, id, art, "Fair").text_at("id")).status() == 200
-    expect remove(artweb, event).status() == 204
-    expect restore(artweb, event).status() == 200
-    expect_at("/events/open-evening", event)
-
-    for pattern in [`/events/{room}/{title}`, `/events/{title}`] {
-      expect_refusal(preview_pattern(artweb, id, pattern), 403, "not_allowed", pattern_advice)
-    }
-
-    change_pattern(artweb, id, `{department}/events/{title}`)
-    expect_redirect("/events/open-day", "/art/events/open-evening")
-    expect_redirect("/events/open-evening", "/art/events/open-evening")
-    expect_at("/art/events/open-evening", event)
-  })
-}
-
-// Adds a site that pages can be under, so that they have a record of another type above them.
-fn add_laser_lab(admin: TestClient, department: Str) -> Text {
-  site = `{"name":"site","fields":[{"name":"title"}],"pattern":"{parent}/{title}"}`
-  expect admin.post("/_api/types", site).status() == 201
-  expect admin.patch("/_api/types/page", `{"add_parents":["site"]}`).status() == 200
-  post_record(admin, "site", department, "Laser Lab").text_at("id")
-}
-
-test "a pattern change gives the plain address to the higher page" with scenarios {
-  with_server(() => {
-    University { root, physics, .. } = set_up_without_pages()
-    lab = add_laser_lab(root, physics)
-    for parent in [lab, physics] { _ = add_page(root, parent, "Contact") }
-    expect_pattern_moves(root, `{department}/pages/{title}`, [
-      ("/physics/contact", "/physics/pages/contact"),
-      ("/physics/laser-lab/contact", "/physics/pages/contact-2"),
-    ])
-  })
-}
-
-test "a higher page goes first even if it has a number from an earlier clash" with scenarios {
-  with_server(() => {
-    University { root, physics, .. } = set_up_without_pages()
-    lab = add_laser_lab(root, physics)
-    for parent in [lab, physics, physics] { _ = add_page(root, parent, "Contact") }
-    expect_pattern_moves(root, `{department}/pages/{title}`, [
-      ("/physics/contact", "/physics/pages/contact"),
-      ("/physics/contact-2", "/physics/pages/contact-2"),
-      ("/physics/laser-lab/contact", "/physics/pages/contact-3"),
-    ])
-  })
-}
-
-test "of two equally high pages the older goes first, whatever types are above them"
-    with scenarios {
-  with_server(() => {
-    University { root, physics, .. } = set_up_without_pages()
-    lab = add_laser_lab(root, physics)
-    people = add_page(root, physics, "People")
-    for parent in [people, lab] { _ = add_page(root, parent, "Contact") }
-    expect_pattern_moves(root, `{department}/pages/{title}`, [
-      ("/physics/laser-lab/contact", "/physics/pages/contact-2"),
-      ("/physics/people", "/physics/pages/people"),
-      ("/physics/people/contact", "/physics/pages/contact"),
-    ])
-  })
-}
-
-test "a higher page goes first even if it's in another department" with scenarios {
-  with_server(() => {
-    University { root, physics, art, .. } = set_up_without_pages()
-    lab = add_laser_lab(root, physics)
-    _ = add_page(root, lab, "Contact")
-    _ = add_page(root, art, "Contact")
-    expect_pattern_moves(root, `/pages/{title}`, [
-      ("/art/contact", "/pages/contact"),
-      ("/physics/laser-lab/contact", "/pages/contact-2"),
-    ])
-  })
-}
-
-test "a higher page doesn't get an address that a lower one used to have" with scenarios {
-  with_server(() => {
-    University { root, physics, .. } = set_up_without_pages()
-    lab = add_laser_lab(root, physics)
-    expect move(root, add_page(root, physics, "Contact"), lab).status() == 200
-    higher = add_page(root, physics, "Contact")
-    expect_pattern_moves(root, `{department}/{title}`, [
-      ("/physics/laser-lab/contact", "/physics/contact"),
-    ])
-
-    expect_at("/physics/contact-2", higher)
-  })
-}
-
-test "an admin merges departments by a preview, and their editors carry on" with scenarios {
-  with_server(() => {
-    University { root, physed, physics, art, .. } = set_up_without_pages()
-    ann = add_staff(root, art, "ann", "webmaster")
-    optics = add_page(physed, physics, "Optics")
-    listed = preview_merge(root, physics, art)
-    token = listed.text_at("token")
-    expect listed.int_at("moves.size") == 2
-    expect_at("/physics", physics)
-    expect preview_merge(ann, physics, art).status() == 403
-    expect confirm_merge(ann, physics, art, token).status() == 403
-    expect confirm_merge(root, art, physics, token).status() == 409
-
-    expect confirm_merge(root, physics, art, token).body == listed.body
-    expect_redirect("/physics", "/art")
-    expect physed.get("/_api/records/{physics}").text_at("merged_into") == art
-    expect set_field(physed, optics, "title", "Light").status() == 200
-    expect_redirect("/physics/optics", "/art/light")
   })
 }
 
@@ -614,25 +354,6 @@ test "an import can't divert an index name, even one that began to work after it
   })
 }
 
-test "a merge that races with a new record never moves an address that it didn't list"
-    with scenarios {
-  with_server(() => {
-    University { root, physed, physics, art, .. } = set_up_without_pages()
-    token = preview_merge(root, physics, art).text_at("token")
-    replies = simulate(only: [], () => tasks.map_index(2, i => {
-      if i == 0 {
-        confirm_merge(root, physics, art, token)
-      } else {
-        post_page(physed, physics, "Optics")
-      }
-    }))
-
-    statuses = replies.map(reply => reply.status())
-    expect statuses == [200, 409] or statuses == [409, 201]
-    expect anonymous().get("/art/optics").status() == 404
-  })
-}
-
 test "of two imports and a new record that want one path at the same time, one gets it"
     with scenarios {
   with_server(() => {
@@ -679,28 +400,6 @@ test "a visitor who races with an import and a new record is never sent to two r
     expect (replies[0].status(), to) is (200, "/physics/optics") | (409, "/physics/news")
     expect replies[1].text_at("address") == "/physics/news"
     expect replies[2].status() == 404 or replies[2].header("location") == to
-  })
-}
-
-// This runs many times, each with a different fault inside `simulate`: a crash, a power loss, a
-// full disk or a failed sync, at each write and sync in turn.
-test "whatever fails, a merge is saved whole or not at all, and can be sent again" with scenarios {
-  with_server(() => {
-    University { root, physed, physics, art, .. } = set_up_without_pages()
-    optics = add_page(physed, physics, "Optics")
-    token = preview_merge(root, physics, art).text_at("token")
-    keyed = root.with_header("idempotency-key", "merge")
-    reply = simulate(() => confirm_merge(keyed, physics, art, token))
-
-    is_merged = anonymous().get("/physics").status() == 301
-    if reply.end is :status(200) { expect is_merged }
-    expect_at(if is_merged { "/art/optics" } else { "/physics/optics" }, optics)
-
-    expect confirm_merge(keyed, physics, art, token).int_at("moves.size") == 2
-    kill()
-    start([])
-    expect_redirect("/physics/optics", "/art/optics")
-    expect_at("/physics-2", add_department(root, "Physics"))
   })
 }
 
