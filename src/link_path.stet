@@ -13,7 +13,7 @@ pub fn parse(written: Str) -> Text? {
 const part_ends = ascii_set("/\\;")
 
 // Returns none if a visitor would get 400, though it lets a plain space through. The server library
-// doesn't offer its own test, so main.tests compares the two.
+// doesn't offer its own test, so scenes/imports.tests compares the two.
 fn decode(written: Str) -> Text? {
   (folders, _) = written.cut_last('/')
   if folders.has(';') or written.has('\\') or written.lower_ascii().contains("%2f") { return none }
