@@ -30,7 +30,7 @@ test "any path is kept in its usual spelling" (text: Text) {
   for written in [text, "/{text}", "/{text.percent_encode()}/"] { expect_one_spelling(written) }
 }
 
-test "so is each character, alone and among marks" {
+test "each character is kept in its usual spelling, alone and among marks" {
   set_time_limit(120s)
   for code in 0..0x20000 {
     if Char.of(u32(code)) is some(c) { expect_one_spelling("/{c}/ᾼ{c}\u{301}\u{323}") }

@@ -383,7 +383,7 @@ fn run(steps: [Step]) {
 test "the service agrees with the model" (steps: List<Step>) { run(steps) }
 
 // Generated lists are short, and rarely merge two departments that are both still open.
-test "and does so over a long history with merges" (seed: u32) {
+test "the service agrees with the model over a long history with merges" (seed: u32) {
   var rng = random.new(seed), steps = List<Step>()
   for _ in 0..82 {
     (at, other) = (Pick(rng.below(12)), Pick(rng.below(12)))

@@ -44,7 +44,7 @@ test "any text gives a slug that's safe in a path" (text: Text) {
   expect_safe(shortened(text))
 }
 
-test "so does each character, after a letter that keeps its marks" {
+test "each character gives a safe slug, after a letter that keeps its marks" {
   set_time_limit(120s)
   for code in 0..0x20000 {
     if Char.of(u32(code)) is some(c) { expect_safe(of("α{c}")) }

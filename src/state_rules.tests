@@ -93,7 +93,7 @@ test "only an admin gives a type a pattern that starts with a slash" {
   expect is_allowed(user, state => put_type(edit state, id, "physics", pattern)) == (user == "root")
 }
 
-test "a webmaster can extend a type that has such a pattern, or give it another kind" {
+test "a webmaster can extend a type whose pattern starts with a slash, or give it another kind" {
   expect is_allowed("wendy", state => content_types.extend(edit state, "event", ["room"], ["lab"]))
   expect is_allowed("wendy", state => put_type(edit state, "event", "physics", `{parent}/event`))
 }

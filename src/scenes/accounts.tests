@@ -99,7 +99,7 @@ test "of two admins who remove each other at the same time, one remains" {
   })
 }
 
-test "even if both requests are let in before either removal is saved" {
+test "one of two admins remains, even if both their removals are let in before either is saved" {
   with_server(() => {
     restart_with_admin("second")
     (root, second) = (log_in("root"), log_in("second"))

@@ -84,9 +84,12 @@ test "a new department's fields are checked, kept and put in its address as any 
   })
 }
 
-test "a webmaster renames their department, though its pattern starts with a slash" {
+test "a webmaster renames their department once an admin has brought in its new address" {
   with_server(() => {
     University { root, artweb, art, .. } = set_up_without_pages()
+    expect_refusal(set_field(artweb, art, "name", "Fine Art"), 403, "not_allowed")
+
+    // The link makes /fine-art one of Art's own addresses, which its webmaster may move it to.
     _ = bring_in(root, [link("/fine-art", "/art")])
     expect set_field(artweb, art, "name", "Fine Art").status() == 200
     expect_redirect("/art", "/fine-art")
@@ -159,12 +162,12 @@ test "a webmaster who races with an admin for a name never gets its address" {
 
 test "only an admin closes a department" {
   with_server(() => {
-    University { root, art, .. } = set_up_without_pages()
-    ann = add_staff(root, art, "ann", "webmaster")
-    expect remove(ann, art).status() == 403
+    University { root, artweb, art, .. } = set_up_without_pages()
+    expect remove(artweb, art).status() == 403
     expect remove(root, art).status() == 204
-    expect anonymous().get("/art").status() == 410 and post_page(ann, art, "Clay").status() == 409
-    expect restore(ann, art).status() == 403
+    expect anonymous().get("/art").status() == 410
+    expect post_page(artweb, art, "Clay").status() == 409
+    expect restore(artweb, art).status() == 403
     expect restore(root, art).status() == 200
     expect_at("/art", art)
   })

@@ -2,23 +2,22 @@
 import tasks
 import server/scenarios { anonymous, kill, start }
 import ./helpers {
-  University, add_department, add_page, add_staff, confirm_merge, expect_at, expect_redirect,
-  post_page, preview_merge, set_field, set_up_without_pages, with_server,
+  University, add_department, add_page, confirm_merge, expect_at, expect_redirect, post_page,
+  preview_merge, set_field, set_up_without_pages, with_server,
 }
 
 with scenarios
 
 test "an admin merges departments by a preview, and their editors carry on" {
   with_server(() => {
-    University { root, physed, physics, art, .. } = set_up_without_pages()
-    ann = add_staff(root, art, "ann", "webmaster")
+    University { root, physed, artweb, physics, art, .. } = set_up_without_pages()
     optics = add_page(physed, physics, "Optics")
     listed = preview_merge(root, physics, art)
     token = listed.text_at("token")
     expect listed.int_at("moves.size") == 2
     expect_at("/physics", physics)
-    expect preview_merge(ann, physics, art).status() == 403
-    expect confirm_merge(ann, physics, art, token).status() == 403
+    expect preview_merge(artweb, physics, art).status() == 403
+    expect confirm_merge(artweb, physics, art, token).status() == 403
     expect confirm_merge(root, art, physics, token).status() == 409
 
     expect confirm_merge(root, physics, art, token).body == listed.body

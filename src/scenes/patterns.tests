@@ -79,7 +79,7 @@ test "a webmaster can't define a type whose pattern starts with a slash" {
   })
 }
 
-test "a webmaster can't preview or confirm such a pattern, even with an admin's token" {
+test "a webmaster can't change to a pattern that starts with a slash, even with an admin's token" {
   with_server(() => {
     University { root, artweb, art, .. } = set_up_without_pages()
     id = post_type(artweb, art, `{department}/{title}`).text_at("id")
@@ -100,7 +100,7 @@ test "a webmaster can't preview or confirm such a pattern, even with an admin's 
   })
 }
 
-test "a type that has such a pattern keeps it, until its webmaster gives it up" {
+test "a type keeps a pattern that starts with a slash, until its webmaster gives it up" {
   with_server(() => {
     University { root, artweb, art, .. } = set_up_without_pages()
     id = post_type(root, art, `/events/{title}`).text_at("id")

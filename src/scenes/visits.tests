@@ -46,7 +46,7 @@ test "a link survives a rename, whatever the titles" (first: Title, second: Titl
   with_server(() => expect_links_survive(first, second))
 }
 
-test "and whatever their script" {
+test "a link survives a rename, whatever the titles' script" {
   title = each("Straße", "İstanbul", "ΟΔΟΣ", "한국어", "हिन्दी", "𐐀𠀀", "a%2Fb\u{ff0f}..", "?", "")
   with_server(() => expect_links_survive(title, title))
 }
