@@ -1,9 +1,10 @@
 // Logging in, adding and removing people, and handing over to a new admin.
 import tasks
-import server/scenarios { TestClient, becomes_true, set_disk_fault, stored_rows }
+import server/scenarios { TestClient, becomes_true, kill, set_disk_fault, start, stored_rows }
 import ./helpers {
   University, add_department, add_person, add_staff, expect_at, log_in, post_department, post_login,
-  post_record, post_type, restart_with_admin, set_field, set_up_without_pages, with_server,
+  post_record, post_type, restart_with_admin, set_field, set_up_with_pages, set_up_without_pages,
+  with_server,
 }
 
 with scenarios
@@ -15,6 +16,19 @@ fn remove_each_other(root: TestClient, second: TestClient) -> List<Int> {
   })
 
   replies.map(reply => reply.status())
+}
+
+test "logging out ends that session for good, and no other" {
+  with_server(() => {
+    _ = set_up_with_pages()
+    (desk, phone) = (log_in("physed"), log_in("physed"))
+    expect desk.post("/_api/logout", "").status() == 204
+    expect desk.get("/_api/types").status() == 401 and phone.get("/_api/types").status() == 200
+
+    kill()
+    start([])
+    expect desk.get("/_api/types").status() == 401 and phone.get("/_api/types").status() == 200
+  })
 }
 
 test "only an admin adds and removes people, who can change their own password" {

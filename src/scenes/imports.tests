@@ -83,6 +83,18 @@ test "a link that's brought in is an old address, and covers nothing below it" {
   })
 }
 
+test "a record's links are listed among its addresses, a page at a time" {
+  with_server(() => {
+    University { root, .. } = set_up_with_pages()
+    _ = bring_in(root, to_optics(["/a", "/b"]))
+    addresses = "/_api/records/{id_at("/physics/optics")}/addresses?limit=2"
+    first = root.get(addresses)
+    expect first.json_at("items") == `["/a","/b"]`
+    second = root.get("{addresses}&from={first.text_at("next")}")
+    expect second.json_at("items") == `["/physics/optics"]`
+  })
+}
+
 test "an import follows chains of rows, and skips all but the new ones" {
   with_server(() => {
     made = bring_in(set_up_with_pages().root, [

@@ -1,9 +1,9 @@
 // Adding, listing, editing and moving records.
 import tasks
-import server/scenarios { anonymous }
+import server/scenarios { anonymous, kill, start }
 import ./helpers {
-  University, add_department, add_page, expect_at, expect_redirect, move, post_page, set_field,
-  set_up_without_pages, with_server,
+  University, add_department, add_page, expect_at, expect_redirect, id_at, move, post_page,
+  set_field, set_up_with_pages, set_up_without_pages, with_server,
 }
 
 with scenarios
@@ -67,6 +67,36 @@ test "a move between departments needs a seat in both, and a refused edit change
 }
 
 // With `only: []` there are no faults, and just the order of the server's tasks changes.
+test "an edit that renames and moves a record uses up no address in between" {
+  with_server(() => {
+    University { physed, .. } = set_up_with_pages()
+    (optics, staff) = (id_at("/physics/optics"), id_at("/physics/staff"))
+    both = `{"fields":{"title":"Light"},"parent":"ID"}`.replace("ID", staff)
+    edited = physed.patch("/_api/records/{optics}", both)
+    expect edited.int_at("moves.size") == 1
+    expect edited.text_at("moves.0.from") == "/physics/optics"
+    expect edited.text_at("moves.0.to") == "/physics/staff/light"
+    for path in ["/physics/light", "/physics/staff/optics"] {
+      expect anonymous().get(path).status() == 404
+    }
+  })
+}
+
+test "a record that's sent again with its idempotency key is added once, even after a restart" {
+  with_server(() => {
+    University { physed, physics, .. } = set_up_with_pages()
+    keyed = physed.with_header("idempotency-key", "news")
+    first = post_page(keyed, physics, "News")
+    expect first.status() == 201 and first.text_at("address") == "/physics/news"
+
+    kill()
+    start([])
+    again = post_page(keyed, physics, "News")
+    expect again.status() == 201 and again.body == first.body
+    expect anonymous().get("/physics/news-2").status() == 404
+  })
+}
+
 test "editors who want one address at the same time each get their own" {
   with_server(() => {
     University { physed, physics, .. } = set_up_without_pages()

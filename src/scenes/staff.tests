@@ -24,6 +24,17 @@ test "only an admin and its own webmasters choose a department's staff" {
   })
 }
 
+test "a department's staff are listed a page at a time" {
+  with_server(() => {
+    University { root, physics, .. } = set_up_with_pages()
+    staff = "/_api/departments/{physics}/staff?limit=1"
+    first = root.get(staff)
+    pages = [first, root.get("{staff}&from={first.text_at("next")}")]
+    expect pages.all(page => page.int_at("items.size") == 1)
+    expect pages.map(page => page.text_at("items.0.name")).sorted() == ["physed", "physweb"]
+  })
+}
+
 test "a closed department's staff can be listed and unseated, but not a merged one's" {
   with_server(() => {
     University { root, physed, artweb, physics, art, .. } = set_up_with_pages()

@@ -1,6 +1,7 @@
 // Defining, extending and listing content types.
+import json
 import server/scenarios { anonymous, kill, start }
-import ./helpers { University, log_in, set_up_without_pages, with_server }
+import ./helpers { University, log_in, set_up_with_pages, set_up_without_pages, with_server }
 
 with scenarios
 
@@ -44,5 +45,48 @@ test "a webmaster defines their own department's types, and an admin the shared 
     }
 
     expect physweb.patch("/_api/types/{id}", `{"add_parents":["page"]}`).int_at("parents.size") == 3
+  })
+}
+
+test "types are listed a page at a time" {
+  with_server(() => {
+    University { root, .. } = set_up_with_pages()
+    first = root.get("/_api/types?limit=1")
+    pages = [first, root.get("/_api/types?limit=1&from={first.text_at("next")}")]
+    expect pages.all(page => page.int_at("items.size") == 1)
+    expect pages.map(page => page.text_at("items.0.id")) == ["department", "page"]
+  })
+}
+
+test "a list of types, or of a type's records, takes a limit of 1 to 200" {
+  with_server(() => {
+    University { root, .. } = set_up_with_pages()
+    for (limit, status) in [(0, 400), (200, 200), (201, 400)] {
+      expect root.get("/_api/types?limit={limit}").status() == status
+      expect root.get("/_api/records?type=page&limit={limit}").status() == status
+    }
+  })
+}
+
+test "a type gains fields by their bare names, until it has 100" {
+  with_server(() => {
+    University { root, .. } = set_up_with_pages()
+    page = "/_api/types/page"
+    expect root.patch(page, `{"add_fields":[{"name":"room"}]}`).status() == 400
+
+    names = List<Text>.filled_by(99, i => "f{i + 1}")
+    expect root.patch(page, json.object().put("add_fields", names).finish()).status() == 200
+    expect root.patch(page, `{"add_fields":["room"]}`).status() == 400
+    expect root.get(page).int_at("fields.size") == 100
+  })
+}
+
+test "a type can't be called self, or have a pattern of over 300 bytes" {
+  with_server(() => {
+    University { root, .. } = set_up_with_pages()
+    for (name, letters, status) in [("self", 1, 400), ("long", 300, 400), ("long", 299, 201)] {
+      body = json.object().put("name", name).put("pattern", "/{"a".repeat(letters)}").finish()
+      expect root.post("/_api/types", body).status() == status
+    }
   })
 }
