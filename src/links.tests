@@ -128,3 +128,13 @@ test "a token is refused if a row, its record or that record's address isn't as 
   expect confirm(edit state, root, rows, token) fails error.Error { status: 409, .. }
   expect state.book.resolve("/a") == :unknown
 }
+
+// A caller may preview on one build, and confirm on the next.
+test "a list's token, and the refusal of another, are the same in every build" {
+  var state = staffed()
+  rows = [link("/A", "/art"), link("b", "/art")]
+  token = preview(state, root, rows).token
+  expect token == "312a66299cb22e040342f7106928b0b62a6133174d813d1cd687907dc8598a65"
+  expect confirm(edit state, root, rows, "another") fails e
+    and e.public_message() == "that isn't this list's current preview"
+}

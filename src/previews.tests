@@ -58,6 +58,17 @@ test "a token stands for each part of each move" {
   expect token_for(change, [first, last]) != token_for(change, [first])
 }
 
+// A caller may preview on one build, and confirm on the next.
+test "a change's token, and the refusal of another, are the same in every build" {
+  var state = campus.new()
+  campus.add(edit state, "page", "art", "clay")
+  change = page_pattern(`/{title}`)
+  token = preview(state, change).token
+  expect token == "bc74d218f8fdb61a617e39a6728f94ea62a0682fcbe49eb5aac07bb27f18b26f"
+  expect confirm(edit state, change, "another") fails e
+    and e.public_message() == "that isn't this change's current preview"
+}
+
 fn merging(from: Str, into: Str, name: Str? = none) -> Change {
   :merge(Merger { from, into, name })
 }
