@@ -3,6 +3,7 @@
 import error
 import ./derive
 import ./pattern { Placeholder }
+import ./refusals { invalid }
 import ./state { ContentType, department_type, Field, Name, State }
 import ./tree { Id }
 import ./wishes
@@ -119,8 +120,4 @@ fn ancestor_types(state: State, id: Str, steps: Int) -> Set<Text> {
   }
 
   found
-}
-
-fn invalid(field: Str, take why: error.Sentence) -> error.Error {
-  error.with_field(error.bad_request(why), field)
 }

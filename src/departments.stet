@@ -2,6 +2,7 @@
 import error
 import ./derive
 import ./records
+import ./refusals { invalid }
 import ./state { department_type, FieldValue, Record, State, Values }
 import ./tree { Id }
 import ./wishes
@@ -12,7 +13,7 @@ pub fn add(edit state: State, id: Str, name: FieldValue, fields: Values = Map())
   claim state.book.standings.differs_only_at((old state).book.standings, id)
 
   if fields.has("name") {
-    fail error.with_field(error.bad_request("goes beside fields, and not inside"), "fields.name")
+    fail invalid("fields.name", "goes beside fields, and not inside")
   }
 
   var values: Values = Map.of_pairs([("name", name)])

@@ -4,6 +4,7 @@ import error
 import unicode
 import ./addresses { Notice }
 import ./derive
+import ./refusals { invalid }
 import ./state { ContentType, FieldValue, Record, State, Values }
 import ./tree { Id }
 import ./wishes
@@ -250,7 +251,7 @@ pub fn check_live(state: State, id: Str) {
 
 fn check_field(content_type: ContentType, name: Str) {
   if not content_type.has_field(name) {
-    fail error.with_field(error.bad_request("isn't a field of this type"), "fields.{name}")
+    fail invalid("fields.{name}", "isn't a field of this type")
   }
 }
 
@@ -258,7 +259,7 @@ pub fn check_values(content_type: ContentType, values: Values) {
   for name, _ in values { check_field(content_type, name) }
   for field in content_type.fields {
     if field.required and unicode.trim(values.get(field.name) else "").is_empty() {
-      fail error.with_field(error.bad_request("is required"), "fields.{field.name}")
+      fail invalid("fields.{field.name}", "is required")
     }
   }
 }
