@@ -34,7 +34,7 @@ pub fn permit(state: State, by: Actor, department: Str?, needed: Role) {
   if department is some(id) and covers(state.seats.get((id, by.id)), needed) { return }
 
   // Its staff have gone with it, and 403 would suggest that they'd been dismissed.
-  if department is some(id) and state.book.standings.get(id) is some(:merged(_)) {
+  if department is some(id) and state.book.is_merged(id) {
     fail error.conflict("the department has merged into another", code: "not_live")
   }
 

@@ -114,6 +114,8 @@ pub fn Book.holding(self, id: Str) -> Holding? {
 
 pub fn Book.is_live(self, id: Str) -> Bool { @holding(id) is not none }
 
+pub fn Book.is_merged(self, id: Str) -> Bool { @standings.get(id) is some(:merged(_)) }
+
 pub fn Book.address_of(self, id: Str) -> Text? { @holding(id)?.address }
 
 // Every address that leads to this record, including its current one.

@@ -2,7 +2,7 @@
 import error
 import ./derive
 import ./records
-import ./refusals { invalid }
+import ./refusals { invalid, not_live }
 import ./state { department_type, FieldValue, Record, State, Values }
 import ./tree { Id }
 import ./wishes
@@ -152,7 +152,7 @@ pub fn check_open(state: State, id: Str) {
 // Like `check_open`, but the department may be closed.
 pub fn check_unmerged(state: State, id: Str) {
   check_department(state, id)
-  if state.book.standings.get(id) is not some(:removed(_)) { records.check_live(state, id) }
+  if state.book.is_merged(id) { fail not_live() }
 }
 
 fn check_department(state: State, id: Str) {

@@ -4,7 +4,7 @@ import error
 import unicode
 import ./addresses { Notice }
 import ./derive
-import ./refusals { invalid }
+import ./refusals { invalid, not_live }
 import ./state { ContentType, FieldValue, Record, State, Values }
 import ./tree { Id }
 import ./wishes
@@ -244,9 +244,7 @@ pub fn restore(edit state: State, id: Str) {
 }
 
 pub fn check_live(state: State, id: Str) {
-  if not state.book.is_live(id) {
-    fail error.conflict("it has been removed or merged", code: "not_live")
-  }
+  if not state.book.is_live(id) { fail not_live() }
 }
 
 fn check_field(content_type: ContentType, name: Str) {
