@@ -42,7 +42,7 @@ pub fn move(edit state: State, id: Str, parent: Str) {
 pub const notice = Notice { removed_at: Moment.epoch(), note: "closed" }
 
 pub fn remove(edit state: State, id: Str) {
-  records.remove(edit state, id, notice.note, notice.removed_at)
+  records.remove_or_correct_note(edit state, id, notice.note, notice.removed_at)
 }
 
 // Previews the change and confirms it. Both have to list the same moves, which it returns.

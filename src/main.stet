@@ -14,8 +14,9 @@
 //   links.confirm is proved not to, and package.stet lets no other module add a link.
 // - A path that worked by an index name is given to another record. links.confirm is proved not to
 //   do that, and state_rules.stet refuses the change whichever route makes it.
-// - A removal's note is lost, or correcting one changes something else. records.remove is proved
-//   not to do that, and scenes/removals.tests tries each way of sending a note.
+// - A removal's note is lost, or correcting one changes something else.
+//   records.remove_or_correct_note is proved not to do that, and scenes/removals.tests tries each
+//   way of sending a note.
 // - A visit changes something. Its route is a `read`, which the compiler doesn't let save.
 // - Someone who isn't an admin brings in a link outside their department's paths. links.confirm is
 //   proved not to, and state_rules.stet refuses the change whichever route makes it.

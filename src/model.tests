@@ -289,7 +289,7 @@ fn perform(edit state: State, step: Step, now: Moment, outcomes: [Outcome]) -> L
       records.update(edit state, id_of(at), changes, none)
     }
     :move(at, parent) => campus.move(edit state, id_of(at), id_of(parent))
-    :remove(at, note) => records.remove(edit state, id_of(at), note?.words, now)
+    :remove(at, note) => records.remove_or_correct_note(edit state, id_of(at), note?.words, now)
     :restore(at) => records.restore(edit state, id_of(at))
     :reshape(kind, shape) => {
       return campus.carry_out(edit state, :set_pattern(NewPattern {

@@ -124,7 +124,7 @@ fn remove(
   )
   database.write(request, caller, (state, tx) => {
     access.permit_removal(state, access.actor(tx), id)
-    records.remove(edit state, id, in_body else query.note, tx.now)
+    records.remove_or_correct_note(edit state, id, in_body else query.note, tx.now)
     http.empty(204)
   })
 }

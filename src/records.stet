@@ -189,8 +189,8 @@ fn join_department(edit state: State, top: Str, department: Str) {
   }
 }
 
-// Removes a live record, or corrects the note of one that's already removed.
-pub fn remove(edit state: State, id: Str, note: Text?, now: Moment) {
+// Removing a record again, with a note, is how that note is corrected.
+pub fn remove_or_correct_note(edit state: State, id: Str, note: Text?, now: Moment) {
   spec was = (old state).book.standings.row(id)
   claim if succeeds and (old state).is_valid() { state.is_valid() }
   claim if succeeds {
@@ -207,20 +207,28 @@ pub fn remove(edit state: State, id: Str, note: Text?, now: Moment) {
   claim identical(state.book.owners, (old state).book.owners)
   claim identical(state, State { ..old state, book: state.book })
 
-  var removed_at = now
-  if state.book.standings.get(id) is some(:removed(first)) and note is not none {
-    removed_at = first.removed_at
+  if state.book.standings.get(id) is some(:removed(notice)) and note is some(corrected) {
+    correct_note(edit state, id, notice, corrected)
   } else {
-    check_live(state, id)
-    if state.children(id).any(child => state.book.is_live(child)) {
-      fail error.conflict("move or remove the records under it first", code: "has_children")
-    }
+    remove(edit state, id, Notice { removed_at: now, note: note else "" })
   }
 
-  state.book.remove(id, Notice { removed_at, note: note else "" })
   prove if (old state).is_valid() { wishes.all_follow_patterns(state) } by {
     wishes.leaf_affects_no_other(old state, state, id)
   }
+}
+
+fn remove(edit state: State, id: Str, take notice: Notice) {
+  check_live(state, id)
+  if state.children(id).any(child => state.book.is_live(child)) {
+    fail error.conflict("move or remove the records under it first", code: "has_children")
+  }
+
+  state.book.remove(id, notice)
+}
+
+fn correct_note(edit state: State, id: Str, notice: Notice, note: Str) {
+  state.book.remove(id, Notice { removed_at: notice.removed_at, note })
 }
 
 // The records above it may have been renamed meanwhile, so its address is derived afresh.

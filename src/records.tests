@@ -121,7 +121,11 @@ test "a record is removed after those under it, and restored before them" {
   }
 
   for id in ["pots", "clay"] { campus.remove(edit state, id) }
-  expect remove(edit state, "clay", none, Moment.epoch()) fails error.Error { code: "not_live", .. }
+  expect remove_or_correct_note(edit state, "clay", none, Moment.epoch()) fails error.Error {
+    code: "not_live",
+    ..,
+  }
+
   expect set_field(edit state, "clay", "title", "Mud") fails error.Error { code: "not_live", .. }
   expect restore(edit state, "pots") fails error.Error { code: "parent_not_live", .. }
   expect campus.add(edit state, "page", "clay", "x") fails error.Error {
