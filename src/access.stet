@@ -69,8 +69,14 @@ pub fn permit_record_change(state: State, by: Actor, id: Str) {
 }
 
 // A department keeps an address for good, and its staff can take the paths below it. So only an
-// admin's edit may give it a new one. This is asked after the test of who may change the record.
-pub fn permit_fields(state: State, by: Actor, id: Str, changes: Map<Text, FieldValue?>) {
+// admin's `changes` may give it a new one. Any other record passes. This is asked after the test of
+// who may change the record.
+pub fn permit_department_address(
+  state: State,
+  by: Actor,
+  id: Str,
+  changes: Map<Text, FieldValue?>,
+) {
   if by.role >= admin_role or state.record(id).parent is not none { return }
   if state.book.owners.get(records.address_after(state, id, changes)) == id { return }
   fail error.forbidden(
@@ -80,7 +86,7 @@ pub fn permit_fields(state: State, by: Actor, id: Str, changes: Map<Text, FieldV
 }
 
 // Only an admin closes a department, or opens it again.
-pub fn permit_removal(state: State, by: Actor, id: Str) {
+pub fn permit_removing_or_restoring(state: State, by: Actor, id: Str) {
   record = error.found(state.records.get(id))
   permit(state, by, if record.parent is none { none } else { record.department }, :editor)
 }

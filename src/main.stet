@@ -28,7 +28,8 @@
 // - Someone who isn't an admin gives a type a pattern that starts with /. Routes ask
 //   access.permit_pattern, and each is proved to keep that rule in `State.rules`.
 // - Someone who isn't an admin moves a department to an address that wasn't its own. The route asks
-//   access.permit_fields, and state_rules.stet refuses the change whichever route makes it.
+//   access.permit_department_address, and state_rules.stet refuses the change whichever route makes
+//   it.
 // - The last admin is removed. access.permit_removing_person only lets someone who is still an
 //   admin remove someone else, and package.stet closes off the library's other ways.
 

@@ -285,7 +285,12 @@ fn perform(edit state: State, step: Step, now: Moment, outcomes: [Outcome]) -> L
     :rename(at, title) => campus.set_field(edit state, id_of(at), "name", title.words)
     :rename_as_webmaster(at, title) => {
       changes = Map<Text, FieldValue?>.of_pairs([("name", title.words)])
-      access.permit_fields(state, Actor { id: "webmaster", role: 0 }, id_of(at), changes)
+      access.permit_department_address(
+        state,
+        Actor { id: "webmaster", role: 0 },
+        id_of(at),
+        changes,
+      )
       records.update(edit state, id_of(at), changes, none)
     }
     :move(at, parent) => campus.move(edit state, id_of(at), id_of(parent))

@@ -86,7 +86,7 @@ data Updated is Json { record: RecordView, moves: List<Move> }
 fn update(caller: SignedIn<Text>, request: Request, id: Str, changes: Changes) -> Response {
   database.write(request, caller, (state, tx) => {
     access.permit_record_change(state, access.actor(tx), id)
-    access.permit_fields(state, access.actor(tx), id, changes.fields)
+    access.permit_department_address(state, access.actor(tx), id, changes.fields)
     if changes.parent is some(parent) {
       access.permit_adding_under(state, access.actor(tx), parent)
     }
@@ -123,7 +123,7 @@ fn remove(
     "give the note in the body or the query, not both",
   )
   database.write(request, caller, (state, tx) => {
-    access.permit_removal(state, access.actor(tx), id)
+    access.permit_removing_or_restoring(state, access.actor(tx), id)
     records.remove_or_correct_note(edit state, id, in_body else query.note, tx.now)
     http.empty(204)
   })
@@ -131,7 +131,7 @@ fn remove(
 
 fn restore(caller: SignedIn<Text>, request: Request, id: Str) -> Response {
   database.write(request, caller, (state, tx) => {
-    access.permit_removal(state, access.actor(tx), id)
+    access.permit_removing_or_restoring(state, access.actor(tx), id)
     records.restore(edit state, id)
     http.json_of(200, views.record(state, id))
   })
