@@ -4,47 +4,109 @@
 import server/saved_state { Tx }
 import ./state { admin_role, department_type, State }
 
+// The rules that bind even an admin.
 pub fn guard_data(before: State, after: State, edit tx: Tx) {
-  has_standing = after.records.all_changes(before.records, (id, _, now) => {
+  tx.guard_rule(
+    "a record is never deleted, and is in the address book",
+    keeps_records_in_book(before, after),
+  )
+
+  tx.guard_rule("a record always has its values", keeps_values(before, after))
+
+  tx.guard_rule(
+    "a department has no parent, and any other record has one",
+    roots_are_departments(before, after),
+  )
+
+  tx.guard_rule("a content type is never deleted", keeps_types(before, after))
+
+  tx.guard_rule(
+    "a live record owns its address, and a merged one has none",
+    standings_agree_with_owners(before, after),
+  )
+
+  tx.guard_rule(
+    "a new address doesn't take an index name from another record",
+    diverts_no_index_name(before, after),
+  )
+}
+
+// The rules for everyone but an admin.
+pub fn guard_access(before: State, after: State, edit tx: Tx) {
+  if tx.role >= admin_role { return }
+  user = tx.user_id
+
+  tx.guard_rule(
+    "only a department's webmasters choose its staff",
+    changes_only_own_staff(before, after, user),
+  )
+
+  tx.guard_rule(
+    "only a department's webmasters define its types",
+    changes_only_own_types(before, after, user),
+  )
+
+  tx.guard_rule(
+    "only a department's staff change its records",
+    changes_only_own_records(before, after, user),
+  )
+
+  tx.guard_rule(
+    "only a department's webmasters bring in links, below its own addresses",
+    adds_only_own_links(before, after, user),
+  )
+
+  tx.guard_rule(
+    "only an admin opens, closes or merges a department",
+    opens_or_ends_no_department(before, after),
+  )
+
+  tx.guard_rule(
+    "only an admin moves a department to an address that isn't its own",
+    moves_departments_only_to_own_addresses(before, after),
+  )
+}
+
+fn keeps_records_in_book(before: State, after: State) -> Bool {
+  after.records.all_changes(before.records, (id, _, now) => {
     now is not none and after.book.standings.has(id)
   })
+}
 
-  tx.guard_rule("a record is never deleted, and is in the address book", has_standing)
-
-  has_values = after.records.all_changes(before.records, (id, _, _) => after.values.has(id))
+fn keeps_values(before: State, after: State) -> Bool {
+  after.records.all_changes(before.records, (id, _, _) => after.values.has(id))
     and after.values.all_changes(before.values, (_, _, now) => now is not none)
+}
 
-  tx.guard_rule("a record always has its values", has_values)
-
-  roots_are_departments = after.records.all_changes(before.records, (_, _, now) => {
+fn roots_are_departments(before: State, after: State) -> Bool {
+  after.records.all_changes(before.records, (_, _, now) => {
     (now?.parent is none) == (now?.content_type == department_type)
   })
+}
 
-  tx.guard_rule("a department has no parent, and any other record has one", roots_are_departments)
+fn keeps_types(before: State, after: State) -> Bool {
+  after.types.all_changes(before.types, (_, _, now) => now is not none)
+}
 
-  types_stay = after.types.all_changes(before.types, (_, _, now) => now is not none)
-  tx.guard_rule("a content type is never deleted", types_stay)
-
-  (owners, standings) = (after.book.owners, after.book.standings)
-  owns_its_address = standings.all_changes(before.book.standings, (id, _, now) => match now {
+fn standings_agree_with_owners(before: State, after: State) -> Bool {
+  owners = after.book.owners
+  after.book.standings.all_changes(before.book.standings, (id, _, now) => match now {
     some(:live(holding)) => owners.get(holding.address) == id
     some(:merged(_)) => owners.count_by(it => it.owner, id) == 0
     some(:removed(_)) => true
     none => false
   })
+}
 
-  tx.guard_rule("a live record owns its address, and a merged one has none", owns_its_address)
-
-  diverts_nobody = owners.all_changes(before.book.owners, (address, was, now) => {
+fn diverts_no_index_name(before: State, after: State) -> Bool {
+  after.book.owners.all_changes(before.book.owners, (address, was, now) => {
     (folder, name) = address.cut_last('/')
     led_to_folder = was is none
       and name is some("index.html" | "index.htm" | "index.php")
       and before.book.owners.has(folder)
 
-    not led_to_folder or owners.get(folder) == now
+    not led_to_folder or after.book.owners.get(folder) == now
   })
-
-  tx.guard_rule("a new address doesn't take an index name from another record", diverts_nobody)
 }
 
 // A merge lets addresses change hands, so this decides which records count as related.
@@ -78,73 +140,52 @@ pub fn gives_no_root_pattern(before: State, after: State) -> Bool {
   })
 }
 
-pub fn guard_access(before: State, after: State, edit tx: Tx) {
-  if tx.role >= admin_role { return }
-  user = tx.user_id
-
-  by_webmaster = after.seats.all_changes(before.seats, ((department, member), _, now) => {
+// Anyone's own seat may go, as it does when they're removed.
+fn changes_only_own_staff(before: State, after: State, user: Str) -> Bool {
+  after.seats.all_changes(before.seats, ((department, member), _, now) => {
     before.seats.get((department, user)) == :webmaster or (member == user and now is none)
   })
+}
 
-  tx.guard_rule("only a department's webmasters choose its staff", by_webmaster)
-
-  // The built-in type is added when the server first starts, for nobody.
-  own_types = after.types.all_changes(before.types, (id, was, now) => {
+// The built-in type is added when the server first starts, for nobody.
+fn changes_only_own_types(before: State, after: State, user: Str) -> Bool {
+  after.types.all_changes(before.types, (id, was, now) => {
     is_own = now?.department is some(department)
       and before.seats.get((department, user)) == :webmaster
       and (was is none or was?.department == department)
 
     is_own or (id == department_type and was is none)
   })
+}
 
-  tx.guard_rule("only a department's webmasters define its types", own_types)
-
-  own_records = after.records.all_changes(
-    before.records,
-    (id, _, _) => may_edit(before, after, user, id),
-  )
+fn changes_only_own_records(before: State, after: State, user: Str) -> Bool {
+  after.records.all_changes(before.records, (id, _, _) => may_edit(before, after, user, id))
     and after.values.all_changes(before.values, (id, _, _) => may_edit(before, after, user, id))
     and after.book.standings.all_changes(
       before.book.standings,
       (id, _, _) => may_edit(before, after, user, id),
     )
+}
 
-  tx.guard_rule("only a department's staff change its records", own_records)
+// A department's own record needs its webmaster, and one that moves between departments needs a
+// seat in both.
+fn may_edit(before: State, after: State, user: Str, id: Str) -> Bool {
+  now = after.records.get(id) else return false
+  was = before.records.get(id) else now
+  if now.parent is none { return before.seats.get((id, user)) == :webmaster }
+  before.seats.has((was.department, user))
+    and (now.department == was.department or before.seats.has((now.department, user)))
+}
 
-  // A new address that's now current has changed its record's standing, which was checked above.
-  // Any other is a link that's being brought in, since a change places a record only once.
-  own_addresses = after.book.owners.all_changes(before.book.owners, (address, was, now) => {
+// A new address that's now current has changed its record's standing, which
+// `changes_only_own_records` covers. Any other is a link that's being brought in, since a change
+// places a record only once.
+fn adds_only_own_links(before: State, after: State, user: Str) -> Bool {
+  after.book.owners.all_changes(before.book.owners, (address, was, now) => {
     was is none
       and now is some(id)
       and (is_current(after, id, address) or may_link(before, user, id, address))
   })
-
-  tx.guard_rule(
-    "only a department's webmasters bring in links, below its own addresses",
-    own_addresses,
-  )
-
-  departments_stay_open = after.book.standings.all_changes(
-    before.book.standings,
-    (id, was, now) => {
-      (was is some(:live(_)) and now is some(:live(_))) or after.records.get(id)?.parent is not none
-    },
-  )
-
-  tx.guard_rule("only an admin opens, closes or merges a department", departments_stay_open)
-
-  // A department keeps an address for good, and its staff can then take the paths below it.
-  stays_at_home = after.book.standings.all_changes(
-    before.book.standings,
-    (id, _, now) => match now {
-      some(:live(holding)) if after.records.get(id)?.parent is none => {
-        before.book.owners.get(holding.address) == id
-      }
-      else => true
-    },
-  )
-
-  tx.guard_rule("only an admin moves a department to an address that isn't its own", stays_at_home)
 }
 
 fn is_current(state: State, id: Str, address: Str) -> Bool {
@@ -166,12 +207,18 @@ fn may_link(state: State, user: Str, id: Str, address: Str) -> Bool {
   is_inside and state.seats.get((department, user)) == :webmaster
 }
 
-// A department's own record needs its webmaster, and one that moves between departments needs a
-// seat in both.
-fn may_edit(before: State, after: State, user: Str, id: Str) -> Bool {
-  now = after.records.get(id) else return false
-  was = before.records.get(id) else now
-  if now.parent is none { return before.seats.get((id, user)) == :webmaster }
-  before.seats.has((was.department, user))
-    and (now.department == was.department or before.seats.has((now.department, user)))
+fn opens_or_ends_no_department(before: State, after: State) -> Bool {
+  after.book.standings.all_changes(before.book.standings, (id, was, now) => {
+    (was is some(:live(_)) and now is some(:live(_))) or after.records.get(id)?.parent is not none
+  })
+}
+
+// A department keeps an address for good, and its staff can then take the paths below it.
+fn moves_departments_only_to_own_addresses(before: State, after: State) -> Bool {
+  after.book.standings.all_changes(before.book.standings, (id, _, now) => match now {
+    some(:live(holding)) if after.records.get(id)?.parent is none => {
+      before.book.owners.get(holding.address) == id
+    }
+    else => true
+  })
 }
