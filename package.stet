@@ -17,6 +17,9 @@ limits src/main.stet
   only src/records may use src/addresses.Book.remove
   only src/links may use src/addresses.Book.add_link
 
+  // It leaves checking a new record to its callers.
+  only src/departments, src/records may use src/records.insert
+
   // Each of these could remove the last admin, so access.stet first tests that one remains.
   only src/access may use members.allowed_by_app
   nobody may use members.as_self, members.delete_account

@@ -10,10 +10,14 @@ import ./state { ContentType, Field, FieldValue, Name, State, Values }
 pub fn new() -> State {
   var state = State {}
   state.add_built_in_type()
-  for name in ["physics", "art"] { departments.add(edit state, name, name) }
+  for name in ["physics", "art"] { add_department(edit state, name, name) }
   define(edit state, "site", `{department}/{title}`)
   define(edit state, "page", `{parent}/{title}`)
   state
+}
+
+pub fn add_department(edit state: State, id: Str, name: Str) {
+  departments.add(edit state, id, Map.of_pairs([("name", name)]))
 }
 
 pub fn define(edit state: State, name: Name, pattern: Str, department: Text? = none) {

@@ -9,6 +9,7 @@ import ./departments { Merger }
 import ./limits
 import ./paging { Paging }
 import ./previews { Preview }
+import ./refusals { invalid }
 import ./state { database, FieldValue, Role, Values }
 import ./views
 
@@ -27,10 +28,21 @@ type DepartmentName = FieldValue where not unicode.trim(it).is_empty(), "can't b
 
 data NewDepartment is Json { name: DepartmentName, fields: Values = Map() }
 
+// The name is stored as the first of the department's fields.
+fn NewDepartment.values(self) -> Values {
+  if @fields.has("name") {
+    fail invalid("fields.name", "goes beside fields, and not inside")
+  }
+
+  var values: Values = Map.of_pairs([("name", @name)])
+  for field, value in @fields { values[field] = value }
+  values
+}
+
 fn create(admin: Staff<Text>, request: Request, new: NewDepartment) -> Response {
   database.write(request, admin, (state, tx) => {
     id = tx.new_id()
-    departments.add(edit state, id, new.name, new.fields)
+    departments.add(edit state, id, new.values())
     Created(views.record(state, id)).respond()
   })
 }

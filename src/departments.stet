@@ -2,33 +2,19 @@
 import error
 import ./derive
 import ./records
-import ./refusals { invalid, not_live }
+import ./refusals { not_live }
 import ./state { department_type, FieldValue, Record, State, Values }
 import ./tree { Id }
 import ./wishes
 
-pub fn add(edit state: State, id: Str, name: FieldValue, fields: Values = Map()) {
+pub fn add(edit state: State, id: Str, take values: Values) {
   claim if succeeds and (old state).is_valid() { state.is_valid() }
   claim if succeeds { state.book.has_live(id) }
   claim state.book.standings.differs_only_at((old state).book.standings, id)
 
-  if fields.has("name") {
-    fail invalid("fields.name", "goes beside fields, and not inside")
-  }
-
-  var values: Values = Map.of_pairs([("name", name)])
-  for field, value in fields { values[field] = value }
   records.check_values(state.content_type(department_type), values)
-  state.records.insert(id, Record { content_type: department_type, parent: none, department: id })
-  state.values.insert(id, values)
-  prove if (old state).is_valid() { tree.is_forest(state.records) } by {
-    tree.adding_keeps_forest((old state).records, state.records, id)
-  }
-
-  derive.place(edit state, id)
-  prove if (old state).is_valid() { wishes.all_follow_patterns(state) } by {
-    wishes.leaf_affects_no_other(old state, state, id)
-  }
+  record = Record { content_type: department_type, parent: none, department: id }
+  records.insert(edit state, id, record, values)
 }
 
 // `name` is a new one for the department that remains.

@@ -272,7 +272,7 @@ fn Model.visit(self, path: Str) -> Resolution {
 fn perform(edit state: State, step: Step, now: Moment, outcomes: [Outcome]) -> List<Move>? {
   new_id = id_of(state.records.size())
   match step {
-    :add_department(title) => departments.add(edit state, new_id, title.words)
+    :add_department(title) => campus.add_department(edit state, new_id, title.words)
     :add(kind, parent, title) => {
       records.add(
         edit state,

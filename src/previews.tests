@@ -118,7 +118,7 @@ test "a merge can take the name and address of the department that ends" {
 
 test "after two merges and a rename, the first address is still one redirect away" {
   var state = with_light_in_both()
-  departments.add(edit state, "law", "Law")
+  campus.add_department(edit state, "law", "Law")
   _ = carry_out(edit state, merging("art", "physics"))
   _ = carry_out(edit state, merging("physics", "law"))
   campus.set_field(edit state, "law", "name", "All")

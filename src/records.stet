@@ -19,7 +19,22 @@ pub fn add(edit state: State, id: Str, type_id: Str, parent: Str, take values: V
   check_values(content_type, values)
   department = state.record(parent).department
   check_usable(content_type, department)
-  state.records.insert(id, Record { content_type: type_id, parent, department })
+  insert(edit state, id, Record { content_type: type_id, parent, department }, values)
+}
+
+// Saves a new record or department, and gives it its address. The caller has checked that its
+// parent and values fit its type.
+pub fn insert(edit state: State, id: Str, take record: Record, take values: Values) {
+  proved require match record.parent {
+    some(parent) => {
+      state.book.has_live(parent) and tree.department_of(state.records, parent) == record.department
+    }
+    none => record.department == id
+  }
+
+  claim if succeeds and (old state).is_valid() { state.is_valid() }
+
+  state.records.insert(id, record)
   state.values.insert(id, values)
   prove if (old state).is_valid() { tree.is_forest(state.records) } by {
     tree.adding_keeps_forest((old state).records, state.records, id)

@@ -1,7 +1,6 @@
 // Helpers for the tests that put an edit to `State.rules` directly, with no route to refuse it.
 import server/saved_state
 import ./campus
-import ./departments
 import ./state { admin_role, ContentType, State }
 
 pub fn put_type(edit state: State, name: Str, department: Text?, pattern: Str = `{parent}/lab`) {
@@ -21,7 +20,7 @@ pub fn staffed() -> State {
   var state = campus.new()
   campus.add(edit state, "page", "physics", "optics")
   campus.add(edit state, "page", "physics", "menu")
-  for name in ["design", "closed", "annex"] { departments.add(edit state, name, name) }
+  for name in ["design", "closed", "annex"] { campus.add_department(edit state, name, name) }
   state.book.remove("closed", campus.notice)
   state.book.merge("annex", "physics")
   state.book.add_link("art", "/physics/studio")

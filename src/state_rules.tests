@@ -3,12 +3,11 @@
 import server/saved_state
 import ./campus { titled }
 import ./content_types
-import ./departments
 import ./rule_checks { is_allowed, put_type, staffed }
 import ./state { Record }
 
 test "not even an admin deletes a record or a type, or leaves a record out of the book" {
-  expect is_allowed("root", state => departments.add(edit state, "law", "Law"))
+  expect is_allowed("root", state => campus.add_department(edit state, "law", "Law"))
   expect not is_allowed("root", state => state.records.remove("art"))
   expect not is_allowed("root", state => state.types.remove("department"))
   stray = Record { content_type: "department", parent: none, department: "law" }
@@ -21,7 +20,7 @@ test "not even an admin deletes a record or a type, or leaves a record out of th
 test "not even an admin leaves a record without its values" {
   expect not is_allowed("root", state => state.values.remove(each("optics", "closed", "annex")))
   expect not is_allowed("root", state => {
-    departments.add(edit state, "law", "Law")
+    campus.add_department(edit state, "law", "Law")
     state.values.remove("law")
   })
 }
@@ -189,5 +188,5 @@ test "only an admin opens, closes or merges a department, even for its webmaster
   expect is_allowed(user, state => state.book.remove("art", campus.notice)) == is_admin
   expect is_allowed(user, state => state.book.place("closed", "/closed")) == is_admin
   expect is_allowed(user, state => state.book.merge("art", "design")) == is_admin
-  expect is_allowed(user, state => departments.add(edit state, "law", "Law")) == is_admin
+  expect is_allowed(user, state => campus.add_department(edit state, "law", "Law")) == is_admin
 }
