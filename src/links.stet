@@ -1,11 +1,9 @@
 // Brings in a table of links from before the service. Each becomes an old address of its record.
-import codec
-import error
 import json { Json }
-import sha256
 import ./access { Actor }
 import ./addresses { Book }
 import ./link_path
+import ./preview_token
 import ./state { admin_role, State }
 import ./tree { Id }
 import ./wishes
@@ -73,7 +71,7 @@ pub fn preview(state: State, by: Actor, rows: [Row]) -> Preview {
     outcomes.push(Outcome { status, from, record, address: state.book.address_of(record) })
   }
 
-  Preview { token: token_for(rows, outcomes), links: outcomes }
+  Preview { token: preview_token.of(rows, outcomes), links: outcomes }
 }
 
 // A path that's nobody's address may still lead visitors to another record, by an index name.
@@ -112,9 +110,7 @@ pub fn confirm(edit state: State, by: Actor, rows: [Row], token: Str) -> Preview
   claim if (old state).is_valid() { state.is_valid() }
 
   listed = preview(state, by, rows)
-  if listed.token != token {
-    fail error.conflict("that isn't this list's current preview", code: "stale_preview")
-  }
+  preview_token.check(token, listed.token, "list")
 
   for outcome in listed.links {
     invariant state.book.keeps_owners_of((old state).book)
@@ -186,12 +182,4 @@ fn Chains.follow(edit self, book: Book, to: Text?) -> Text? {
     passed.push(path)
     path = try next
   }
-}
-
-// It needn't be secret, since it only shows that the caller has been sent the outcomes.
-fn token_for(rows: [Row], outcomes: [Outcome]) -> Text {
-  var hash = sha256.Sha256.new()
-  for row in rows { hash.add(json.encode(row)) }
-  for outcome in outcomes { hash.add(json.encode(outcome)) }
-  codec.hex(hash.digest())
 }

@@ -1,3 +1,4 @@
+import error
 import ./campus
 import ./scenes/helpers { link }
 import ./state { admin_role }

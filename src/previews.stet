@@ -1,24 +1,23 @@
 // The changes that have to be previewed. A preview makes the real change on a copy of the state, so
 // there's no second version of it that could disagree.
-import codec
-import error
 import json { Json }
-import sha256
 import ./addresses { Move }
 import ./content_types
 import ./departments { Merger }
+import ./preview_token
 import ./state { State }
 import ./tree { Id }
 
 pub data NewPattern { type_id: Text, pattern: Text }
 
 pub type Change = set_pattern(NewPattern) | merge(Merger)
+Change is Json
 
 // `token` stands for this change with exactly these moves.
 pub data Preview is Json { moves: List<Move>, token: Text }
 
 pub fn preview(state: State, change: Change) -> Preview {
-  claim if succeeds { result.token == token_for(change, result.moves) }
+  claim if succeeds { result.token == preview_token.of([change], result.moves) }
 
   var draft = copy state
 
@@ -30,7 +29,7 @@ pub fn preview(state: State, change: Change) -> Preview {
 // the preview don't matter, as long as they left that list as it was.
 pub fn confirm(edit state: State, change: Change, token: Str) -> Preview {
   claim if succeeds {
-    result.token == token and token == token_for(change, result.moves)
+    result.token == token and token == preview_token.of([change], result.moves)
   }
 
   // It goes ahead just when a preview made now would give this token, and lists the same.
@@ -60,15 +59,12 @@ pub fn confirm(edit state: State, change: Change, token: Str) -> Preview {
   }
 
   made = make(edit state, change)
-  if made.token != token {
-    fail error.conflict("that isn't this change's current preview", code: "stale_preview")
-  }
-
+  preview_token.check(token, made.token, "change")
   made
 }
 
 fn make(edit state: State, change: Change) -> Preview {
-  claim if succeeds { result.token == token_for(change, result.moves) }
+  claim if succeeds { result.token == preview_token.of([change], result.moves) }
   claim if succeeds and (old state).book.is_sound() {
     state.book.has_made_just((old state).book, result.moves)
   }
@@ -80,15 +76,5 @@ fn make(edit state: State, change: Change) -> Preview {
   }
 
   moves = state.book.moves_since(before)
-  Preview { token: token_for(change, moves), moves }
-}
-
-Change is Json
-
-// It needn't be secret, since it only shows that the caller has been sent the list.
-fn token_for(change: Change, moves: [Move]) -> Text {
-  var hash = sha256.Sha256.new()
-  hash.add(json.encode(change))
-  for move in moves { hash.add(json.encode(move)) }
-  codec.hex(hash.digest())
+  Preview { token: preview_token.of([change], moves), moves }
 }

@@ -1,3 +1,4 @@
+import error
 import ./campus { carry_out }
 import ./records
 import ./state { Role }
@@ -53,9 +54,10 @@ test "a token stands for each part of each move" {
   last = Move { record: "s", from: "/s", to: "/a-2" }
   other =
     each(Move { ..last, record: "t" }, Move { ..last, from: "/t" }, Move { ..last, to: "/a-3" })
-  expect token_for(change, [first, last]) != token_for(change, [first, other])
-  expect token_for(change, [last, first]) != token_for(change, [other, first])
-  expect token_for(change, [first, last]) != token_for(change, [first])
+  token = preview_token.of([change], [first, last])
+  expect token != preview_token.of([change], [first, other])
+  expect token != preview_token.of([change], [first])
+  expect preview_token.of([change], [last, first]) != preview_token.of([change], [other, first])
 }
 
 // A caller may preview on one build, and confirm on the next.
