@@ -8,7 +8,7 @@ limits src/main.stet
   may edit ($DATA or data) including $MORE_DATA
 
   // These may move many addresses, so no route can reach them without a preview.
-  only src/previews may use src/content_types.set_pattern, src/departments.merge
+  only src/bulk_moves may use src/content_types.set_pattern, src/departments.merge
 
   // Nor can a route put such a change together from its parts.
   only src/content_types, src/departments, src/records may use src/derive.stet

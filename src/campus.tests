@@ -1,8 +1,8 @@
 // A small university for the tests that need no server. Each record's id is its first title.
 import ./addresses { Move, Notice }
+import ./bulk_moves
 import ./content_types
 import ./departments
-import ./previews
 import ./records
 import ./state { ContentType, Field, FieldValue, Name, State, Values }
 
@@ -50,9 +50,9 @@ pub fn remove(edit state: State, id: Str) {
 }
 
 // Previews the change and confirms it. Both have to list the same moves, which it returns.
-pub fn carry_out(edit state: State, change: previews.Change) -> List<Move> {
-  listed = previews.preview(state, change)
-  made = previews.confirm(edit state, change, listed.token)
+pub fn carry_out(edit state: State, change: bulk_moves.Change) -> List<Move> {
+  listed = bulk_moves.preview(state, change)
+  made = bulk_moves.confirm(edit state, change, listed.token)
   expect made == listed
   made.moves
 }

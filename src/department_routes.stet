@@ -5,10 +5,10 @@ import unicode
 import server/http { Created, Reply, Request, Response, SignedIn, Staff }
 import server/verbs { Verbs }
 import ./access
+import ./bulk_moves { MovePreview }
 import ./departments { Merger }
 import ./limits
 import ./paging { Paging }
-import ./previews { Preview }
 import ./refusals { invalid }
 import ./state { database, FieldValue, Role, Values }
 import ./views
@@ -49,9 +49,9 @@ fn create(admin: Staff<Text>, request: Request, new: NewDepartment) -> Response 
 
 data ProposedMerge is Json { into: Text, name: DepartmentName? = none }
 
-fn preview_merge(_: Staff<Text>, request: Request, id: Str, new: ProposedMerge) -> Preview {
+fn preview_merge(_: Staff<Text>, request: Request, id: Str, new: ProposedMerge) -> MovePreview {
   merger = Merger { from: id, into: new.into, name: new.name }
-  database.read(request, state => previews.preview(state, :merge(merger)))
+  database.read(request, state => bulk_moves.preview(state, :merge(merger)))
 }
 
 data ConfirmedMerge is Json { into: Text, name: DepartmentName? = none, token: Text }
@@ -59,7 +59,7 @@ data ConfirmedMerge is Json { into: Text, name: DepartmentName? = none, token: T
 fn merge(admin: Staff<Text>, request: Request, id: Str, new: ConfirmedMerge) -> Response {
   merger = Merger { from: id, into: new.into, name: new.name }
   database.write(request, admin, (state, _) => {
-    http.json_of(200, previews.confirm(edit state, :merge(merger), new.token))
+    http.json_of(200, bulk_moves.confirm(edit state, :merge(merger), new.token))
   })
 }
 

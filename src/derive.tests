@@ -1,9 +1,9 @@
 // Other writers wait for a change, so its work has to stay in proportion to the number of records.
 import tasks
+import ./bulk_moves { NewPattern }
 import ./campus
 import ./content_types
 import ./departments { Merger }
-import ./previews { NewPattern }
 
 // A test counts CPU time in calls and loop passes, so this doesn't depend on the machine. The
 // costliest change is a merge with its preview, at about 40us a record.

@@ -5,7 +5,7 @@ import server/http { Later, Request, Response, SignedIn }
 import server/verbs { Verbs }
 import ./access
 import ./limits
-import ./links { Preview, Row }
+import ./links { ImportPreview, Row }
 import ./state { database }
 
 pub fn add_routes(edit router: http.Router<Text>) {
@@ -19,7 +19,7 @@ type Rows = List<Row> where 1 <= it.size <= 2_000
 
 data ProposedLinks is Json { links: Rows }
 
-fn preview(caller: SignedIn<Text>, request: Request, body: Later<ProposedLinks>) -> Preview {
+fn preview(caller: SignedIn<Text>, request: Request, body: Later<ProposedLinks>) -> ImportPreview {
   by = access.reader(caller)
   database.read(request, state => {
     access.permit_importing(state, by)

@@ -23,7 +23,7 @@ pub data Outcome { status: Status, from: Text? = none, record: Text? = none, add
 pub Outcome is Json { writes_null = true }
 
 // `token` stands for these rows with exactly these outcomes.
-pub data Preview is Json { links: List<Outcome>, token: Text }
+pub data ImportPreview is Json { links: List<Outcome>, token: Text }
 
 spec fn Outcome.adds(self, path: Id, id: Id) -> Bool {
   @status is :new and @from == path and @record == id
@@ -41,22 +41,22 @@ spec fn Outcome.is_safe(self, state: State, by: Actor) -> Bool {
   }
 }
 
-pub fn preview(state: State, by: Actor, rows: [Row]) -> Preview {
+pub fn preview(state: State, by: Actor, rows: [Row]) -> ImportPreview {
   claim result.links.size == rows.size
   claim every outcome in result.links { outcome.is_safe(state, by) }
 
-  links = rows.map(row => Link { from: parse_from(row.from), to: link_path.parse(row.to) })
-  var chains = Chains(links), outcomes = List<Outcome>()
+  parsed = rows.map(row => ParsedRow { from: parse_from(row.from), to: link_path.parse(row.to) })
+  var chains = Chains(parsed), outcomes = List<Outcome>()
   var given = Map<Text, Text>()  // the record that each new link so far is for
-  for link in links {
+  for row in parsed {
     invariant if state.book.is_sound() { chains.has_real_targets(state.book) }
 
-    from = link.from else {
+    from = row.from else {
       outcomes.push(Outcome { status: :malformed })
       continue
     }
 
-    record = chains.follow(state.book, link.to) else {
+    record = chains.follow(state.book, row.to) else {
       outcomes.push(Outcome { status: :no_target, from })
       continue
     }
@@ -71,7 +71,7 @@ pub fn preview(state: State, by: Actor, rows: [Row]) -> Preview {
     outcomes.push(Outcome { status, from, record, address: state.book.address_of(record) })
   }
 
-  Preview { token: preview_token.of(rows, outcomes), links: outcomes }
+  ImportPreview { token: preview_token.of(rows, outcomes), links: outcomes }
 }
 
 // A path that's nobody's address may still lead visitors to another record, by an index name.
@@ -80,7 +80,7 @@ fn would_divert(book: Book, path: Str, id: Str) -> Bool {
 }
 
 // Adds the links that a preview made now calls new, or fails unless that preview has this token.
-pub fn confirm(edit state: State, by: Actor, rows: [Row], token: Str) -> Preview {
+pub fn confirm(edit state: State, by: Actor, rows: [Row], token: Str) -> ImportPreview {
   // It goes ahead just when a preview made now would give this token, and lists the same.
   claim if preview(old state, by, rows) returns shown {
     succeeds == (shown.token == token) and (fails or result == shown)
@@ -135,7 +135,7 @@ spec fn has_added_just(book: Book, before: Book, outcomes: [Outcome]) -> Bool {
 }
 
 // A row's paths as addresses would spell them. Each is none if it's malformed.
-data Link { from: Text?, to: Text? }
+data ParsedRow { from: Text?, to: Text? }
 
 fn parse_from(written: Str) -> Text? {
   path = try link_path.parse(written)
@@ -153,11 +153,11 @@ spec fn Chains.has_real_targets(self, book: Book) -> Bool {
   every _, id in @targets { book.can_own(id) }
 }
 
-fn Chains.new(links: [Link]) -> Chains {
+fn Chains.new(rows: [ParsedRow]) -> Chains {
   var chains = Chains {}
-  for link in links {
-    if link.from is some(from) and not chains.unfollowed.has(from) {
-      chains.unfollowed[from] = link.to
+  for row in rows {
+    if row.from is some(from) and not chains.unfollowed.has(from) {
+      chains.unfollowed[from] = row.to
     }
   }
 

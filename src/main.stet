@@ -8,8 +8,9 @@
 // - A record is left at an address that its pattern no longer gives, or outside its department's
 //   tree. Every route is proved to keep `State.is_valid`, whose terms are in wishes.stet and
 //   tree.stet.
-// - A pattern change or a merge moves an address that its preview didn't list. previews.stet makes
-//   both with one function, and compares their moves. package.stet lets no other module make them.
+// - A pattern change or a merge moves an address that its preview didn't list. bulk_moves.stet
+//   makes both with one function, and compares their moves by a token from preview_token.stet.
+//   package.stet lets no other module make them.
 // - An import adds a link that its preview didn't call new, moves a record or takes an address.
 //   links.confirm is proved not to, and package.stet lets no other module add a link.
 // - A path that worked by an index name is given to another record. links.confirm is proved not to

@@ -4,10 +4,10 @@
 import random
 import ./access { Actor }
 import ./addresses { Move, Notice, Resolution }
+import ./bulk_moves { NewPattern }
 import ./campus
 import ./departments { Merger }
 import ./links { Outcome, Row, Status }
-import ./previews { NewPattern }
 import ./records
 import ./state { admin_role, ContentType, Field, FieldValue, State }
 import ./visits

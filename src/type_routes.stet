@@ -4,11 +4,11 @@ import json { Json }
 import server/http { Created, Reply, Request, Response, SignedIn }
 import server/verbs { Verbs }
 import ./access
+import ./bulk_moves { NewPattern, MovePreview }
 import ./content_types
 import ./departments
 import ./limits
 import ./paging { Paging }
-import ./previews { NewPattern, Preview }
 import ./state { ContentType, database, department_type, Field, Name, State }
 
 pub fn add_routes(edit router: http.Router<Text>) {
@@ -92,12 +92,12 @@ fn preview_pattern(
   request: Request,
   id: Str,
   new: ProposedPattern,
-) -> Preview {
+) -> MovePreview {
   by = access.reader(caller)
   database.read(request, state => {
     access.permit_type_change(state, by, id)
     access.permit_pattern(by, new.pattern)
-    previews.preview(state, :set_pattern(NewPattern { type_id: id, pattern: new.pattern }))
+    bulk_moves.preview(state, :set_pattern(NewPattern { type_id: id, pattern: new.pattern }))
   })
 }
 
@@ -112,7 +112,7 @@ fn set_pattern(
   database.write(request, caller, (state, tx) => {
     access.permit_type_change(state, access.actor(tx), id)
     access.permit_pattern(access.actor(tx), new.pattern)
-    change: previews.Change = :set_pattern(NewPattern { type_id: id, pattern: new.pattern })
-    http.json_of(200, previews.confirm(edit state, change, new.token))
+    change: bulk_moves.Change = :set_pattern(NewPattern { type_id: id, pattern: new.pattern })
+    http.json_of(200, bulk_moves.confirm(edit state, change, new.token))
   })
 }

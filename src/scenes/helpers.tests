@@ -2,7 +2,7 @@
 // clock. Each other file in this folder has the scenes for one feature.
 import json
 import server/scenarios { Reply, TestClient, anonymous, as_user, kill, start }
-import ../links { Outcome, Preview, Row, Status }
+import ../links { Outcome, ImportPreview, Row, Status }
 import ../main
 
 pub fn with_server(scene: fn()) {
@@ -214,7 +214,7 @@ pub fn bring_in(by: TestClient, rows: [Row]) -> Reply {
 
 pub fn outcomes_in(reply: Reply) -> List<Outcome> {
   expect reply.status() == 200
-  json.decode<Preview>(reply.body).links
+  json.decode<ImportPreview>(reply.body).links
 }
 
 pub fn statuses_in(reply: Reply) -> List<Status> {

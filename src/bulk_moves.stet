@@ -1,5 +1,5 @@
-// The changes that have to be previewed. A preview makes the real change on a copy of the state, so
-// there's no second version of it that could disagree.
+// Pattern changes and merges, which may move many addresses and so need a preview. A preview makes
+// the real change on a copy of the state, so there's no second version of it that could disagree.
 import json { Json }
 import ./addresses { Move }
 import ./content_types
@@ -14,9 +14,9 @@ pub type Change = set_pattern(NewPattern) | merge(Merger)
 Change is Json
 
 // `token` stands for this change with exactly these moves.
-pub data Preview is Json { moves: List<Move>, token: Text }
+pub data MovePreview is Json { moves: List<Move>, token: Text }
 
-pub fn preview(state: State, change: Change) -> Preview {
+pub fn preview(state: State, change: Change) -> MovePreview {
   claim if succeeds { result.token == preview_token.of([change], result.moves) }
 
   var draft = copy state
@@ -27,7 +27,7 @@ pub fn preview(state: State, change: Change) -> Preview {
 
 // Makes the change, and fails unless it moved what the preview with this token listed. Edits since
 // the preview don't matter, as long as they left that list as it was.
-pub fn confirm(edit state: State, change: Change, token: Str) -> Preview {
+pub fn confirm(edit state: State, change: Change, token: Str) -> MovePreview {
   claim if succeeds {
     result.token == token and token == preview_token.of([change], result.moves)
   }
@@ -63,7 +63,7 @@ pub fn confirm(edit state: State, change: Change, token: Str) -> Preview {
   made
 }
 
-fn make(edit state: State, change: Change) -> Preview {
+fn make(edit state: State, change: Change) -> MovePreview {
   claim if succeeds { result.token == preview_token.of([change], result.moves) }
   claim if succeeds and (old state).book.is_sound() {
     state.book.has_made_just((old state).book, result.moves)
@@ -76,5 +76,5 @@ fn make(edit state: State, change: Change) -> Preview {
   }
 
   moves = state.book.moves_since(before)
-  Preview { token: preview_token.of([change], moves), moves }
+  MovePreview { token: preview_token.of([change], moves), moves }
 }
