@@ -17,7 +17,7 @@ limits src/main.stet
   only src/records may use src/addresses.Book.remove
   only src/links may use src/addresses.Book.add_link
 
-  // It leaves checking a new record to its callers.
+  // This saves a record without checking it, so no route may call it.
   only src/departments, src/records may use src/records.insert
 
   // Each of these could remove the last admin, so access.stet first tests that one remains.

@@ -25,6 +25,7 @@ pub fn add(edit state: State, id: Str, type_id: Str, parent: Str, take values: V
 // Saves a new record or department, and gives it its address. The caller has checked that its
 // parent and values fit its type.
 pub fn insert(edit state: State, id: Str, take record: Record, take values: Values) {
+  // A record is in its live parent's department, and a department is its own.
   proved require match record.parent {
     some(parent) => {
       state.book.has_live(parent) and tree.department_of(state.records, parent) == record.department
