@@ -3,7 +3,7 @@ import tasks
 import server/scenarios { TestClient, becomes_true, kill, set_disk_fault, start, stored_rows }
 import ./helpers {
   University, add_department, add_person, add_staff, expect_at, log_in, post_department, post_login,
-  post_record, post_type, restart_with_admin, set_field, set_up_with_pages, set_up_without_pages,
+  post_record, post_type, restart_with_admin, set_field, set_up_with_pages, set_up_with_staff,
   with_server,
 }
 
@@ -51,7 +51,7 @@ test "only an admin adds and removes people, who can change their own password" 
 
 test "an admin removes another, whom no restart brings back" {
   with_server(() => {
-    University { root, artweb, physics, .. } = set_up_without_pages()
+    University { root, artweb, physics, .. } = set_up_with_staff()
     restart_with_admin("second")
     second = log_in("second")
     expect artweb.delete("/_api/people/root").status() == 403
@@ -82,7 +82,7 @@ test "an admin removes another, whom no restart brings back" {
 test "a removed admin loses their sessions and seats, and what they made stays" {
   name = each("second", "second@example.edu")
   with_server(() => {
-    University { root, art, .. } = set_up_without_pages()
+    University { root, art, .. } = set_up_with_staff()
     restart_with_admin(name)
     (desk, phone) = (log_in(name), log_in(name))
     staff = "/_api/departments/{art}/staff"

@@ -1,7 +1,7 @@
 // Which record gets an address that several come to want in one change.
 import server/scenarios { TestClient }
 import ./helpers {
-  University, add_page, expect_at, expect_pattern_moves, move, post_record, set_up_without_pages,
+  University, add_page, expect_at, expect_pattern_moves, move, post_record, set_up_with_staff,
   with_server,
 }
 
@@ -17,7 +17,7 @@ fn add_laser_lab(admin: TestClient, department: Str) -> Text {
 
 test "a pattern change gives the plain address to the higher page" {
   with_server(() => {
-    University { root, physics, .. } = set_up_without_pages()
+    University { root, physics, .. } = set_up_with_staff()
     lab = add_laser_lab(root, physics)
     for parent in [lab, physics] { _ = add_page(root, parent, "Contact") }
     expect_pattern_moves(root, `{department}/pages/{title}`, [
@@ -29,7 +29,7 @@ test "a pattern change gives the plain address to the higher page" {
 
 test "a higher page goes first even if it has a number from an earlier clash" {
   with_server(() => {
-    University { root, physics, .. } = set_up_without_pages()
+    University { root, physics, .. } = set_up_with_staff()
     lab = add_laser_lab(root, physics)
     for parent in [lab, physics, physics] { _ = add_page(root, parent, "Contact") }
     expect_pattern_moves(root, `{department}/pages/{title}`, [
@@ -42,7 +42,7 @@ test "a higher page goes first even if it has a number from an earlier clash" {
 
 test "of two equally high pages the older goes first, whatever types are above them" {
   with_server(() => {
-    University { root, physics, .. } = set_up_without_pages()
+    University { root, physics, .. } = set_up_with_staff()
     lab = add_laser_lab(root, physics)
     people = add_page(root, physics, "People")
     for parent in [people, lab] { _ = add_page(root, parent, "Contact") }
@@ -56,7 +56,7 @@ test "of two equally high pages the older goes first, whatever types are above t
 
 test "a higher page goes first even if it's in another department" {
   with_server(() => {
-    University { root, physics, art, .. } = set_up_without_pages()
+    University { root, physics, art, .. } = set_up_with_staff()
     lab = add_laser_lab(root, physics)
     _ = add_page(root, lab, "Contact")
     _ = add_page(root, art, "Contact")
@@ -69,7 +69,7 @@ test "a higher page goes first even if it's in another department" {
 
 test "a higher page doesn't get an address that a lower one used to have" {
   with_server(() => {
-    University { root, physics, .. } = set_up_without_pages()
+    University { root, physics, .. } = set_up_with_staff()
     lab = add_laser_lab(root, physics)
     expect move(root, add_page(root, physics, "Contact"), lab).status() == 200
     higher = add_page(root, physics, "Contact")

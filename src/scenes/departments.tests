@@ -5,7 +5,7 @@ import server/scenarios { anonymous }
 import ./helpers {
   Title, University, add_department, add_page, add_staff, bring_in, change_pattern, expect_at,
   expect_redirect, expect_refusal, id_at, link, log_in, merge, post_department, post_page,
-  post_type, remove, restore, set_field, set_up_with_pages, set_up_without_pages, statuses_in,
+  post_type, remove, restore, set_field, set_up_with_pages, set_up_with_staff, statuses_in,
   with_server,
 }
 
@@ -86,7 +86,7 @@ test "a new department's fields are checked, kept and put in its address as any 
 
 test "a webmaster renames their department once an admin has brought in its new address" {
   with_server(() => {
-    University { root, artweb, art, .. } = set_up_without_pages()
+    University { root, artweb, art, .. } = set_up_with_staff()
     expect_refusal(set_field(artweb, art, "name", "Fine Art"), 403, "not_allowed")
 
     // The link makes /fine-art one of Art's own addresses, which its webmaster may move it to.
@@ -150,7 +150,9 @@ test "a webmaster's rename is refused before the records below are moved" {
 
 test "a webmaster who races with an admin for a name never gets its address" {
   with_server(() => {
-    University { root, artweb, art, .. } = set_up_without_pages()
+    root = log_in("root")
+    art = add_department(root, "Art")
+    artweb = add_staff(root, art, "artweb", "webmaster")
     replies = simulate(only: [], () => tasks.map_index(2, i => {
       if i == 0 { set_field(artweb, art, "name", "Law") } else { post_department(root, "Law") }
     }))
@@ -162,7 +164,7 @@ test "a webmaster who races with an admin for a name never gets its address" {
 
 test "only an admin closes a department" {
   with_server(() => {
-    University { root, artweb, art, .. } = set_up_without_pages()
+    University { root, artweb, art, .. } = set_up_with_staff()
     expect remove(artweb, art).status() == 403
     expect remove(root, art).status() == 204
     expect anonymous().get("/art").status() == 410

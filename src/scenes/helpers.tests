@@ -78,7 +78,19 @@ pub fn add_page(by: TestClient, parent: Str, title: Str) -> Text {
   post_page(by, parent, title).text_at("id")
 }
 
-// Every scene has the same people and departments.
+// Adds Physics, Art and the shared type "page", which can be under a department or a page. Returns
+// the admin and the two departments' ids. A test that calls `simulate` starts from this and adds
+// only what it needs, since a longer set-up leaves it fewer runs.
+pub fn set_up_departments() -> (TestClient, Text, Text) {
+  root = log_in("root")
+  (physics, art) = (add_department(root, "Physics"), add_department(root, "Art"))
+  page = `{"name":"page","fields":[{"name":"title","required":true}],`
+    + `"parents":["department","self"],"pattern":"{parent}/{title}"}`
+  expect root.post("/_api/types", page).status() == 201
+  (root, physics, art)
+}
+
+// The departments with their usual staff.
 pub data University {
   root: TestClient,     // the admin
   physweb: TestClient,  // Physics's webmaster
@@ -88,23 +100,18 @@ pub data University {
   art: Text,
 }
 
-// It also defines the shared type "page", which can be under a department or a page.
-pub fn set_up_without_pages() -> University {
-  root = log_in("root")
-  (physics, art) = (add_department(root, "Physics"), add_department(root, "Art"))
-  page = `{"name":"page","fields":[{"name":"title","required":true}],`
-    + `"parents":["department","self"],"pattern":"{parent}/{title}"}`
-  expect root.post("/_api/types", page).status() == 201
-
+pub fn set_up_with_staff() -> University {
+  (root, physics, art) = set_up_departments()
   physweb = add_staff(root, physics, "physweb", "webmaster")
   physed = add_staff(root, physics, "physed", "editor")
   artweb = add_staff(root, art, "artweb", "webmaster")
   University { root, physweb, physed, artweb, physics, art }
 }
 
-// Physics has the pages Optics and Staff, and Art has Gallery. `id_at` gives their ids.
+// As well as their staff, Physics has the pages Optics and Staff, and Art has Gallery. `id_at`
+// gives their ids.
 pub fn set_up_with_pages() -> University {
-  university = set_up_without_pages()
+  university = set_up_with_staff()
   University { root, physics, art, .. } = university
   for title in ["Optics", "Staff"] { _ = add_page(root, physics, title) }
   _ = add_page(root, art, "Gallery")

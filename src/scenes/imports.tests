@@ -4,9 +4,10 @@ import server/scenarios { anonymous, kill, start }
 import ../link_path
 import ../links { Outcome, Status }
 import ./helpers {
-  University, add_page, add_person, bring_in, confirm_links, expect_at, expect_note,
+  University, add_page, add_person, add_staff, bring_in, confirm_links, expect_at, expect_note,
   expect_redirect, expect_refusal, id_at, link, merge, outcomes_in, post_page, preview_links,
-  remove, restore, set_field, set_up_with_pages, statuses_in, to_optics, with_server,
+  remove, restore, set_field, set_up_departments, set_up_with_pages, statuses_in, to_optics,
+  with_server,
 }
 
 with scenarios
@@ -237,7 +238,10 @@ test "a merge hands over a department's links, and the paths below them" {
 
 test "of two imports and a new record that want one path at the same time, one gets it" {
   with_server(() => {
-    University { root, physweb, physed, physics, .. } = set_up_with_pages()
+    (root, physics, _) = set_up_departments()
+    physweb = add_staff(root, physics, "physweb", "webmaster")
+    physed = add_staff(root, physics, "physed", "editor")
+    for title in ["Optics", "Staff"] { _ = add_page(root, physics, title) }
     (senders, targets) = ([root, physweb], ["/physics/optics", "/physics/staff"])
     lists = targets.map(to => [link("{to}.html", to), link("/physics/news", to)])
     tokens = [0, 1].map(i => preview_links(senders[i], lists[i]).text_at("token"))
@@ -265,7 +269,8 @@ test "of two imports and a new record that want one path at the same time, one g
 
 test "whatever fails, an import is saved whole or not at all, and can be sent again" {
   with_server(() => {
-    University { root, .. } = set_up_with_pages()
+    (root, physics, _) = set_up_departments()
+    _ = add_page(root, physics, "Optics")
     rows = to_optics(["/a", "/b", "/c"])
     listed = preview_links(root, rows)
     keyed = root.with_header("idempotency-key", "import")

@@ -2,9 +2,10 @@
 import tasks
 import server/scenarios { anonymous, kill, start, stored_rows }
 import ./helpers {
-  University, add_page, bring_in, confirm_links, expect_at, expect_note, expect_redirect,
+  University, add_page, add_staff, bring_in, confirm_links, expect_at, expect_note, expect_redirect,
   expect_refusal, id_at, link, merge, outcomes_in, post_page, preview_links, remove, restore,
-  set_field, set_up_with_pages, set_up_without_pages, statuses_in, to_optics, with_server,
+  set_field, set_up_departments, set_up_with_pages, set_up_with_staff, statuses_in, to_optics,
+  with_server,
 }
 
 with scenarios
@@ -47,7 +48,7 @@ test "an index name only counts as the whole last segment, straight after an add
 
 test "an index name after an old address is one redirect from its record" {
   with_server(() => {
-    University { root, physics, .. } = set_up_without_pages()
+    University { root, physics, .. } = set_up_with_staff()
     optics = add_page(root, physics, "Optics")
     _ = set_field(root, optics, "title", "Lasers")
     expect set_field(root, physics, "name", "Science").int_at("moves.size") == 2
@@ -138,7 +139,10 @@ test "an import can't divert an index name, even one that began to work after it
 
 test "a visitor who races with an import and a new record is never sent to two records" {
   with_server(() => {
-    University { physweb, physed, physics, .. } = set_up_with_pages()
+    (root, physics, _) = set_up_departments()
+    physweb = add_staff(root, physics, "physweb", "webmaster")
+    physed = add_staff(root, physics, "physed", "editor")
+    _ = add_page(root, physics, "Optics")
     path = "/physics/news/index.html"
     rows = to_optics([path])
     token = preview_links(physweb, rows).text_at("token")

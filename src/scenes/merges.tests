@@ -2,15 +2,15 @@
 import tasks
 import server/scenarios { anonymous, kill, start }
 import ./helpers {
-  University, add_department, add_page, confirm_merge, expect_at, expect_redirect, post_page,
-  preview_merge, set_field, set_up_without_pages, with_server,
+  University, add_department, add_page, add_staff, confirm_merge, expect_at, expect_redirect,
+  post_page, preview_merge, set_field, set_up_departments, set_up_with_staff, with_server,
 }
 
 with scenarios
 
 test "an admin merges departments by a preview, and their editors carry on" {
   with_server(() => {
-    University { root, physed, artweb, physics, art, .. } = set_up_without_pages()
+    University { root, physed, artweb, physics, art, .. } = set_up_with_staff()
     optics = add_page(physed, physics, "Optics")
     listed = preview_merge(root, physics, art)
     token = listed.text_at("token")
@@ -30,7 +30,8 @@ test "an admin merges departments by a preview, and their editors carry on" {
 
 test "a merge that races with a new record never moves an address that it didn't list" {
   with_server(() => {
-    University { root, physed, physics, art, .. } = set_up_without_pages()
+    (root, physics, art) = set_up_departments()
+    physed = add_staff(root, physics, "physed", "editor")
     token = preview_merge(root, physics, art).text_at("token")
     replies = simulate(only: [], () => tasks.map_index(2, i => {
       if i == 0 {
@@ -50,7 +51,8 @@ test "a merge that races with a new record never moves an address that it didn't
 // full disk or a failed sync, at each write and sync in turn.
 test "whatever fails, a merge is saved whole or not at all, and can be sent again" {
   with_server(() => {
-    University { root, physed, physics, art, .. } = set_up_without_pages()
+    (root, physics, art) = set_up_departments()
+    physed = add_staff(root, physics, "physed", "editor")
     optics = add_page(physed, physics, "Optics")
     token = preview_merge(root, physics, art).text_at("token")
     keyed = root.with_header("idempotency-key", "merge")

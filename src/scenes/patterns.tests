@@ -3,7 +3,7 @@ import server/scenarios { anonymous }
 import ./helpers {
   University, add_page, change_pattern, confirm_pattern, expect_at, expect_redirect, expect_refusal,
   id_at, link_to, move, post_record, post_type, preview_pattern, remove, restore, set_field,
-  set_up_with_pages, set_up_without_pages, with_server,
+  set_up_with_pages, set_up_with_staff, with_server,
 }
 
 with scenarios
@@ -12,7 +12,7 @@ const pattern_advice: [Str] = [`{department}/`, `{parent}/`, "ask an admin"]
 
 test "a pattern only changes by a preview that's still true" {
   with_server(() => {
-    University { root, physed, physics, .. } = set_up_without_pages()
+    University { root, physed, physics, .. } = set_up_with_staff()
     optics = add_page(physed, physics, "Optics")
     expect root.patch("/_api/types/page", `{"add_fields":["code"]}`).status() == 200
     pattern = `/pages/{title}`
@@ -59,7 +59,7 @@ test "a pattern's words are shown as written, and spelled in an address as a tit
 
 test "a webmaster can't define a type whose pattern starts with a slash" {
   with_server(() => {
-    University { artweb, art, .. } = set_up_without_pages()
+    University { artweb, art, .. } = set_up_with_staff()
     types = artweb.get("/_api/types").body
     for pattern in [`/physics/{title}`, `/{title}`, `/art/{title}`] {
       expect_refusal(post_type(artweb, art, pattern), 403, "not_allowed", pattern_advice)
@@ -81,7 +81,7 @@ test "a webmaster can't define a type whose pattern starts with a slash" {
 
 test "a webmaster can't change to a pattern that starts with a slash, even with an admin's token" {
   with_server(() => {
-    University { root, artweb, art, .. } = set_up_without_pages()
+    University { root, artweb, art, .. } = set_up_with_staff()
     id = post_type(artweb, art, `{department}/{title}`).text_at("id")
     open_day = post_record(artweb, id, art, "Open Day").text_at("id")
     pattern = `/events/{title}`
@@ -102,7 +102,7 @@ test "a webmaster can't change to a pattern that starts with a slash, even with 
 
 test "a type keeps a pattern that starts with a slash, until its webmaster gives it up" {
   with_server(() => {
-    University { root, artweb, art, .. } = set_up_without_pages()
+    University { root, artweb, art, .. } = set_up_with_staff()
     id = post_type(root, art, `/events/{title}`).text_at("id")
     event = post_record(artweb, id, art, "Open Day").text_at("id")
     expect_at("/events/open-day", event)

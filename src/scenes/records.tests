@@ -2,15 +2,15 @@
 import tasks
 import server/scenarios { anonymous, kill, start }
 import ./helpers {
-  University, add_department, add_page, expect_at, expect_redirect, id_at, move, post_page,
-  set_field, set_up_with_pages, set_up_without_pages, with_server,
+  University, add_department, add_page, add_staff, expect_at, expect_redirect, id_at, move,
+  post_page, set_field, set_up_departments, set_up_with_pages, set_up_with_staff, with_server,
 }
 
 with scenarios
 
 test "an editor adds records to their own department, which anyone can then visit" {
   with_server(() => {
-    University { physed, physics, art, .. } = set_up_without_pages()
+    University { physed, physics, art, .. } = set_up_with_staff()
     optics = add_page(physed, physics, "Optics")
     expect_at("/physics/optics/lenses", add_page(physed, optics, "Lenses"))
     expect_at("/physics/optics-2", add_page(physed, physics, "Optics"))
@@ -23,7 +23,7 @@ test "an editor adds records to their own department, which anyone can then visi
 
 test "records are listed by type, parent and department, a page at a time" {
   with_server(() => {
-    University { root, physed, physics, art, .. } = set_up_without_pages()
+    University { root, physed, physics, art, .. } = set_up_with_staff()
     optics = add_page(physed, physics, "Optics")
     _ = [add_page(physed, optics, "Lenses"), add_page(root, art, "Clay")]
     expect physed.get("/_api/records?type=department").int_at("items.size") == 2
@@ -38,7 +38,7 @@ test "records are listed by type, parent and department, a page at a time" {
 
 test "after several renames, each old address is one redirect from its record" {
   with_server(() => {
-    University { root, physed, physics, .. } = set_up_without_pages()
+    University { root, physed, physics, .. } = set_up_with_staff()
     optics = add_page(physed, physics, "Optics")
     expect set_field(physed, optics, "title", "Light").text_at("moves.0.to") == "/physics/light"
     expect set_field(physed, physics, "name", "Science").status() == 403
@@ -52,7 +52,7 @@ test "after several renames, each old address is one redirect from its record" {
 
 test "a move between departments needs a seat in both, and a refused edit changes nothing" {
   with_server(() => {
-    University { root, physed, physics, art, .. } = set_up_without_pages()
+    University { root, physed, physics, art, .. } = set_up_with_staff()
     (optics, clay) = (add_page(physed, physics, "Optics"), add_page(root, art, "Clay"))
     expect move(physed, optics, art).status() == 403 and move(physed, clay, physics).status() == 403
     expect set_field(physed, clay, "title", "Mud").status() == 403
@@ -99,7 +99,8 @@ test "a record that's sent again with its idempotency key is added once, even af
 
 test "editors who want one address at the same time each get their own" {
   with_server(() => {
-    University { physed, physics, .. } = set_up_without_pages()
+    (root, physics, _) = set_up_departments()
+    physed = add_staff(root, physics, "physed", "editor")
     replies =
       simulate(only: [], () => tasks.map_index(3, _ => post_page(physed, physics, "Optics")))
     addresses = replies.map(reply => reply.text_at("address"))

@@ -3,8 +3,9 @@ import json
 import tasks
 import server/scenarios { anonymous, kill, start, wait }
 import ./helpers {
-  University, add_page, expect_at, expect_note, expect_redirect, expect_refusal, id_at, merge,
-  post_page, remove, restore, set_field, set_up_with_pages, set_up_without_pages, with_server,
+  University, add_page, add_staff, expect_at, expect_note, expect_redirect, expect_refusal, id_at,
+  merge, post_page, remove, restore, set_field, set_up_departments, set_up_with_pages,
+  set_up_with_staff, with_server,
 }
 
 with scenarios
@@ -43,7 +44,7 @@ const removal_bodies: List<(Text, Sent)> = [
 
 test "each address of a removed record gives the notice, and none goes to its namesake" {
   with_server(() => {
-    University { physed, physics, art, .. } = set_up_without_pages()
+    University { physed, physics, art, .. } = set_up_with_staff()
     optics = add_page(physed, physics, "Optics")
     _ = set_field(physed, optics, "title", "Light")
     expect remove(physed, optics, "?note=No+longer+taught").status() == 204
@@ -100,7 +101,7 @@ test "however a removal is sent, visitors see its note, or it's refused and chan
   (query, in_query) = each(removal_queries)
   was_removed = each(false, true)
   with_server(() => {
-    University { root, physics, .. } = set_up_without_pages()
+    University { root, physics, .. } = set_up_with_staff()
     for (body, in_body) in removal_bodies {
       page = post_page(root, physics, "Optics")
       (id, address) = (page.text_at("id"), page.text_at("address"))
@@ -127,7 +128,7 @@ test "however a removal is sent, visitors see its note, or it's refused and chan
 
 test "only an admin corrects a closed department's note, and a merged one has none" {
   with_server(() => {
-    University { root, artweb, physics, art, .. } = set_up_without_pages()
+    University { root, artweb, physics, art, .. } = set_up_with_staff()
     expect remove(root, art, "?note=Clsoed").status() == 204
     expect remove(artweb, art, "?note=Mine").status() == 403
     expect remove(root, art, "?note=Closed").status() == 204
@@ -142,7 +143,8 @@ test "only an admin corrects a closed department's note, and a merged one has no
 
 test "of three removals at the same time, visitors see a note that one gave" {
   with_server(() => {
-    University { physed, physics, .. } = set_up_without_pages()
+    (root, physics, _) = set_up_departments()
+    physed = add_staff(root, physics, "physed", "editor")
     optics = add_page(physed, physics, "Optics")
     queries = ["?note=a", "?note=b", ""]
     replies = simulate(only: [], () => tasks.map_index(3, i => remove(physed, optics, queries[i])))

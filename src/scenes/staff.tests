@@ -2,14 +2,14 @@
 import server/scenarios
 import ./helpers {
   University, add_person, expect_refusal, id_at, merge, remove, restore, set_up_with_pages,
-  set_up_without_pages, with_server,
+  set_up_with_staff, with_server,
 }
 
 with scenarios
 
 test "only an admin and its own webmasters choose a department's staff" {
   with_server(() => {
-    University { root, physweb, physed, physics, art, .. } = set_up_without_pages()
+    University { root, physweb, physed, physics, art, .. } = set_up_with_staff()
     ann = add_person(root, "ann")
     (staff, editor) = ("/_api/departments/{physics}/staff", `{"role":"editor"}`)
     expect physed.put("{staff}/ann", editor).status() == 403

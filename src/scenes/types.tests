@@ -1,7 +1,7 @@
 // Defining, extending and listing content types.
 import json
 import server/scenarios { anonymous, kill, start }
-import ./helpers { University, log_in, set_up_with_pages, set_up_without_pages, with_server }
+import ./helpers { University, log_in, set_up_with_pages, set_up_with_staff, with_server }
 
 with scenarios
 
@@ -17,7 +17,7 @@ test "the department type is built in, and is only added once" {
 
 test "a webmaster defines their own department's types, and an admin the shared ones" {
   with_server(() => {
-    University { root, physweb, physed, physics, art, .. } = set_up_without_pages()
+    University { root, physweb, physed, physics, art, .. } = set_up_with_staff()
     lab =
       `{"name":"lab","department":"ID","fields":[{"name":"title"}],"pattern":"{parent}/{title}"}`
     shared = `{"name":"event","pattern":"{parent}/event"}`

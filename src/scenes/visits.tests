@@ -2,7 +2,7 @@
 import server/scenarios { anonymous }
 import ./helpers {
   Title, University, add_department, add_page, expect_at, expect_redirect, link_to, log_in,
-  post_record, post_type, remove, set_field, set_up_without_pages, with_server,
+  post_record, post_type, remove, set_field, set_up_with_staff, with_server,
 }
 
 with scenarios
@@ -53,7 +53,7 @@ test "a link survives a rename, whatever the titles' script" {
 
 test "a path that only looks like an address is never shown its record" {
   with_server(() => {
-    University { physed, physics, .. } = set_up_without_pages()
+    University { physed, physics, .. } = set_up_with_staff()
     _ = add_page(physed, physics, "Optics")
     for path in ["/physics%2Foptics", "/art/../physics", "/physics%00", "/physics%FF"] {
       expect anonymous().get(path).status() == 400
